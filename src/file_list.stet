@@ -1,0 +1,102 @@
+// Reads a layer's file list, which has one of these on each line:
+//
+//     file COPY PATH
+//     folder PATH
+//     delete PATH
+//     need COPY PATH
+import unicode
+import ./layer { Layer, Mark, Need, Supply }
+import ./paths { PathId, PathTable, Place }
+
+pub table Problem   | message: Str {
+  unknown_word      | "a line has to begin with file, folder, delete or need"
+  control_character | "the line has a control character"
+  no_copy           | "expected a copy and then a path"
+  bad_path          | "expected a path, with no quotes, wildcards, . or .. in it"
+  two_copies        | "the layer already supplies another copy of this file"
+  file_and_folder   | "the layer would have a file and a folder with the same path"
+  two_needs         | "the layer already needs another copy of this file"
+}
+
+pub data BadLine { number: Int, problem: Problem }
+
+type Draft { marks: Map<PathId, Mark> = Map(), needs: Map<PathId, Need> = Map() }
+
+// Adds the paths that the list names to `known`.
+pub fn parse(name: Str, text: Str, edit known: PathTable) -> Layer {
+  var draft = Draft {}
+  for index, line in text.lines() {
+    draft.add_line(unicode.trim(line), edit known) catch problem {
+      fail BadLine { number: index + 1, problem }
+    }
+  }
+
+  Layer { name, marks: draft.marks, needs: draft.needs.values() }
+}
+
+fn Draft.add_line(edit self, line: Str, edit known: PathTable) {
+  if line.is_empty() or line.starts_with("#") { return }
+
+  (word, rest) = first_word(line)
+  match word {
+    "file" => {
+      (version, place) = parse_copy(rest, edit known)
+      @supply(place, :file(version))
+    }
+    "folder" => @supply(parse_path(rest, edit known), :folder)
+    "delete" => @delete(parse_path(rest, edit known))
+    "need" => {
+      (version, place) = parse_copy(rest, edit known)
+      recorded = @needs.get_or_insert(place.id, Need { place, version })
+      if recorded.version != version { fail Problem.two_needs }
+    }
+    else => fail Problem.unknown_word
+  }
+}
+
+const blanks = ascii_set(" \t")
+
+fn first_word(text: Str) -> (Str, Str) {
+  end = text.find_in(blanks) else text.size
+  (text[..end], text[end..].trim_start())
+}
+
+fn parse_copy(text: Str, edit known: PathTable) -> (Text, Place) {
+  (version, path) = first_word(text)
+  if path.is_empty() { fail Problem.no_copy }
+  refuse_control_characters(version)
+  (version, parse_path(path, edit known))
+}
+
+fn parse_path(text: Str, edit known: PathTable) -> Place {
+  refuse_control_characters(text)
+  known.add(paths.split(text) else fail Problem.bad_path)
+}
+
+fn refuse_control_characters(text: Str) {
+  if text.chars.any(char => char.is_unsafe_to_print()) { fail Problem.control_character }
+}
+
+// A layer that supplies a path also supplies the folders that it lies in.
+fn Draft.supply(edit self, place: Place, supply: Supply) {
+  for folder in place.folders { @supply_one(folder, :folder) }
+  @supply_one(place.id, supply)
+}
+
+fn Draft.supply_one(edit self, id: PathId, supply: Supply) {
+  edit mark = @marks.get_or_insert(id, Mark {})
+  if mark.supply is some(earlier) and earlier != supply {
+    fail if earlier is :file(_) and supply is :file(_) {
+      Problem.two_copies
+    } else {
+      Problem.file_and_folder
+    }
+  }
+
+  mark.supply = supply
+}
+
+fn Draft.delete(edit self, place: Place) {
+  for folder in place.folders { _ = @marks.get_or_insert(folder, Mark {}) }
+  @marks.get_or_insert(place.id, Mark {}).is_deleted = true
+}

@@ -1,0 +1,72 @@
+// Says what the layer with this list makes of a path.
+fn effect_on(list: Str, path: Str) -> Text {
+  var known = PathTable.new()
+  parsed = parse("test", list, edit known)
+  match parsed.effect(parse_path(path, edit known)) {
+    some(:file(version)) => "file {version}"
+    some(:folder) => "folder"
+    some(:hidden) => "hidden"
+    none => "no say"
+  }
+}
+
+fn problem_in(list: Str) -> BadLine? {
+  var known = PathTable.new()
+  _ = parse("test", list, edit known) catch bad_line { return bad_line }
+  none
+}
+
+test "a file brings its folders, and its path may have spaces" {
+  list = "\u{feff}# A comment\r\n\r\n  file\t1.0   Program Files\\Dialer #2\\dial.exe  \r\n"
+  expect effect_on(list, "program files/dialer #2/dial.exe") == "file 1.0"
+  expect effect_on(list, "Program Files") == "folder"
+  expect effect_on(list, "Program Files/other.exe") == "no say"
+}
+
+test "a deletion covers what's inside, but not the folder above or a longer name" {
+  expect effect_on("delete a/b", each("a/b", "a/b/c/d")) == "hidden"
+  expect effect_on("delete a/b", each("a", "a/bc", "b")) == "no say"
+}
+
+test "a layer keeps its own files in a folder that it deletes, whichever line is first" {
+  list = each("delete a\nfile 1 a/new", "file 1 a/new\ndelete a")
+  expect effect_on(list, "a/new") == "file 1" and effect_on(list, "a") == "folder"
+  expect effect_on(list, "a/old") == "hidden"
+}
+
+test "a file hides what a folder of its name would hold, and a folder hides nothing" {
+  expect effect_on("file 1 a", "a/b") == "hidden"
+  expect effect_on("folder a", "a/b") == "no say"
+}
+
+test "a need supplies nothing, and a repeated line counts once" {
+  expect effect_on("need 1 a", "a") == "no say"
+  var known = PathTable.new()
+  parsed = parse("test", "need 1 a\nneed 1 A\nfile 2 b\nfile 2 b", edit known)
+  expect parsed.needs.map(need => need.version) == ["1"] and parsed.marks.size == 1
+}
+
+test "a mistake is reported with its line" {
+  mistakes: List<(Text, Problem)> = [
+    ("remove a", :unknown_word),
+    ("file a", :no_copy),
+    ("need", :no_copy),
+    ("delete", :bad_path),
+    (`delete \`, :bad_path),
+    ("file 1 a/../b", :bad_path),
+    ("file 1 a\x1b[2J", :control_character),
+    ("file 1\x07 a", :control_character),
+    ("file 2 X/Y", :two_copies),
+    ("file 1 x", :file_and_folder),
+    ("file 1 x/y/z", :file_and_folder),
+    ("folder x/y", :file_and_folder),
+    ("need 2 x/y", :two_needs),
+  ]
+  for (line, problem) in mistakes {
+    expect problem_in("file 1 x/y\nneed 1 x/y\n{line}") == BadLine { number: 3, problem }
+  }
+}
+
+test "any text is read or refused, with no panic" (start: Bool, text: Text) {
+  _ = problem_in(if start { "file {text}" } else { text })
+}

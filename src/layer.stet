@@ -1,0 +1,52 @@
+// One packaged layer: what it supplies and deletes, and the copies that its application needs.
+import ./paths { PathId, Place }
+
+// A file's text names its exact copy, as a version number or a hash does.
+pub type Supply = file(Text) | folder
+
+// What a layer's list says of one path. A folder that only leads to a deletion has a mark with
+// neither.
+pub data Mark { supply: Supply? = none, is_deleted: Bool = false }
+
+pub data Need { place: Place, version: Text }
+
+pub data Layer { name: Text, marks: Map<PathId, Mark> = Map(), needs: List<Need> = [] }
+
+// What a layer makes of a path, if no higher layer has a say.
+pub type Effect = file(Str) | folder | hidden
+
+pub spec fn Layer.supply(self, id: PathId) -> Supply? { (try @marks.get(id)).supply }
+
+pub spec fn Layer.deletes(self, id: PathId) -> Bool {
+  @marks.get(id) is some(mark) and mark.is_deleted
+}
+
+// Returns none if the layer leaves this path to the layers below it.
+pub fn Layer.effect(self, place: Place) -> Effect? {
+  // A layer's deletions never hide what it supplies itself.
+  claim if @supply(place.id) is some(:file(version)) { result == some(:file(version)) }
+  claim if @supply(place.id) is some(:folder) { result is some(:folder) }
+
+  // Otherwise it hides the path if it deletes it, deletes a folder that it lies in, or has a file
+  // in place of such a folder.
+  claim if @supply(place.id) is none {
+    if @deletes(place.id)
+        or any id in place.folders { @deletes(id) or @supply(id) is some(:file(_)) } {
+      result is some(:hidden)
+    } else {
+      result is none
+    }
+  }
+
+  if @marks.get(place.id) is some(mark) {
+    if mark.supply is some(:file(version)) { return :file(version) }
+    if mark.supply is some(:folder) { return :folder }
+    if mark.is_deleted { return :hidden }
+  }
+
+  if place.folders.any(id => @hides_contents(id)) { :hidden } else { none }
+}
+
+fn Layer.hides_contents(self, folder: PathId) -> Bool {
+  @marks.get(folder) is some(mark) and (mark.is_deleted or mark.supply is some(:file(_)))
+}
