@@ -1,0 +1,137 @@
+// Finds an order that meets a set of demands. It knows nothing of files: a layer is just a number.
+//
+// This isn't a plain topological sort, since any one of several layers may satisfy a demand. But
+// placing a layer never makes another harder to place, so the order can be built from the top
+// without ever going back.
+
+// Some supplier has to be in the stack, above every spoiler.
+pub data Demand { suppliers: List<Size>, spoilers: List<Size> }
+
+// `stuck` holds the layers that couldn't be placed.
+pub type Solution = ordered(List<Size>) | stuck(List<Size>)
+
+// Each spoiler in this order has a supplier above it.
+pub spec fn Demand.is_kept(self, order: [Size]) -> Bool {
+  every low in 0..order.size {
+    if @spoilers.has(order[low]) {
+      any high in 0..low { @suppliers.has(order[high]) }
+    }
+  }
+}
+
+pub spec fn keeps_all(demands: [Demand], order: [Size]) -> Bool {
+  every demand in demands { demand.is_kept(order) }
+}
+
+// Each of these layers spoils a demand that only others of them could supply.
+pub spec fn is_deadlock(demands: [Demand], layers: [Size]) -> Bool {
+  layers.size > 0 and every layer in layers {
+    any demand in demands {
+      demand.spoilers.has(layer) and every supplier in demand.suppliers { layers.has(supplier) }
+    }
+  }
+}
+
+// The order has each of the layers that are numbered below `count`, and nothing else.
+pub spec fn has_each_layer(order: [Size], count: Int) -> Bool {
+  order.size == count
+    and (every layer in order { layer < count })
+    and every layer in 0..count { order.has(layer) }
+}
+
+// The layers already keep every demand in the order of their numbers.
+pub spec fn is_in_order(demands: [Demand], count: Int) -> Bool {
+  every demand in demands {
+    every spoiler in demand.spoilers {
+      if spoiler < count {
+        any supplier in demand.suppliers { supplier < spoiler }
+      }
+    }
+  }
+}
+
+// Orders the layers that are numbered below `count`. Each step takes the first that may go next, so
+// a layer only sinks as far as it has to.
+pub fn solve(demands: [Demand], count: Size) -> Solution {
+  proved require every demand in demands {
+    every supplier in demand.suppliers { supplier < count }
+  }
+
+  claim if result is :ordered(order) { has_each_layer(order, count) and keeps_all(demands, order) }
+  claim if result is :stuck(left) {
+    is_deadlock(demands, left) and every layer in left { layer < count }
+  }
+
+  claim if is_in_order(demands, count) {
+    result is :ordered(order) and every at in 0..order.size { order[at] == at }
+  }
+
+  var placed = List<Size>(), left: List<Size> = List.filled_by(count, layer => layer)
+  var waiting = copy demands
+  while not left.is_empty() {
+    invariant placed.size + left.size == count
+    invariant (every layer in placed { layer < count }) and every layer in left { layer < count }
+    invariant every layer in 0..count { placed.has(layer) or left.has(layer) }
+    invariant every demand in waiting {
+      demands.has(demand) and every supplier in demand.suppliers { not placed.has(supplier) }
+    }
+
+    invariant every demand in demands {
+      waiting.has(demand) or any at in 0..placed.size { demand.suppliers.has(placed[at]) }
+    }
+
+    invariant keeps_all(demands, placed)
+    invariant if is_in_order(demands, count) {
+      (every at in 0..placed.size { placed[at] == at })
+        and every at in 0..left.size { left[at] == placed.size + at }
+    }
+
+    at = first_free(left, waiting) else return :stuck(left)
+    next = left.remove(at)
+    placed.push(next)
+    waiting.retain(demand => not demand.suppliers.has(next))
+  }
+
+  :ordered(placed)
+}
+
+// Returns the position of the first of these layers that spoils none of the demands.
+fn first_free(layers: [Size], demands: [Demand]) -> Size? {
+  claim if result is some(at) {
+    at < layers.size and every demand in demands { not demand.spoilers.has(layers[at]) }
+  }
+
+  claim every at in 0..(result else layers.size) {
+    any demand in demands { demand.spoilers.has(layers[at]) }
+  }
+
+  var blocked = Set<Size>()
+  for at, demand in demands {
+    invariant every layer in blocked {
+      any done in 0..at { demands[done].spoilers.has(layer) }
+    }
+
+    invariant every done in 0..at {
+      every layer in demands[done].spoilers { blocked.has(layer) }
+    }
+
+    blocked.extend(demand.spoilers)
+  }
+
+  layers.find_where(layer => not blocked.has(layer))
+}
+
+// Whichever layer of a deadlock is highest spoils a demand, so no order can keep them all.
+pub proof fn deadlock_has_no_order(demands: [Demand], layers: [Size], order: [Size]) {
+  require is_deadlock(demands, layers) and every layer in layers { order.has(layer) }
+
+  claim not keeps_all(demands, order)
+
+  prove order.has(layers[0])
+
+  if order.find_where(layer => layers.has(layer)) is some(top) {
+    prove any demand in demands {
+      not demand.is_kept(order) and demand.spoilers.has(order[top])
+    }
+  }
+}
