@@ -21,6 +21,10 @@ pub spec fn Layer.deletes(self, id: PathId) -> Bool {
   @marks.get(id) is some(mark) and mark.is_deleted
 }
 
+pub spec fn Layer.supplies(self, need: Need) -> Bool {
+  @supply(need.place.id) is some(:file(version)) and version == need.version
+}
+
 // Returns none if the layer leaves this path to the layers below it.
 pub fn Layer.effect(self, place: Place) -> Effect? {
   // A layer's deletions never hide what it supplies itself.

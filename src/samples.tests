@@ -81,3 +81,19 @@ pub fn install(plans: [Plan]) -> Map<Text, Text> {
 
   disk
 }
+
+// Whether every application finds its copies once the layers are installed.
+pub fn all_run(plans: [Plan]) -> Bool {
+  disk = install(plans)
+  plans.all(plan => plan.needs.all(((spot, version)) => disk.get(spot.path) == version.name))
+}
+
+// Tries every order of `left` below `placed`.
+pub fn any_order_runs(left: [Plan], placed: [Plan] = []) -> Bool {
+  if left.is_empty() { return all_run(placed) }
+  for at, plan in left {
+    if any_order_runs(left[..at] + left[at + 1..], placed + [plan]) { return true }
+  }
+
+  false
+}

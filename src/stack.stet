@@ -25,8 +25,23 @@ pub fn outcome(stack: [Frozen<Layer>], place: Place) -> layer.Effect? {
   stack[try decider(stack, place)].effect(place)
 }
 
+// Some layer supplies the exact copy that's needed, and none above it has a say on that path.
+pub spec fn is_met(stack: [Frozen<Layer>], need: Need) -> Bool {
+  any at in 0..stack.size {
+    stack[at].supplies(need) and every above in 0..at { stack[above].effect(need.place) is none }
+  }
+}
+
+pub spec fn works(stack: [Frozen<Layer>]) -> Bool {
+  every owner in stack {
+    every need in owner.needs { is_met(stack, need) }
+  }
+}
+
 // Returns whether the desktop ends up with the exact copy that's needed.
 pub fn meets(stack: [Frozen<Layer>], need: Need) -> Bool {
+  claim result == is_met(stack, need)
+
   outcome(stack, need.place) is some(:file(version)) and version == need.version
 }
 
