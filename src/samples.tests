@@ -50,11 +50,9 @@ pub fn tidy(plans: [Plan]) -> List<Plan> {
       }
     }
 
-    Plan {
-      files,
-      deletes: plan.deletes.first_items(plan.deletes.size % 3),
-      needs: plan.needs.first_items(1),
-    }
+    // Needs that are drawn at random mostly miss, so half of the layers need their own first file.
+    needs = if plan.needs.size % 2 == 0 { files.first_items(1) } else { plan.needs.first_items(1) }
+    Plan { files, deletes: plan.deletes.first_items(plan.deletes.size % 3), needs }
   })
 }
 
