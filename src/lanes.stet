@@ -1,0 +1,70 @@
+// The teams' lanes, which are all that the program saves. A lane names its layers, so it outlasts a
+// file list that's changed, damaged or gone.
+import io
+import json { Json }
+import unicode
+
+const file_name = "lanes.json"
+
+// The top layer comes first.
+pub data Lane { team: Text, layers: List<Text> = [] }
+
+data Saved { lanes: List<Lane> }
+
+Saved is Json { is_saved = true }
+
+pub table Refusal | message: Str {
+  blank_team      | "a team needs a name"
+  bad_team        | `a team's name can't begin with a dot, or have control characters or \ / : * ? " < > |`
+  repeated_team   | "two teams can't have the same name"
+  repeated_layer  | "a layer can't be in a lane twice"
+  bad_layer       | "a layer's name can't have control characters"
+  changed_on_disk | "someone else has changed the lanes, so press l to load them"
+}
+
+pub data Damaged { reason: Text }
+
+// A team's name is also the name of its export, which may be copied to Windows.
+const not_in_file_names = ascii_set(`\/:*?"<>|`)
+
+fn is_printable(name: Str) -> Bool { not name.chars.any(char => char.is_unsafe_to_print()) }
+
+fn check(lanes: [Lane]) {
+  var teams = Set<Text>()
+  for lane in lanes {
+    if lane.team.is_blank() { fail Refusal.blank_team }
+    if lane.team.starts_with(".")
+        or lane.team.find_in(not_in_file_names) is not none
+        or not is_printable(lane.team) {
+      fail Refusal.bad_team
+    }
+
+    if not teams.add(unicode.name_key(lane.team)) { fail Refusal.repeated_team }
+    if Set.of(lane.layers).size != lane.layers.size { fail Refusal.repeated_layer }
+    if not lane.layers.all(name => is_printable(name)) { fail Refusal.bad_layer }
+  }
+}
+
+// A folder that has no file yet has no lanes.
+fn decode(contents: [u8]?) -> List<Lane> {
+  saved = json.decode_saved<Saved>(contents else return []) catch e {
+    fail Damaged { reason: "{e}" }
+  }
+
+  check(saved.lanes) catch refusal { fail Damaged { reason: refusal.message } }
+  saved.lanes
+}
+
+pub fn load(folder: Path) -> List<Lane> {
+  contents = io.read("{folder}/{file_name}") catch io.Error { reason: :missing, .. } { return [] }
+  decode(contents)
+}
+
+// Saves `lanes`, but only if the file still holds `expected`, so that nobody's work is overwritten.
+pub fn save(folder: Path, expected: [Lane], lanes: [Lane]) {
+  check(lanes)
+  io.update("{folder}/{file_name}", wait: 5s, contents => {
+    if decode(contents) != expected { fail Refusal.changed_on_disk }
+    concat([json.pretty(json.encode(Saved { lanes })), "\n"])
+  })
+}
