@@ -1,5 +1,6 @@
 // Builds stacks for tests, and has a slow model of a desktop that uses none of the program's code.
 import ./file_list
+import ./library { Library }
 import ./paths { PathTable, Place }
 import ./stack { Stack }
 
@@ -17,6 +18,10 @@ pub fn Sample.new(lists: [Text]) -> Sample {
   }
 
   Sample { known, stack }
+}
+
+pub fn Sample.library(self) -> Library {
+  Library { known: @known, layers: Map.of(@stack, each_layer => (each_layer.name, each_layer)) }
 }
 
 pub fn Sample.place(edit self, path: Str) -> Place {

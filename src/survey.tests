@@ -1,0 +1,29 @@
+import ./samples { Plan, Sample }
+
+const lists: List<Text> = ["file 1 x;need 1 x", "file 2 x", "need 2 x"]
+
+fn survey_of(names: [Text]) -> Survey { Survey(Sample(lists).library(), names) }
+
+test "a lane works, can be repaired, or can't" {
+  expect survey_of(["b", "c"]).verdict is :works and survey_of([]).verdict is :works
+  expect survey_of(["b", "a"]).verdict == :repairable([1, 0])
+  expect survey_of(["a", "b", "c"]).verdict is :impossible
+  expect survey_of(["a", "b", "c"]).circle is some([_, _])
+  expect survey_of(["c"]).verdict is :impossible and survey_of(["c"]).missing.size == 1
+}
+
+test "nothing is promised of a lane whose lists aren't all loaded" {
+  expect survey_of(["gone", "a"]).verdict == :unknown(["gone"])
+}
+
+test "the broken applications are those that wouldn't find their copies" (drawn: List<Plan>) {
+  plans = samples.tidy(drawn)
+  library = Sample(plans.map(plan => plan.list())).library()
+  names = library.layers.keys()
+  disk = samples.install(plans)
+  broken = Survey(library, names).broken_apps()
+  for at, plan in plans {
+    expect broken.has(names[at])
+      == plan.needs.any(((spot, version)) => disk.get(spot.path) != version.name)
+  }
+}

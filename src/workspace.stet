@@ -1,0 +1,59 @@
+// The folder that the technician works in. A change to the lanes only takes effect once it's saved,
+// so the screen never shows work that could be lost.
+import ./lanes { Lane }
+import ./library { Library }
+import ./survey { Survey }
+
+pub type Workspace {
+  pub readonly folder: Path,
+  pub readonly library: Frozen<Library>,
+  pub readonly lanes: List<Lane> = [],
+  // There's one for each lane.
+  pub readonly surveys: List<Frozen<Survey>> = [],
+  // The lanes before each change, the oldest first.
+  history: List<Frozen<List<Lane>>> = [],
+}
+
+pub fn Workspace.load(folder: Path) -> Workspace {
+  var workspace = Workspace { folder, library: Frozen.of(library.load(folder)) }
+  workspace.adopt(lanes.load(folder))
+  workspace
+}
+
+// Reads the folder again. If someone else has changed the lanes, undoing would overwrite their
+// work, so the history is dropped.
+pub fn Workspace.reload(edit self) {
+  var fresh = Workspace.load(@folder)
+  if fresh.lanes == @lanes { fresh.history = @history }
+  self = fresh
+}
+
+pub fn Workspace.change(edit self, take changed: List<Lane>) {
+  claim before Workspace.adopt(_, _) { lanes.save returned _ }
+
+  if changed == @lanes { return }
+  lanes.save(@folder, @lanes, changed)
+  @history.push(Frozen.of(@lanes))
+  @adopt(changed)
+}
+
+// Returns false if there's nothing to undo.
+pub fn Workspace.undo(edit self) -> Bool {
+  claim before Workspace.adopt(_, _) { lanes.save returned _ }
+
+  earlier = copy (@history.last() else return false).value
+  lanes.save(@folder, @lanes, earlier)
+  _ = @history.pop()
+  @adopt(earlier)
+  true
+}
+
+// Only the lanes whose layers have changed are surveyed again.
+fn Workspace.adopt(edit self, take changed: List<Lane>) {
+  @surveys = changed.map(lane => {
+    same = @lanes.find_where(earlier => earlier.layers == lane.layers)
+    if same is some(at) { @surveys[at] } else { Frozen.of(Survey(@library.value, lane.layers)) }
+  })
+
+  @lanes = changed
+}
