@@ -24,6 +24,8 @@ pub table Refusal | message: Str {
 
 pub data Damaged { reason: Text }
 
+pub fn Damaged.message(self) -> Text { "{file_name} is damaged: {@reason}" }
+
 // A team's name is also the name of its export, which may be copied to Windows.
 const not_in_file_names = ascii_set(`\/:*?"<>|`)
 

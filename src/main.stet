@@ -4,10 +4,13 @@
 import cli
 import io
 import screen_io { ScreenIo }
+import system
 import terminal
 import extra/term_ui as ui
-import ./library { Library }
+import ./app { App }
+import ./lanes
 import ./view
+import ./workspace { Workspace }
 
 // Stacks desktop layers. FOLDER holds a NAME.layer file for each, and the teams' lanes.
 data Options { folder: cli.File }
@@ -18,11 +21,13 @@ Options is cli.Cli { folder as "FOLDER" }
 const time_to_stop = 5s
 
 // Takes over the terminal, runs the view until it ends, and then puts the terminal back.
-fn run_on_screen(edit app: Library) -> ui.Ending {
+fn run_on_screen(edit app: App) -> ui.Ending {
   (ending, received) = terminal.full_screen(time_to_stop, screen => with ScreenIo = screen.io() {
-    ui.run(edit app, (edit draft, edit provider) => with ui.View = edit provider {
-      view.show(draft)
-    })
+    ui.run(
+      edit app,
+      ui.Options { uses_alt: false },
+      (edit draft, edit provider) => with ui.View = edit provider { view.show(edit draft) },
+    )
   })
 
   // If a signal stopped the program, it exits by that signal once main has returned.
@@ -32,7 +37,14 @@ fn run_on_screen(edit app: Library) -> ui.Ending {
 
 fn main() -> u8 {
   options = cli.read<Options>("stacker") catch e { return cli.report(e) }
-  var app = library.load(options.folder.path()) catch e { return io.report(1, "stacker: {e}") }
+  loaded = Workspace.load(options.folder.path()) catch e {
+    return match e {
+      lanes.Damaged(damaged) => io.report(1, "stacker: {system.unquoted_line(damaged.message())}")
+      io.Error(problem) => io.report(1, "stacker: {problem}")
+    }
+  }
+
+  var app = App(loaded)
   ending = run_on_screen(edit app) catch e {
     return io.report(1, "stacker: can't use the terminal: {e}")
   }

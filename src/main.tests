@@ -1,16 +1,11 @@
 // These tests run the real main on a fake terminal. Time is simulated, so waiting takes no time.
 import sockets { FakeSignals }
-import system { FakeDisk, FakeEnv, FakeLog, FakeStdin, FakeStdout }
+import system { FakeEnv, FakeLog, FakeStdin, FakeStdout }
 import unix { FakeTerminal }
-
-fn disk_with_a_layer() -> FakeDisk {
-  var disk = FakeDisk.new()
-  disk.files["site/dialer.layer"] = copy "file 1 dial.exe".bytes
-  disk
-}
+import ./desk
 
 with Env = FakeEnv { vars: Map(), arguments: ["site"] },
-  Fs, Disk, FileInfo, FileControl = disk_with_a_layer(),
+  Fs, Disk, FileInfo, FileControl = desk.demo_disk(),
   Log = FakeLog.new(),
   Signals = FakeSignals.new(),
   Stdin = FakeStdin { input: [], stays_open: true },
@@ -22,7 +17,7 @@ test "q quits, and the terminal is put back" {
   run_as_written()
   Stdin.after(2s, "q")
   expect main() == 0 and Terminal.mode is :normal
-  expect Stdout.out.contains("dialer")
+  expect Stdout.out.contains("Billing")
 }
 
 test "Ctrl-C isn't a success" {
@@ -47,4 +42,11 @@ test "it says so if there's no such folder" {
   run_as_written()
   Env.arguments = ["nowhere"]
   expect main() == 1 and Log.lines.any(line => line.contains("no such file or folder"))
+}
+
+test "lanes that can't be read stop the program, and are left alone" {
+  run_as_written()
+  io.save("site/lanes.json", "shopping list")
+  expect main() == 1 and Log.lines.any(line => line.contains("lanes.json is damaged"))
+  expect io.read_text("site/lanes.json") == "shopping list"
 }

@@ -1,0 +1,139 @@
+// The state of the interface, and what the technician can do to it.
+import io
+import ./lanes { Lane }
+import ./survey { Survey }
+import ./workspace { Workspace }
+
+// The line that says what the last key did.
+pub data Notice { text: Text, is_bad: Bool = false }
+
+pub data App {
+  workspace: Workspace,
+  // The selected lane, and the selected layer in it. Each is 0 if there's nothing to select.
+  team: Size = 0,
+  layer: Size = 0,
+  notice: Notice? = none,
+}
+
+pub fn App.new(take workspace: Workspace) -> App {
+  var app = App { workspace }
+  app.report_load()
+  app
+}
+
+pub fn App.lane(self) -> read Lane? { @workspace.lanes.get(@team) }
+
+pub fn App.survey(self) -> Frozen<Survey>? { @workspace.surveys.get(@team) }
+
+fn App.say(edit self, text: Str) { @notice = Notice { text } }
+
+fn App.warn(edit self, text: Str) { @notice = Notice { text, is_bad: true } }
+
+// Selects this lane, or the nearest one.
+pub fn App.select_team(edit self, team: Int) {
+  @team = team.clamp(0, max(@workspace.lanes.size - 1, 0))
+  @refresh()
+}
+
+// Brings the selection into line with the lanes.
+fn App.refresh(edit self) {
+  @team = min(@team, max(@workspace.lanes.size - 1, 0))
+  @layer = min(@layer, max((@lane()?.layers.size else 0) - 1, 0))
+}
+
+// Runs a step that reads or saves the lanes. If that fails, this says why and returns false.
+fn App.attempt(
+  edit self,
+  step: fn(edit Workspace) fails lanes.Refusal | lanes.Damaged | io.Error,
+) -> Bool {
+  step(edit @workspace) catch e {
+    reason: Text = match e {
+      lanes.Refusal(refusal) => refusal.message
+      lanes.Damaged(damaged) => damaged.message()
+      io.Error(problem) => problem.unquoted()
+    }
+
+    @warn("Not done: {reason}.")
+    return false
+  }
+
+  @refresh()
+  true
+}
+
+// Gives the selected lane these layers, and says what that does to its applications.
+fn App.set_layers(edit self, take layers: List<Text>, summary: Str) -> Bool {
+  were_broken = (@survey() else return false).broken_apps()
+  var changed = copy @workspace.lanes
+  changed[@team].layers = layers
+  if not @attempt((edit current) => current.change(changed)) { return false }
+
+  after = @workspace.surveys[@team]
+  are_broken = after.broken_apps()
+  broken = are_broken.filter(name => not were_broken.has(name))
+  mended = were_broken.filter(name => layers.has(name) and not are_broken.has(name))
+  if after.verdict is :unknown(_) {
+    @say(summary)
+  } else {
+    text = "{summary}{sentence("Breaks", broken)}{sentence("Mends", mended)}"
+    @notice = Notice { text, is_bad: not broken.is_empty() }
+  }
+
+  true
+}
+
+fn sentence(verb: Str, names: [Text]) -> Text {
+  if names.is_empty() { "" } else { " {verb} {names.join(", ")}." }
+}
+
+pub type Direction = up | down
+
+pub fn App.move_layer(edit self, direction: Direction) {
+  var layers = copy (@lane() else return).layers
+  target = if direction is :up { @layer - 1 } else { @layer + 1 }
+  if not 0 <= target < layers.size { return }
+
+  summary = "Moved {layers[@layer]} {direction.name}."
+  layers.swap(@layer, target)
+  if @set_layers(layers, summary) { @layer = target }
+}
+
+pub fn App.repair(edit self) {
+  current = @survey() else return
+  match current.verdict {
+    :works => @say("This order already works, so it's left as it is.")
+    :repairable(order) => {
+      followed = order.find(@layer) else panic("a repair keeps every layer")
+      if @set_layers(order.map(at => current.stack[at].name), "Repaired.") { @layer = followed }
+    }
+    :impossible if current.missing.is_empty() => @warn("No order works: the needs go in a circle.")
+    :impossible => @warn("No order works: a needed copy is in none of these layers.")
+    :unknown(names) => @warn("Can't repair without the file list of {names.join(", ")}.")
+  }
+}
+
+// Undoes the last change, and selects the lane that it was in.
+pub fn App.undo(edit self) {
+  before = copy @workspace.lanes
+  var was_undone = false
+  if not @attempt((edit current) => { was_undone = current.undo() }) { return }
+  if not was_undone { return @say("There's nothing to undo.") }
+
+  if @workspace.lanes.find_where(lane => not before.has(lane)) is some(team) { @select_team(team) }
+  @say("Undone.")
+}
+
+pub fn App.reload(edit self) {
+  if @attempt((edit current) => current.reload()) { @report_load() }
+}
+
+fn App.report_load(edit self) {
+  loaded = "Loaded {@workspace.library.layers.size.with_noun("file list", "file lists")}."
+  match @workspace.library.problems.entry_list() {
+    [] => @say(loaded)
+    [first, ..] => {
+      count = @workspace.library.problems.size
+      @warn("{loaded} Couldn't load {count}. {first.key}: {first.value}.")
+    }
+  }
+}

@@ -1,0 +1,43 @@
+// Drives the whole view with no terminal, on a fake disk that holds the demo.
+import system { FakeDisk }
+import extra/term_ui as ui
+import ./app { App }
+import ./view
+import ./workspace { Workspace }
+
+pub const up = "\x1b[A"
+pub const down = "\x1b[B"
+pub const right = "\x1b[C"
+pub const left = "\x1b[D"
+pub const escape = "\x1b"
+
+const demo = embed "../demo/"
+
+pub fn demo_disk() -> FakeDisk {
+  var disk = FakeDisk.new()
+  for (name, contents) in demo { disk.files["site/{name}"] = contents }
+  disk
+}
+
+pub data Desk { app: App, session: ui.Session, screen: Text = "", highlighted: Text = "" }
+
+pub fn Desk.new(size: (Int, Int) = (100, 40)) -> Desk {
+  var desk = Desk { app: App(Workspace.load("site")), session: ui.Session.new(size) }
+  desk.press("")
+  desk
+}
+
+pub fn Desk.press(edit self, keys: Str) {
+  @session.send_keys(keys, uses_alt: false)
+  edit state = @app
+  frame = @session.render((edit provider) => with ui.View = edit provider { view.show(edit state) })
+  @screen = frame.text()
+  @highlighted = ui.highlighted_text(frame).words().list().join(" ")
+}
+
+// Whether some row has this text, counting any run of spaces as one.
+pub fn Desk.shows(self, text: Str) -> Bool {
+  @screen.lines().any(row => row.words().list().join(" ").contains(text))
+}
+
+pub fn Desk.layers(self) -> Text { (@app.lane() else return "").layers.join(" ") }

@@ -1,0 +1,77 @@
+import io
+import ./desk { Desk, down, left, right }
+import ./lanes
+
+with Fs, Disk, FileInfo, FileControl = desk.demo_disk()
+
+const billing = "hardening crm billing-portal softphone windows-11"
+
+test "each lane shows whether it works, and which applications are broken" {
+  seat = Desk((80, 24))
+  expect seat.shows("│2 broken, can repair ││Works ││1 broken, in a circle │")
+  expect seat.shows("│✗ billing-portal ││✓ softphone ││✓ crm │")
+  expect seat.shows("Loaded 7 file lists.")
+}
+
+test "moving a layer says what it mends or breaks, and is saved at once" {
+  var seat = Desk()
+  seat.press("{down}{down}{down}++")
+  expect seat.layers() == "hardening softphone crm billing-portal windows-11"
+  expect seat.shows("Moved softphone up. Mends softphone.") and seat.highlighted == "✓ softphone"
+  expect lanes.load("site")[0].layers[1] == "softphone"
+  seat.press("-")
+  expect seat.shows("Moved softphone down. Breaks softphone.")
+}
+
+test "a layer can't be moved off either end" {
+  var seat = Desk()
+  seat.press("+{down.repeat(9)}-")
+  expect seat.layers() == billing
+}
+
+test "repair mends a lane, and undo takes that back from any lane" {
+  var seat = Desk()
+  seat.press("r")
+  expect seat.layers() == "billing-portal hardening softphone crm windows-11"
+  expect seat.shows("Repaired. Mends billing-portal, softphone.")
+    and seat.highlighted == "✓ hardening"
+  seat.press("{right}u")
+  expect seat.layers() == billing
+  seat.press("u")
+  expect seat.shows("There's nothing to undo.")
+}
+
+test "repair leaves a working lane and a hopeless one as they are" {
+  saved = io.read("site/lanes.json")
+  var seat = Desk()
+  seat.press("{right}r")
+  expect seat.shows("This order already works")
+  seat.press("{right}r")
+  expect seat.shows("No order works: the needs go in a circle.")
+  expect io.read("site/lanes.json") == saved
+}
+
+test "a narrow screen turns the page to reach the other lanes" {
+  var seat = Desk((60, 24))
+  seat.press(right.repeat(5))
+  expect seat.shows("▸ Quality (3/3)") and not seat.shows("Billing")
+  seat.press(left.repeat(5))
+  expect seat.shows("▸ Billing (1/3)")
+}
+
+test "a list that's damaged is reported, and its lanes aren't judged" {
+  var seat = Desk()
+  io.save("site/crm.layer", "file 1 x\nfile 2 x")
+  seat.press("l")
+  expect seat.shows("Couldn't load 1. crm: line 2: the layer already supplies another copy")
+  expect seat.shows("? crm") and not seat.shows("Works") and not seat.shows("✓")
+  seat.press("r")
+  expect seat.shows("Can't repair without the file list of crm.") and seat.layers() == billing
+}
+
+test "a move that can't be saved says so, and doesn't happen" {
+  var seat = Desk()
+  Fs.free_bytes = 0
+  seat.press("-")
+  expect seat.shows("Not done:") and seat.layers() == billing and seat.app.layer == 0
+}
