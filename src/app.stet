@@ -1,5 +1,7 @@
 // The state of the interface, and what the technician can do to it.
 import io
+import text_search
+import unicode
 import ./lanes { Lane }
 import ./survey { Survey }
 import ./workspace { Workspace }
@@ -7,12 +9,25 @@ import ./workspace { Workspace }
 // The line that says what the last key did.
 pub data Notice { text: Text, is_bad: Bool = false }
 
+// What a team's name is being asked for.
+pub table Naming | title: Str {
+  new            | "New team"
+  duplicate      | "New team with the same layers"
+  rename         | "Rename the team"
+}
+
+pub type Dialog = team_name(Naming) | add_layer | help
+
 pub data App {
   workspace: Workspace,
   // The selected lane, and the selected layer in it. Each is 0 if there's nothing to select.
   team: Size = 0,
   layer: Size = 0,
   notice: Notice? = none,
+  dialog: Dialog? = none,
+  // The text that's been typed in the dialog, and its selected row.
+  typed: Text = "",
+  choice: Size = 0,
 }
 
 pub fn App.new(take workspace: Workspace) -> App {
@@ -96,6 +111,71 @@ pub fn App.move_layer(edit self, direction: Direction) {
   summary = "Moved {layers[@layer]} {direction.name}."
   layers.swap(@layer, target)
   if @set_layers(layers, summary) { @layer = target }
+}
+
+pub fn App.remove_layer(edit self) {
+  var layers = copy (@lane() else return).layers
+  if layers.is_empty() { return }
+
+  removed = layers.remove(@layer)
+  _ = @set_layers(layers, "Took {removed} out of the lane.")
+}
+
+// Returns the layers that the lane doesn't have and whose names match what's typed. Those that
+// couldn't be loaded are last, so that the technician can see why.
+pub fn App.addable_layers(self) -> List<Text> {
+  current = @lane() else return []
+  names = @workspace.library.layers.keys() + @workspace.library.problems.keys()
+  names.filter(name => not current.layers.has(name) and text_search.contains(name, @typed))
+}
+
+// Puts the chosen layer on top. The dialog stays open, since a lane usually needs several.
+pub fn App.add_chosen_layer(edit self) {
+  name = copy @addable_layers().get(@choice) else return
+  if @workspace.library.problems.get(name) is some(problem) {
+    return @warn("Can't add {name}: {problem}.")
+  }
+
+  if @set_layers([name] + (@lane() else return).layers, "Added {name} on top.") {
+    @layer = 0
+    @typed = ""
+  }
+}
+
+pub fn App.open(edit self, take dialog: Dialog) {
+  if @lane() is none and dialog is not :team_name(:new) {
+    return @warn("There's no team yet. Press n to make one.")
+  }
+
+  @typed = if dialog is :team_name(:rename) { @workspace.lanes[@team].team } else { "" }
+  @choice = 0
+  @dialog = dialog
+}
+
+// The dialog stays open if the name is refused.
+pub fn App.name_team(edit self, naming: Naming) {
+  team: Text = unicode.trim(@typed)
+  var changed = copy @workspace.lanes
+  match naming {
+    :new => changed.push(Lane { team })
+    :duplicate => changed.push(Lane { ..changed[@team], team })
+    :rename => changed[@team].team = team
+  }
+
+  if not @attempt((edit current) => current.change(changed)) { return }
+  @dialog = none
+  if naming is not :rename { @select_team(changed.size - 1) }
+  if naming is :new { @say("Press a to add layers to this lane.") }
+}
+
+pub fn App.delete_team(edit self) {
+  if @lane() is none { return }
+
+  var changed = copy @workspace.lanes
+  deleted = changed.remove(@team)
+  if @attempt((edit current) => current.change(changed)) {
+    @say("Deleted the lane of {deleted.team}. Press u to bring it back.")
+  }
 }
 
 pub fn App.repair(edit self) {

@@ -1,8 +1,8 @@
 // What the screen shows, and what each key does.
 import extra/term_ui as ui
 import ./app { App }
+import ./dialogs
 import ./lanes_view
-import ./styles
 
 // This runs again after every key, so it only changes the state inside a handler.
 pub fn show(edit app: App) {
@@ -12,15 +12,25 @@ pub fn show(edit app: App) {
     false
   })
 
-  ui.with_size((columns, rows) => lanes_view.show(edit app, columns, rows))
-  notice_line(app)
+  if app.lane() is none {
+    welcome()
+  } else {
+    ui.with_size((columns, rows) => lanes_view.show(edit app, columns, rows))
+  }
+
+  if app.dialog is none { dialogs.notice_line(app) } else { ui.label("") }
   shortcuts(edit app)
   ui.key_help()
+  dialogs.show(edit app)
 }
 
-fn notice_line(app: App) {
-  notice = app.notice else return ui.label("")
-  ui.text(notice.text, style: if notice.is_bad { styles.bad } else { styles.good })
+fn welcome() {
+  ui.panel("Desktop Layer Stacker", height: :fill, gap: 1, padding: (2, 1), () => {
+    ui.text("Press n to make a lane for a team, and then a to add layers to it.")
+    ui.text(
+      "A layer is a file named NAME.layer in this folder. Press l to load new ones, and ? to see what goes in them."
+    )
+  })
 }
 
 // These work wherever the focus is, so that layers can be moved while looking at their files.
@@ -33,8 +43,15 @@ fn shortcuts(edit app: App) {
     app.move_layer(:down)
   }
 
+  if ui.is_pressed(:char('a'), help: "add") { app.open(:add_layer) }
+  if ui.is_pressed(:char('x')) { app.remove_layer() }
+  if ui.is_pressed(:char('n')) { app.open(:team_name(:new)) }
+  if ui.is_pressed(:char('c')) { app.open(:team_name(:duplicate)) }
+  if ui.is_pressed(:char('m')) { app.open(:team_name(:rename)) }
+  if ui.is_pressed(:char('D')) { app.delete_team() }
   if ui.is_pressed(:char('r'), help: "repair") { app.repair() }
   if ui.is_pressed(:char('u'), help: "undo") { app.undo() }
   if ui.is_pressed(:char('l')) { app.reload() }
+  if ui.is_pressed(:char('?'), help: "help") { app.dialog = :help }
   if ui.is_pressed(:char('q'), help: "quit") { ui.quit() }
 }

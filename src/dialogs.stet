@@ -1,0 +1,84 @@
+// The boxes that open over the screen.
+import extra/term_ui as ui
+import ./app { App, Naming }
+import ./styles
+
+pub fn show(edit app: App) {
+  match copy app.dialog else return {
+    :team_name(naming) => team_name(edit app, naming)
+    :add_layer => add_layer(edit app)
+    :help => help(edit app)
+  }
+}
+
+pub fn notice_line(app: App) {
+  notice = app.notice else return ui.label("")
+  ui.text(notice.text, style: if notice.is_bad { styles.bad } else { styles.good })
+}
+
+fn close_on_escape(edit app: App) {
+  if ui.is_pressed(:escape) { app.dialog = none }
+}
+
+fn team_name(edit app: App, naming: Naming) {
+  ui.dialog("team_name", naming.title, () => {
+    if ui.text_input("name", edit app.typed, placeholder: "The team's name") {
+      app.name_team(naming)
+    }
+
+    notice_line(app)
+    ui.label("Enter accepts, Esc cancels", style: styles.muted)
+    close_on_escape(edit app)
+  })
+}
+
+fn add_layer(edit app: App) {
+  ui.dialog("add_layer", "Add layers to {app.lane()?.team else ""}", width: :fixed(70), () => {
+    if ui.text_input("name", edit app.typed, placeholder: "Type to narrow the list") {
+      app.add_chosen_layer()
+    }
+
+    if ui.has_changed("typed", app.typed) { app.choice = 0 }
+
+    names = app.addable_layers()
+    app.choice = ui.list(
+      "choices",
+      names.size,
+      app.choice,
+      takes_focus: false,
+      height: :fixed(10),
+      at => {
+        if app.workspace.library.problems.get(names[at]) is some(problem) {
+          ui.label("{names[at]}: {problem}", style: styles.bad)
+        } else {
+          ui.label(names[at])
+        }
+      },
+    )
+
+    notice_line(app)
+    ui.label("Enter puts it on top, Esc closes", style: styles.muted)
+    close_on_escape(edit app)
+  })
+}
+
+const help_text = """
+  ← →    choose a team            + -  raise or lower the layer
+  ↑ ↓    choose a layer or a row  a x  add a layer, or take it out
+  n c    new team, or a copy      r    repair the order
+  m D    rename or delete a team  u    undo
+  l      load the folder again    q    quit (all is saved already)
+
+  Each layer is a file NAME.layer, with lines like these:
+    file 14.38 Windows\\System32\\msvcp140.dll     supplies a copy
+    need 14.38 Windows\\System32\\msvcp140.dll     needs that copy
+    folder Users\\Public\\Desktop                  supplies a folder
+    delete Program Files\\Internet Explorer       hides it in lower layers
+  """
+
+fn help(edit app: App) {
+  ui.dialog("help", "Keys (Esc closes this)", width: :fixed(76), () => {
+    for line in help_text.lines() { ui.label(line) }
+    close_on_escape(edit app)
+  })
+}

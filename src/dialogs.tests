@@ -1,0 +1,65 @@
+import io
+import ./desk { Desk, down, escape, right }
+import ./lanes { Lane }
+
+with Fs, Disk, FileInfo, FileControl = desk.demo_disk()
+
+test "a first lane is built from nothing, from the bottom up" {
+  io.remove("site/lanes.json")
+  var seat = Desk()
+  expect seat.shows("Press n to make a lane")
+  seat.press("a")
+  expect seat.shows("There's no team yet.")
+
+  seat.press("n Night shift \raWIN\r{down}\r")
+  expect seat.shows("Added crm on top.")
+  seat.press("{escape}-")
+  expect lanes.load("site") == [Lane { team: "Night shift", layers: ["windows-11", "crm"] }]
+  expect seat.highlighted == "✗ crm"
+}
+
+test "a layer that's in the lane, or couldn't be loaded, can't be added" {
+  io.save("site/typo.layer", "fiel 1 x")
+  var seat = Desk()
+  before = seat.layers()
+  seat.press("acrm\r\x15typo\r")
+  expect seat.shows("Can't add typo: line 1:") and seat.layers() == before
+}
+
+test "taking a layer out says what that breaks or mends" {
+  var seat = Desk()
+  seat.press("{right}x")
+  expect seat.shows("Took vc-runtime out of the lane. Breaks softphone.")
+  seat.press("xxxxx")
+  expect seat.shows("No layers yet")
+}
+
+test "a name that's taken is refused, and can be corrected" {
+  var seat = Desk()
+  seat.press("csales\r")
+  expect seat.shows("Not done: two teams can't have")
+  seat.press(" 2\r")
+  saved = lanes.load("site")
+  expect saved[3] == Lane { team: "sales 2", layers: saved[0].layers } and seat.shows("▸ sales 2")
+}
+
+test "a team can be renamed, and Esc cancels that" {
+  var seat = Desk()
+  seat.press("m east\rm gone{escape}")
+  expect lanes.load("site").map(lane => lane.team) == ["Billing east", "Sales", "Quality"]
+}
+
+test "deleted teams come back with undo" {
+  before = lanes.load("site")
+  var seat = Desk()
+  seat.press("DDDD")
+  expect lanes.load("site").is_empty()
+  seat.press("uuu")
+  expect lanes.load("site") == before and seat.highlighted == "✓ hardening"
+}
+
+test "the help fits a small terminal" {
+  var seat = Desk((80, 24))
+  seat.press("?")
+  expect help_text.lines().all(line => seat.screen.contains(line))
+}
