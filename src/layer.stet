@@ -51,6 +51,14 @@ pub fn Layer.effect(self, place: Place) -> Effect? {
   if place.folders.any(id => @hides_contents(id)) { :hidden } else { none }
 }
 
-fn Layer.hides_contents(self, folder: PathId) -> Bool {
+pub fn Layer.has(self, id: PathId) -> Bool {
+  @marks.get(id) is some(mark) and mark.supply is not none
+}
+
+pub fn Layer.has_folder(self, id: PathId) -> Bool {
+  @marks.get(id) is some(mark) and mark.supply is some(:folder)
+}
+
+pub fn Layer.hides_contents(self, folder: PathId) -> Bool {
   @marks.get(folder) is some(mark) and (mark.is_deleted or mark.supply is some(:file(_)))
 }

@@ -40,6 +40,7 @@ pub fn load(folder: Path) -> Library {
     library.layers[name] = Frozen.of(loaded)
   }
 
+  library.known.sort()
   library
 }
 

@@ -65,6 +65,18 @@ fn PathTable.add_child(edit self, parent: PathId, name: Str) -> PathId {
   id
 }
 
+// Puts the contents of each folder in the order that Explorer shows them: folders first, by name.
+pub fn PathTable.sort(edit self) {
+  for id in 0..@nodes.size {
+    if @nodes[id].children.size < 2 { continue }
+
+    keyed = @nodes[id].children.map(
+      child => (@nodes[child].children.is_empty(), fold_case(@nodes[child].name), child)
+    )
+    @nodes[id].children = keyed.sorted().map(((_, _, child)) => child)
+  }
+}
+
 pub fn PathTable.place(self, id: PathId) -> Place {
   var folders = List<PathId>(), folder = @nodes[id].parent
   while folder != root {

@@ -17,6 +17,7 @@ pub fn Sample.new(lists: [Text]) -> Sample {
     stack.push(Frozen.of(parsed))
   }
 
+  known.sort()
   Sample { known, stack }
 }
 
