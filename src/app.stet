@@ -2,8 +2,12 @@
 import io
 import text_search
 import unicode
+import ./browser { Browser }
 import ./lanes { Lane }
+import ./paths { PathId }
+import ./stack { Stack }
 import ./survey { Survey }
+import ./tree
 import ./workspace { Workspace }
 
 // The line that says what the last key did.
@@ -16,13 +20,16 @@ pub table Naming | title: Str {
   rename         | "Rename the team"
 }
 
-pub type Dialog = team_name(Naming) | add_layer | help
+pub type Dialog = team_name(Naming) | add_layer | search | details(PathId) | help
 
 pub data App {
   workspace: Workspace,
   // The selected lane, and the selected layer in it. Each is 0 if there's nothing to select.
   team: Size = 0,
   layer: Size = 0,
+  browser: Browser = Browser {},
+  // The selected lane before its last change, so that the tree can mark what that did.
+  earlier: Stack? = none,
   notice: Notice? = none,
   dialog: Dialog? = none,
   // The text that's been typed in the dialog, and its selected row.
@@ -32,6 +39,7 @@ pub data App {
 
 pub fn App.new(take workspace: Workspace) -> App {
   var app = App { workspace }
+  app.refresh()
   app.report_load()
   app
 }
@@ -47,16 +55,18 @@ fn App.warn(edit self, text: Str) { @notice = Notice { text, is_bad: true } }
 // Selects this lane, or the nearest one.
 pub fn App.select_team(edit self, team: Int) {
   @team = team.clamp(0, max(@workspace.lanes.size - 1, 0))
+  @earlier = none
   @refresh()
 }
 
-// Brings the selection into line with the lanes.
+// Brings the selection and the tree into line with the lanes.
 fn App.refresh(edit self) {
-  @team = min(@team, max(@workspace.lanes.size - 1, 0))
   @layer = min(@layer, max((@lane()?.layers.size else 0) - 1, 0))
+  if @survey() is some(current) { @browser.refresh(@workspace.library.known, current.value) }
 }
 
 // Runs a step that reads or saves the lanes. If that fails, this says why and returns false.
+// Otherwise the caller has to refresh.
 fn App.attempt(
   edit self,
   step: fn(edit Workspace) fails lanes.Refusal | lanes.Damaged | io.Error,
@@ -72,22 +82,24 @@ fn App.attempt(
     return false
   }
 
-  @refresh()
   true
 }
 
 // Gives the selected lane these layers, and says what that does to its applications.
 fn App.set_layers(edit self, take layers: List<Text>, summary: Str) -> Bool {
-  were_broken = (@survey() else return false).broken_apps()
+  before = @survey() else return false
   var changed = copy @workspace.lanes
   changed[@team].layers = layers
   if not @attempt((edit current) => current.change(changed)) { return false }
 
+  @earlier = before.stack
+  @refresh()
   after = @workspace.surveys[@team]
+  were_broken = before.broken_apps()
   are_broken = after.broken_apps()
   broken = are_broken.filter(name => not were_broken.has(name))
   mended = were_broken.filter(name => layers.has(name) and not are_broken.has(name))
-  if after.verdict is :unknown(_) {
+  if before.verdict is :unknown(_) or after.verdict is :unknown(_) {
     @say(summary)
   } else {
     text = "{summary}{sentence("Breaks", broken)}{sentence("Mends", mended)}"
@@ -174,6 +186,7 @@ pub fn App.delete_team(edit self) {
   var changed = copy @workspace.lanes
   deleted = changed.remove(@team)
   if @attempt((edit current) => current.change(changed)) {
+    @select_team(@team)
     @say("Deleted the lane of {deleted.team}. Press u to bring it back.")
   }
 }
@@ -194,17 +207,36 @@ pub fn App.repair(edit self) {
 
 // Undoes the last change, and selects the lane that it was in.
 pub fn App.undo(edit self) {
-  before = copy @workspace.lanes
+  before = copy @workspace
   var was_undone = false
   if not @attempt((edit current) => { was_undone = current.undo() }) { return }
   if not was_undone { return @say("There's nothing to undo.") }
 
-  if @workspace.lanes.find_where(lane => not before.has(lane)) is some(team) { @select_team(team) }
+  @select_team(@workspace.lanes.find_where(lane => not before.lanes.has(lane)) else @team)
+  if before.lanes.size == @workspace.lanes.size { @earlier = before.surveys[@team].stack }
   @say("Undone.")
 }
 
 pub fn App.reload(edit self) {
-  if @attempt((edit current) => current.reload()) { @report_load() }
+  if not @attempt((edit current) => current.reload()) { return }
+
+  // The paths have new numbers, so nothing that holds the old ones can be kept.
+  @browser = Browser { options: tree.Options { ..@browser.options, opened: Map() } }
+  @select_team(@team)
+  @report_load()
+}
+
+pub fn App.cycle_filter(edit self) {
+  @browser.options.filter = @browser.options.filter.next
+  @refresh()
+}
+
+// An empty query shows the whole tree again.
+pub fn App.search(edit self, query: Str) {
+  @browser.options = tree.Options { filter: @browser.options.filter, query: unicode.trim(query) }
+  @dialog = none
+  @refresh()
+  if not query.is_empty() { @browser.selected = 0 }
 }
 
 fn App.report_load(edit self) {

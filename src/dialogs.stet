@@ -1,12 +1,16 @@
 // The boxes that open over the screen.
 import extra/term_ui as ui
 import ./app { App, Naming }
+import ./files_view
+import ./paths { PathId }
 import ./styles
 
 pub fn show(edit app: App) {
   match copy app.dialog else return {
     :team_name(naming) => team_name(edit app, naming)
     :add_layer => add_layer(edit app)
+    :search => search(edit app)
+    :details(id) => details(edit app, id)
     :help => help(edit app)
   }
 }
@@ -62,12 +66,38 @@ fn add_layer(edit app: App) {
   })
 }
 
+fn search(edit app: App) {
+  ui.dialog("search", "Find in the tree", () => {
+    if ui.text_input("query", edit app.typed, placeholder: `Part of a name, or folder\name`) {
+      app.search(app.typed)
+      ui.focus("rows")
+    }
+
+    close_on_escape(edit app)
+  })
+}
+
+fn details(edit app: App, id: PathId) {
+  shown = app.survey() else return
+  ui.dialog("details", "Who decides this path (Esc closes this)", width: :percent(90), () => {
+    known = app.workspace.library.known
+    files_view.details(known, shown.value, known.place(id))
+    if ui.is_pressed(:enter) { app.dialog = none }
+    close_on_escape(edit app)
+  })
+}
+
 const help_text = """
   ← →    choose a team            + -  raise or lower the layer
   ↑ ↓    choose a layer or a row  a x  add a layer, or take it out
   n c    new team, or a copy      r    repair the order
   m D    rename or delete a team  u    undo
   l      load the folder again    q    quit (all is saved already)
+
+  Tab    go to the tree and back  f    all, contested or final files
+  ← →    close or open a folder   /    find (Esc shows all again)
+  Enter  who decides this path    •    marks what the last move changed
+                                  +2   counts the copies that are hidden
 
   Each layer is a file NAME.layer, with lines like these:
     file 14.38 Windows\\System32\\msvcp140.dll     supplies a copy

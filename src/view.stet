@@ -2,7 +2,9 @@
 import extra/term_ui as ui
 import ./app { App }
 import ./dialogs
+import ./files_view
 import ./lanes_view
+import ./styles
 
 // This runs again after every key, so it only changes the state inside a handler.
 pub fn show(edit app: App) {
@@ -15,7 +17,10 @@ pub fn show(edit app: App) {
   if app.lane() is none {
     welcome()
   } else {
-    ui.with_size((columns, rows) => lanes_view.show(edit app, columns, rows))
+    ui.with_size((columns, rows) => {
+      lanes_view.show(edit app, columns, rows)
+      lower_panel(edit app)
+    })
   }
 
   if app.dialog is none { dialogs.notice_line(app) } else { ui.label("") }
@@ -31,6 +36,20 @@ fn welcome() {
       "A layer is a file named NAME.layer in this folder. Press l to load new ones, and ? to see what goes in them."
     )
   })
+}
+
+fn lower_panel(edit app: App) {
+  shown = app.survey() else return
+  options = copy app.browser.options
+  matching = if options.query.is_empty() { "" } else { `, matching "` + options.query + `"` }
+  ui.panel(
+    "{app.workspace.lanes[app.team].team}: {options.filter.title}{matching}",
+    height: :fill,
+    () => {
+      if app.browser.rows.value.is_empty() { ui.label("No files.", style: styles.muted) }
+      files_view.show(edit app, shown.value)
+    },
+  )
 }
 
 // These work wherever the focus is, so that layers can be moved while looking at their files.
@@ -52,6 +71,9 @@ fn shortcuts(edit app: App) {
   if ui.is_pressed(:char('r'), help: "repair") { app.repair() }
   if ui.is_pressed(:char('u'), help: "undo") { app.undo() }
   if ui.is_pressed(:char('l')) { app.reload() }
+  if ui.is_pressed(:char('f')) { app.cycle_filter() }
+  if ui.is_pressed(:char('/')) { app.open(:search) }
+  if not app.browser.options.query.is_empty() and ui.is_pressed(:escape) { app.search("") }
   if ui.is_pressed(:char('?'), help: "help") { app.dialog = :help }
   if ui.is_pressed(:char('q'), help: "quit") { ui.quit() }
 }
