@@ -20,6 +20,13 @@ pub table Naming | title: Str {
   rename         | "Rename the team"
 }
 
+// What's shown below the lanes.
+pub table Tab | key: Char | title: Str {
+  files       | '1'       | "Files"
+  broken      | '2'       | "Broken"
+  rules       | '3'       | "Rules"
+}
+
 pub type Dialog = team_name(Naming) | add_layer | search | details(PathId) | help
 
 pub data App {
@@ -27,7 +34,10 @@ pub data App {
   // The selected lane, and the selected layer in it. Each is 0 if there's nothing to select.
   team: Size = 0,
   layer: Size = 0,
+  tab: Tab = :files,
   browser: Browser = Browser {},
+  // The selected row among the broken needs or the rules.
+  finding: Size = 0,
   // The selected lane before its last change, so that the tree can mark what that did.
   earlier: Stack? = none,
   notice: Notice? = none,
@@ -57,6 +67,11 @@ pub fn App.select_team(edit self, team: Int) {
   @team = team.clamp(0, max(@workspace.lanes.size - 1, 0))
   @earlier = none
   @refresh()
+}
+
+pub fn App.select_tab(edit self, tab: Tab) {
+  if tab != @tab { @finding = 0 }
+  @tab = tab
 }
 
 // Brings the selection and the tree into line with the lanes.
@@ -199,9 +214,18 @@ pub fn App.repair(edit self) {
       followed = order.find(@layer) else panic("a repair keeps every layer")
       if @set_layers(order.map(at => current.stack[at].name), "Repaired.") { @layer = followed }
     }
-    :impossible if current.missing.is_empty() => @warn("No order works: the needs go in a circle.")
-    :impossible => @warn("No order works: a needed copy is in none of these layers.")
-    :unknown(names) => @warn("Can't repair without the file list of {names.join(", ")}.")
+    :impossible if current.missing.is_empty() => {
+      @warn("No order works: the needs go in a circle.")
+      @select_tab(:rules)
+    }
+    :impossible => {
+      @warn("No order works: a needed copy is in none of these layers.")
+      @select_tab(:broken)
+    }
+    :unknown(names) => {
+      @warn("Can't repair without the file list of {names.join(", ")}.")
+      @select_tab(:broken)
+    }
   }
 }
 
@@ -228,6 +252,7 @@ pub fn App.reload(edit self) {
 
 pub fn App.cycle_filter(edit self) {
   @browser.options.filter = @browser.options.filter.next
+  @tab = :files
   @refresh()
 }
 
@@ -235,6 +260,7 @@ pub fn App.cycle_filter(edit self) {
 pub fn App.search(edit self, query: Str) {
   @browser.options = tree.Options { filter: @browser.options.filter, query: unicode.trim(query) }
   @dialog = none
+  @tab = :files
   @refresh()
   if not query.is_empty() { @browser.selected = 0 }
 }

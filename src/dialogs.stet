@@ -97,7 +97,7 @@ const help_text = """
   Tab    go to the tree and back  f    all, contested or final files
   ← →    close or open a folder   /    find (Esc shows all again)
   Enter  who decides this path    •    marks what the last move changed
-                                  +2   counts the copies that are hidden
+  1 2 3  files, broken, rules     +2   counts the copies that are hidden
 
   Each layer is a file NAME.layer, with lines like these:
     file 14.38 Windows\\System32\\msvcp140.dll     supplies a copy

@@ -92,3 +92,16 @@ pub fn Survey.broken_apps(self) -> List<Text> {
 
   names
 }
+
+pub fn Survey.broken_count(self) -> Size { @broken.sum(needs => needs.size) }
+
+// Counts through the broken needs of all the layers, from the top.
+pub fn Survey.broken_need(self, position: Size) -> Reason {
+  var left = position
+  for owner, needs in @broken {
+    if needs.get(left) is some(need) { return Reason { owner, need } }
+    left -= needs.size
+  }
+
+  panic("the position is below broken_count")
+}

@@ -5,8 +5,8 @@ import ./paths { PathId, PathTable, root }
 import ./stack
 
 pub table Filter | title: Str        | next: Filter {
-  everything     | "every file"      | :contested
-  contested      | "contested files" | :desktop
+  everything     | "all"             | :contested
+  contested      | "contested"       | :desktop
   desktop        | "what agents get" | :everything
 }
 

@@ -1,10 +1,12 @@
 // What the screen shows, and what each key does.
 import extra/term_ui as ui
-import ./app { App }
+import ./app { App, Tab }
 import ./dialogs
 import ./files_view
 import ./lanes_view
+import ./needs_view
 import ./styles
+import ./survey { Survey }
 
 // This runs again after every key, so it only changes the state inside a handler.
 pub fn show(edit app: App) {
@@ -38,18 +40,33 @@ fn welcome() {
   })
 }
 
+// Each tab calls its list "rows", so that the focus stays there when the tab changes.
 fn lower_panel(edit app: App) {
   shown = app.survey() else return
-  options = copy app.browser.options
-  matching = if options.query.is_empty() { "" } else { `, matching "` + options.query + `"` }
-  ui.panel(
-    "{app.workspace.lanes[app.team].team}: {options.filter.title}{matching}",
-    height: :fill,
-    () => {
+  title = Tab.all.map(tab => tab_title(app, shown.value, tab)).join(" ")
+  ui.panel(title, height: :fill, () => match (app.tab, shown.verdict) {
+    (:files, _) => {
       if app.browser.rows.value.is_empty() { ui.label("No files.", style: styles.muted) }
       files_view.show(edit app, shown.value)
-    },
-  )
+    }
+    (_, :unknown(names)) => needs_view.show_unloaded(app, names)
+    (:broken, _) => needs_view.show_broken(edit app, shown.value)
+    (:rules, _) => needs_view.show_rules(edit app, shown.value)
+  })
+}
+
+fn tab_title(app: App, shown: Survey, tab: Tab) -> Text {
+  options = app.browser.options
+  detail: Text = match tab {
+    :files if options.query.is_empty() => options.filter.title
+    :files => "{options.filter.title}, matching {options.query}"
+    _ if shown.verdict is :unknown(_) => "?"
+    :broken => "{shown.broken_count()}"
+    :rules => "{shown.rules.size}"
+  }
+
+  text = "{tab.key} {tab.title} ({detail})"
+  if tab == app.tab { "[{text}]" } else { " {text} " }
 }
 
 // These work wherever the focus is, so that layers can be moved while looking at their files.
@@ -71,6 +88,10 @@ fn shortcuts(edit app: App) {
   if ui.is_pressed(:char('r'), help: "repair") { app.repair() }
   if ui.is_pressed(:char('u'), help: "undo") { app.undo() }
   if ui.is_pressed(:char('l')) { app.reload() }
+  for tab in Tab.all {
+    if ui.is_pressed(:char(tab.key)) { app.select_tab(tab) }
+  }
+
   if ui.is_pressed(:char('f')) { app.cycle_filter() }
   if ui.is_pressed(:char('/')) { app.open(:search) }
   if not app.browser.options.query.is_empty() and ui.is_pressed(:escape) { app.search("") }
