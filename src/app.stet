@@ -3,6 +3,7 @@ import io
 import text_search
 import unicode
 import ./browser { Browser }
+import ./export
 import ./lanes { Lane }
 import ./paths { PathId }
 import ./stack { Stack }
@@ -226,6 +227,24 @@ pub fn App.repair(edit self) {
       @warn("Can't repair without the file list of {names.join(", ")}.")
       @select_tab(:broken)
     }
+  }
+}
+
+pub fn App.export(edit self) {
+  current = @survey() else return
+  team = copy @workspace.lanes[@team].team
+  file = export.save(@workspace.folder, @workspace.library.value, team, current.value) catch e {
+    return match e {
+      export.Unloaded(layers) =>
+        @warn("Can't export without the file list of {layers.names.join(", ")}.")
+      io.Error(problem) => @warn("Not exported: {problem.unquoted()}.")
+    }
+  }
+
+  match current.verdict {
+    :works => @say("Exported this order to {file}.")
+    :repairable(_) => @say("Exported a repaired order to {file}. Press r to make it the lane's.")
+    :impossible | :unknown(_) => @warn("No order works. Exported why to {file}.")
   }
 }
 

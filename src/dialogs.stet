@@ -92,7 +92,8 @@ const help_text = """
   ↑ ↓    choose a layer or a row  a x  add a layer, or take it out
   n c    new team, or a copy      r    repair the order
   m D    rename or delete a team  u    undo
-  l      load the folder again    q    quit (all is saved already)
+  l      load the folder again    e    export an order, or a circle
+  q      quit (all is saved)
 
   Tab    go to the tree and back  f    all, contested or final files
   ← →    close or open a folder   /    find (Esc shows all again)

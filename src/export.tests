@@ -1,0 +1,80 @@
+import ./desk { Desk, right }
+import ./samples { Plan, Sample }
+
+with Fs, Disk, FileInfo, FileControl = desk.demo_disk()
+
+fn report_on(lists: [Text]) -> Text {
+  library = Sample(lists).library()
+  report(library, "Sales", Survey(library, library.layers.keys()))
+}
+
+test "a working order is exported with its rules" {
+  expect report_on(["file 1 d/x;file 1 d/y", "delete d", "need 1 d/x;need 1 d/y"]) == """
+    Sales: this order meets every need.
+
+    Layers, from the top:
+    1. a
+    2. b
+    3. c
+
+    Rules that it keeps:
+    - a must sit above b
+      c needs 1 of d\\x, and b deletes d. The same goes for 1 other need.
+
+    """
+}
+
+test "a circle and a missing copy are both exported" {
+  expect report_on(["file 1 x;need 1 x", "file 1 x/y;need 1 x/y", "need 1 z"]) == """
+    Sales: no order meets every need.
+
+    These rules go in a circle:
+    - b must sit above a
+      b needs 1 of x\\y, and a has a file in place of x.
+    - a must sit above b
+      a needs 1 of x, and b has a folder there.
+
+    These copies are missing:
+    - c needs 1 of z
+      No layer has that copy.
+
+    """
+}
+
+test "the exported order runs every application, or else no order does" (drawn: List<Plan>) {
+  plans = samples.tidy(drawn)
+  text = report_on(plans.map(plan => plan.list()))
+  numbered = text.lines().filter(line => line.size == 4 and line[0].is_digit())
+  if samples.any_order_runs(plans) {
+    expect numbered.size == plans.size and Set.of(numbered.map(line => line[3])).size == plans.size
+    expect samples.all_run(numbered.map(line => plans[line[3] - 'a']))
+  } else {
+    expect numbered.is_empty() and (text.contains("go in a circle") or text.contains("are missing"))
+  }
+}
+
+test "e exports a repaired order, and leaves the lane as it is" {
+  var seat = Desk()
+  before = seat.layers()
+  seat.press("e")
+  expect seat.shows("Exported a repaired order to exports/Billing.txt.") and seat.layers() == before
+  expect io.read_text("site/exports/Billing.txt").contains("1. billing-portal\n2. hardening\n")
+}
+
+test "a circle replaces the order that was exported before" {
+  var seat = Desk()
+  seat.press("{right}earec\r{desk.escape}e")
+  expect seat.shows("No order works. Exported why to exports/Sales.txt.")
+  expect io.read_text("site/exports/Sales.txt").starts_with("Sales: no order")
+}
+
+test "nothing is exported with a list missing, or to a full disk" {
+  var seat = Desk()
+  Fs.free_bytes = 0
+  seat.press("e")
+  expect seat.shows("Not exported:")
+  io.remove("site/crm.layer")
+  seat.press("le")
+  expect seat.shows("Can't export without the file list of crm.")
+  expect not io.exists("site/exports/Billing.txt")
+}
