@@ -1,40 +1,23 @@
-// Types into the built program, PROGRAM, on a terminal of its own, and checks what it draws.
-//
-// Keep this to starting, a key or two and quitting. Test whole screens with a ui.Session.
-import exec
+// Builds a lane in the built program, repairs and exports it, and finds it again in a second run.
 import io
-import net
-import settings
-import tasks
-import extra/tui
-
-// Plays the program's output on `screen`, which is a terminal emulator, until that shows `text`.
-fn wait_for(terminal: net.Conn, edit screen: tui.Pane, text: Str) {
-  while not screen.frame(0).text().contains(text) {
-    output = tasks.limit_waits(10s, () => terminal.next()) catch _ { none }
-    _ = screen.push(output else panic("it didn't show {text}, but {screen.frame(0).text()}"))
-  }
-}
+import ./driver
 
 fn main() {
-  program = settings.program("PROGRAM") else panic("PROGRAM isn't set")
-  options = exec.Start {
-    input: :terminal,
-    output: :terminal,
-    rows: 24,
-    columns: 80,
-    input_permit: exec.any_input(),
-  }
-
   io.make_folders("site")
-  io.save("site/dialer.layer", "file 1 dial.exe")
-  :started(child) = exec.start("{program} site", options) else panic("it didn't start")
-  terminal = Exec.stream(child, :input) else panic("it has no terminal")
-  var screen = tui.Pane.new(80, 24, 0)
-  wait_for(terminal, edit screen, "Loaded 1 file list")
-  terminal.add("q".bytes)
+  io.save("site/dialer.layer", "file 2 audio.dll\nneed 2 audio.dll")
+  io.save("site/player.layer", "file 1 AUDIO.DLL")
+  driver.drive((edit session) => {
+    session.press("", "Loaded 2 file lists")
+    session.press("nSales\ra\r\r", "Added player on top. Breaks dialer.")
+    session.press("\x1b", "r repair")
+    session.press("r", "Repaired. Mends dialer.")
+  })
 
-  // Read to the end, since it can't end while the terminal's buffer is full.
-  while tasks.limit_waits(10s, () => terminal.next()) is not none {}
-  if not exec.wait_for_end(child) is :exited(0) { panic("it didn't end cleanly") }
+  driver.drive((edit session) => {
+    session.press("", "Works")
+    session.press("e", "Exported this order")
+  })
+
+  exported = io.read_text("site/exports/Sales.txt")
+  if not exported.contains("1. dialer\n2. player\n") { panic("the export is wrong: {exported}") }
 }
