@@ -1,8 +1,8 @@
 // Chooses the rows of a lane's combined folder tree. What each path holds is only worked out for
 // the rows that are on the screen. The walks here use no recursion, since a list sets their depth.
 import ./layer { Layer }
-import ./paths { PathId, PathTable, root }
-import ./stack
+import ./paths { PathId, PathTable, Place, root }
+import ./stack { Stack }
 
 pub table Filter | title: Str        | next: Filter {
   everything     | "all"             | :contested
@@ -21,6 +21,27 @@ pub type Fold = leaf | open | closed
 
 pub data Row { id: PathId, depth: Size, fold: Fold }
 
+// A path that a walk has reached. Most folders belong to one or two layers, so it keeps those that
+// could have a say on the path or on what's in it, which saves asking all the rest about each file.
+data Visit { place: Place, layers: Stack }
+
+fn Visit.of_root(layers: [Frozen<Layer>]) -> Visit {
+  Visit { place: Place { id: root, folders: [] }, layers }
+}
+
+fn Visit.children(self, known: PathTable) -> List<Visit> {
+  folders: List<PathId> = if @place.id == root { [] } else { @place.folders + [@place.id] }
+  is_hiding = @layers.map(source => folders.any(id => source.hides_contents(id)))
+  known.nodes[@place.id].children.map(id => {
+    var layers: Stack = []
+    for at, source in @layers {
+      if is_hiding[at] or source.marks.has(id) { layers.push(source) }
+    }
+
+    Visit { place: Place { id, folders }, layers }
+  })
+}
+
 // A folder starts open if it leads to a match for the query. With no query, it does if it leads to
 // a contested file, unless a layer deletes it, since that contests everything in it.
 pub fn rows(known: PathTable, layers: [Frozen<Layer>], options: Options) -> List<Row> {
@@ -29,67 +50,54 @@ pub fn rows(known: PathTable, layers: [Frozen<Layer>], options: Options) -> List
   leads = folders_above(known, matches)
 
   var found = List<Row>()
-  var pending = known.nodes[root].children.reversed().map(id => (id, 0, options.query.is_empty()))
-  while pending.pop() is some((id, depth, is_in_match)) {
+  var pending =
+    Visit.of_root(layers).children(known).reversed().map(visit => (visit, options.query.is_empty()))
+  while pending.pop() is some((visit, is_in_match)) {
+    id = visit.place.id
     is_matched = is_in_match or matches.has(id)
-    if not (is_matched or leads.has(id)) or not layers.any(source => source.has(id)) { continue }
+    if not (is_matched or leads.has(id)) or not visit.layers.any(source => source.has(id)) {
+      continue
+    }
 
-    var is_folder = layers.any(source => source.has_folder(id))
+    var is_folder = visit.layers.any(source => source.has_folder(id))
     match options.filter {
       :everything => {}
       :contested => if not contested.has(id) { continue }
       :desktop => {
-        outcome = stack.outcome(layers, known.place(id))
+        outcome = stack.outcome(visit.layers, visit.place)
         if outcome is some(:hidden) { continue }
         is_folder = outcome is some(:folder)
       }
     }
 
-    fold: Fold = if not is_folder {
-      :leaf
-    } else if options.opened.get(id) is some(is_open) {
-      if is_open { :open } else { :closed }
-    } else if options.query.is_empty() {
-      if contested.has(id) and not layers.any(source => source.hides_contents(id)) {
-        :open
-      } else {
-        :closed
-      }
+    starts_open = if options.query.is_empty() {
+      contested.has(id) and not visit.layers.any(source => source.hides_contents(id))
     } else {
-      if leads.has(id) { :open } else { :closed }
+      leads.has(id)
     }
 
-    found.push(Row { id, depth, fold })
-    if fold is :open {
-      for _, child in reverse known.nodes[id].children {
-        pending.push((child, depth + 1, is_matched))
-      }
+    is_open = is_folder and (options.opened.get(id) else starts_open)
+    fold: Fold = if is_open { :open } else if is_folder { :closed } else { :leaf }
+    found.push(Row { id, depth: visit.place.folders.size, fold })
+    if is_open {
+      var children = visit.children(known)
+      while children.pop() is some(child) { pending.push((child, is_matched)) }
     }
   }
 
   found
 }
 
-// Returns the paths whose outcome depends on the order, and the folders above them. It only enters
-// a folder in which at least two layers could have a say.
+// Returns the paths whose outcome depends on the order, and the folders above them.
 fn contested_paths(known: PathTable, layers: [Frozen<Layer>]) -> Set<PathId> {
-  var contested = Set<PathId>()
-  var pending: List<(PathId, List<Size>)> = [(root, List.filled_by(layers.size, at => at))]
-  while pending.pop() is some((folder, involved)) {
-    var place = paths.Place {
-      id: folder,
-      folders: if folder == root { [] } else { known.place(folder).folders + [folder] },
-    }
+  var contested = Set<PathId>(), pending: List<Visit> = [Visit.of_root(layers)]
+  while pending.pop() is some(folder) {
+    for visit in take folder.children(known) {
+      if visit.layers.size < 2 { continue }
 
-    hiding = involved.filter(at => place.folders.any(id => layers[at].hides_contents(id)))
-    for child in known.nodes[folder].children {
-      rivals = involved.filter(at => hiding.has(at) or layers[at].marks.has(child))
-      if rivals.size < 2 { continue }
-
-      place.id = child
-      effects = rivals.filter_map(at => layers[at].effect(place))
-      if effects.any(effect => effect != effects[0]) { contested.add(child) }
-      if not known.nodes[child].children.is_empty() { pending.push((child, rivals)) }
+      effects = visit.layers.filter_map(source => source.effect(visit.place))
+      if effects.any(effect => effect != effects[0]) { contested.add(visit.place.id) }
+      if not known.nodes[visit.place.id].children.is_empty() { pending.push(visit) }
     }
   }
 
@@ -101,9 +109,9 @@ fn contested_paths(known: PathTable, layers: [Frozen<Layer>]) -> Set<PathId> {
 fn matching_paths(known: PathTable, layers: [Frozen<Layer>], query: Str) -> Set<PathId> {
   var matches = Set<PathId>()
   parts = (paths.split(query) else return matches).map(name => paths.fold_case(name))
-  for id in root + 1..known.nodes.size {
-    if ends_with_parts(known, id, parts) and layers.any(source => source.has(id)) {
-      matches.add(id)
+  for source in layers {
+    for id, mark in source.marks {
+      if mark.supply is not none and ends_with_parts(known, id, parts) { matches.add(id) }
     }
   }
 
