@@ -50,3 +50,11 @@ test "lanes that can't be read stop the program, and are left alone" {
   expect main() == 1 and Log.lines.any(line => line.contains("lanes.json is damaged"))
   expect io.read_text("site/lanes.json") == "shopping list"
 }
+
+test "a move is on the disk even if a signal follows at once" {
+  run_as_written()
+  Stdin.after(1s, "-")
+  Signals.after(1100ms, :term)
+  _ = main()
+  expect lanes.load("site")[0].layers[..2] == ["crm", "hardening"]
+}

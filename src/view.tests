@@ -1,6 +1,8 @@
 import io
+import random
 import ./desk { Desk, down, left, right }
 import ./lanes
+import ./tree
 
 with Fs, Disk, FileInfo, FileControl = desk.demo_disk()
 
@@ -74,4 +76,44 @@ test "a move that can't be saved says so, and doesn't happen" {
   Fs.free_bytes = 0
   seat.press("-")
   expect seat.shows("Not done:") and seat.layers() == billing and seat.app.layer == 0
+}
+
+// The selection is inside what's shown, the screen is what's saved, and no survey is stale.
+fn expect_consistent(seat: Desk) {
+  current = seat.app.workspace
+  expect current.lanes == lanes.load("site") and current.surveys.size == current.lanes.size
+  for team, lane in current.lanes {
+    expect current.surveys[team].stack.map(source => source.name) == lane.layers
+  }
+
+  shown = seat.app.survey() else return
+  expect seat.app.layer < max(shown.stack.size, 1)
+  expect seat.app.browser.rows.value
+    == tree.rows(current.library.known, shown.stack, seat.app.browser.options)
+}
+
+test "any keys, at any size, keep the screen true" (choices: List<u8>, columns: u8, rows: u8) {
+  run_as_written()
+  set_time_limit(120s)
+  var seat = Desk((columns % 130 + 1, rows % 50 + 1))
+  for choice in choices.first_items(40) {
+    events = seat.session.active_events()
+    seat.session.send_event(events[choice % events.size])
+    seat.press("")
+    expect_consistent(seat)
+  }
+}
+
+test "a long session of keys keeps the screen true" {
+  run_as_written()
+  set_time_limit(120s)
+  var seat = Desk(), rng = random.new(each(0..4))
+  for _ in 0..500 {
+    event = rng.choice(seat.session.active_events()) else panic("Tab is always active")
+    if event is :key(:char('q'), _) { continue }
+
+    seat.session.send_event(event)
+    seat.press("")
+    expect_consistent(seat)
+  }
 }
