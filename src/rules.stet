@@ -1,6 +1,5 @@
 // Works out which layers must sit above which, and finds a circle among those rules. A layer is
 // named by its position in the stack.
-import graph
 import ./layer { Layer, Need }
 import ./ordering { Demand }
 import ./repair
@@ -40,25 +39,69 @@ pub fn derive(stack: [Frozen<Layer>]) -> Derived {
   Derived { rules: rules.values(), missing }
 }
 
-// Returns rules that can't all be kept, or none if all can. Each holds down a different layer, and
-// every layer that it names as high is held down by another of them. They're in the order of a walk
-// around the circle, and layers that are merely stuck below it are left out.
+// Every layer that these rules could put on top of another is itself held down by one of them.
+pub spec fn is_closed(circle: [Rule]) -> Bool {
+  circle.size > 0 and every rule in circle {
+    every high in rule.highs {
+      any other in circle { other.low == high }
+    }
+  }
+}
+
+// Returns rules that can't all be kept, or none if all can. They're in the order of a walk around
+// the circle, and layers that are merely stuck below it are left out.
 pub fn find_circle(rules: [Rule], layer_count: Size) -> List<Rule>? {
   require every rule in rules {
     every high in rule.highs { high < layer_count }
   }
 
+  // **A circle is made of the given rules, and has no way out.**
+  claim if result is some(circle) {
+    is_closed(circle) and every rule in circle { rules.has(rule) }
+  }
+
   demands = rules.map(rule => Demand { suppliers: rule.highs, spoilers: [rule.low] })
   :stuck(stuck) = ordering.solve(demands, layer_count) else return none
-
-  // A rule with one high layer is preferred, since it makes for a plain circle.
-  holding = Map.of(stuck, low => {
-    blocking = rules.filter(rule => rule.low == low and rule.highs.all(high => stuck.has(high)))
-    (low, blocking.min_by(rule => rule.highs.size) else panic("a stuck layer is held by a rule"))
-  })
+  holding = Map.of(stuck, low => (low, holding_rule(rules, stuck, low)))
+  prove every _, rule in holding { rules.has(rule) }
 
   // The fewest layers that any walk reaches are ones that all lead back to each other.
-  walks = stuck.map(start => graph.reachable([start], low => holding[low].highs).keys())
-  shortest = walks.min_by(walk => walk.size) else panic("some layer is stuck")
-  shortest.map(low => holding[low])
+  circles = stuck.map(start => walk(holding, start))
+  prove every circle in circles {
+    every rule in circle { rules.has(rule) }
+  }
+
+  circles.min_by(circle => circle.size) else panic("some layer is stuck")
+}
+
+// A rule with one high layer is preferred, since it makes for a plain circle.
+fn holding_rule(rules: [Rule], stuck: [Size], low: Size) -> Rule {
+  claim rules.has(result) and result.low == low
+
+  blocking = rules.filter(rule => rule.low == low and rule.highs.all(high => stuck.has(high)))
+  blocking.min_by(rule => rule.highs.size) else panic("a stuck layer is held by a rule")
+}
+
+// Follows the rule that holds down each layer, to the layers that have to sit above it.
+fn walk(holding: Map<Size, Rule>, start: Size) -> List<Rule> {
+  proved require every low, rule in holding { rule.low == low }
+
+  claim is_closed(result) and every rule in result { holding.get(rule.low) == some(rule) }
+
+  var circle: List<Rule> = [holding[start]], done = 0
+  while done < circle.size {
+    invariant 0 <= done <= circle.size and circle.size > 0
+    invariant every rule in circle { holding.get(rule.low) == some(rule) }
+    invariant every rule in circle[..done] {
+      every high in rule.highs {
+        any other in circle { other.low == high }
+      }
+    }
+
+    fresh = circle[done].highs.filter(high => not circle.any(rule => rule.low == high))
+    circle.append(fresh.map(high => holding[high]))
+    done += 1
+  }
+
+  circle
 }
