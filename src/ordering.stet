@@ -80,7 +80,10 @@ pub fn solve(demands: [Demand], count: Size) -> Solution {
       waiting.has(demand) or any at in 0..placed.size { demand.suppliers.has(placed[at]) }
     }
 
+    // A layer is only placed once every demand that it spoils has a supplier above it.
     invariant keeps_all(demands, placed)
+
+    // If the layers are in order already, the first that's left is always free.
     invariant if is_in_order(demands, count) {
       (every at in 0..placed.size { placed[at] == at })
         and every at in 0..left.size { left[at] == placed.size + at }

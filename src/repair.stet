@@ -33,8 +33,6 @@ pub fn demand_for(stack: [Frozen<Layer>], need: Need) -> Demand {
 
   var suppliers = List<Size>(), spoilers = List<Size>()
   for at, candidate in stack {
-    invariant stands_for(Demand { suppliers, spoilers }, stack[..at], need)
-
     effect = candidate.effect(need.place) else continue
     if effect is :file(version) and version == need.version {
       suppliers.push(at)

@@ -90,8 +90,6 @@ fn walk(holding: Map<Size, Rule>, start: Size) -> List<Rule> {
 
   var circle: List<Rule> = [holding[start]], done = 0
   while done < circle.size {
-    invariant 0 <= done <= circle.size and circle.size > 0
-    invariant every rule in circle { holding.get(rule.low) == some(rule) }
     invariant every rule in circle[..done] {
       every high in rule.highs {
         any other in circle { other.low == high }

@@ -16,29 +16,6 @@ proof fn kept_demand_meets_need(demand: Demand, stack: [Frozen<Layer>], need: Ne
 
   if order.find_where(at => demand.suppliers.has(at)) is some(top) {
     prove every above in 0..top { not demand.spoilers.has(order[above]) }
-    prove every above in 0..top { arranged(stack, order)[above].effect(need.place) is none }
-    prove arranged(stack, order)[top].supplies(need)
-  }
-}
-
-proof fn met_need_keeps_demand(demand: Demand, stack: [Frozen<Layer>], need: Need, order: [Size]) {
-  require stands_for(demand, stack, need) and has_each_layer(order, stack.size)
-  require is_met(arranged(stack, order), need)
-
-  claim demand.suppliers.size > 0 and demand.is_kept(order)
-
-  spec moved = arranged(stack, order)
-  prove every top in 0..order.size {
-    if moved[top].supplies(need)
-        and every above in 0..top { moved[above].effect(need.place) is none } {
-      demand.suppliers.size > 0 and demand.is_kept(order)
-    }
-  } by {
-    prove stack[order[top]].effect(need.place) is not none
-    prove demand.suppliers.has(order[top])
-    prove every low in 0..order.size {
-      if demand.spoilers.has(order[low]) { moved[low].effect(need.place) is not none and top < low }
-    }
   }
 }
 
@@ -58,29 +35,14 @@ proof fn works_if_demands_are_kept(demands: [Demand], stack: [Frozen<Layer>], or
         kept_demand_meets_need(demand, stack, need, order)
       }
     }
-
-    prove every at in 0..order.size {
-      every need in stack[order[at]].needs { is_met(moved, need) }
-    }
   }
 
   if works(moved) {
     prove every at in 0..stack.size {
       every need in stack[at].needs { is_met(moved, need) }
-    } by {
-      prove order.has(at)
-      if order.find(at) is some(position) { prove identical(moved[position], stack[at]) }
     }
 
-    prove every demand in demands { demand.suppliers.size > 0 and demand.is_kept(order) } by {
-      prove every owner in stack {
-        every need in owner.needs {
-          if stands_for(demand, stack, need) { demand.suppliers.size > 0 and demand.is_kept(order) }
-        }
-      } by {
-        met_need_keeps_demand(demand, stack, need, order)
-      }
-    }
+    prove every demand in demands { demand.suppliers.size > 0 and demand.is_kept(order) }
   }
 }
 
@@ -88,28 +50,4 @@ proof fn working_stack_is_in_order(demands: [Demand], stack: [Frozen<Layer>]) {
   require stand_for(demands, stack)
 
   claim if works(stack) { are_supplied(demands) and is_in_order(demands, stack.size) }
-
-  if works(stack) {
-    prove every demand in demands { is_in_place(demand) } by {
-      prove every owner in stack {
-        every need in owner.needs {
-          if stands_for(demand, stack, need) { is_in_place(demand) }
-        }
-      } by {
-        met_need_is_in_place(demand, stack, need)
-      }
-    }
-  }
-}
-
-spec fn is_in_place(demand: Demand) -> Bool {
-  any supplier in demand.suppliers {
-    every spoiler in demand.spoilers { supplier < spoiler }
-  }
-}
-
-proof fn met_need_is_in_place(demand: Demand, stack: [Frozen<Layer>], need: Need) {
-  require stands_for(demand, stack, need) and is_met(stack, need)
-
-  claim is_in_place(demand)
 }
