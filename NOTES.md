@@ -15,3 +15,26 @@
 5. Repair leaves a stack that already works untouched.
 6. I'm told that no order works only when none does, and the circle that I'm shown is the reason.
 7. My lanes are never lost: not by a failed save, a second run, or a file list that won't load.
+
+## Other rules
+- If a layer both supplies and deletes a path, its own file or folder stays.
+- Copies are compared exactly, including case. A path is shown as it was first spelled, in the lists
+  taken by name. A drive such as `C:` is just a folder, so the lists have to agree on using one.
+- A list is refused whole if a line is malformed, a path has quotes, wildcards, `.` or `..`, or it
+  supplies or needs two copies of one file, or has a file and a folder at one path.
+- Only the needs of a lane's own layers count. A need that none of them supplies is a missing copy,
+  which is reported apart from circles.
+- A lane whose list is refused or gone keeps that layer. It's drawn as if the layer were empty, and
+  isn't judged, repaired or exported.
+- Repair moves a layer down only as far as it has to, and is all or nothing. It may change who wins a
+  file that nobody needs, and it never adds a layer.
+- One circle is shown at a time. If several layers could supply a copy, it takes in all of them.
+- Exporting a broken lane that can be repaired writes the repaired order, says so, and leaves the
+  lane as it is. An export replaces that team's last one, and stays if the team is renamed or deleted.
+- Everything, including an export, goes by the lists as they were last loaded.
+- A change that can't be saved doesn't happen. If someone else has changed the lanes, changes are
+  refused until they're loaded again, and that clears the undo history. So does quitting.
+- A damaged lanes.json stops the program from starting, and is never overwritten.
+- A team's name has to be usable as a file's, and to differ from the others by more than case.
+- The tree only has paths that some layer in the lane supplies. A path is contested if the order
+  decides what ends up there, so identical copies aren't.
