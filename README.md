@@ -53,7 +53,8 @@ For any stack of layers, once their lists have been read:
 - Repair only finds no order when none works.
 - A circle has no way out: each layer that one of its rules puts on top is held down by another.
 
-It's also proved that a change or an undo only takes effect after its save has succeeded.
+It's also proved that a change or an undo whose save fails leaves the lanes on the screen as they
+were. What the save writes is only tested.
 
 ## What's only tested
 Reading the lists and matching their paths, the tree, deriving the rules that a circle is made of,

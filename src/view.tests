@@ -25,6 +25,12 @@ test "moving a layer says what it mends or breaks, and is saved at once" {
   expect seat.shows("Moved softphone down. Breaks softphone.")
 }
 
+test "Shift with an arrow moves a layer too" {
+  var seat = Desk()
+  seat.press("\x1b[1;2B\x1b[1;2B\x1b[1;2A")
+  expect seat.layers() == "crm hardening billing-portal softphone windows-11"
+}
+
 test "a layer can't be moved off either end" {
   var seat = Desk()
   seat.press("+{down.repeat(9)}-")

@@ -29,7 +29,8 @@ pub fn Workspace.reload(edit self) {
 }
 
 pub fn Workspace.change(edit self, take changed: List<Lane>) {
-  claim before Workspace.adopt(_, _) { lanes.save returned _ }
+  claim before Workspace.adopt(_, adopted) { lanes.save(_, _, adopted) returned _ }
+  claim if fails { @lanes == old @lanes }
 
   if changed == @lanes { return }
   lanes.save(@folder, @lanes, changed)
@@ -39,7 +40,8 @@ pub fn Workspace.change(edit self, take changed: List<Lane>) {
 
 // Returns false if there's nothing to undo.
 pub fn Workspace.undo(edit self) -> Bool {
-  claim before Workspace.adopt(_, _) { lanes.save returned _ }
+  claim before Workspace.adopt(_, adopted) { lanes.save(_, _, adopted) returned _ }
+  claim if fails { @lanes == old @lanes }
 
   earlier = copy (@history.last() else return false).value
   lanes.save(@folder, @lanes, earlier)
