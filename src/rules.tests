@@ -34,8 +34,8 @@ test "a circle takes in every layer that could have supplied a copy" {
 
 test "the rules hold just when the applications run, and a circle is real" (drawn: List<Plan>) {
   plans = samples.tidy(drawn)
-  stack = Sample(plans.map(plan => plan.list())).stack
-  derived = derive(stack)
+  sample = Sample(plans.map(plan => plan.list()))
+  derived = derive(sample.stack)
   is_supplied = derived.missing.is_empty()
   expect samples.all_run(plans) == (is_supplied and derived.rules.all(rule => rule.is_kept()))
 
@@ -47,9 +47,11 @@ test "the rules hold just when the applications run, and a circle is real" (draw
   expect links.all(link => link.highs.all(high => links.count(other => other.low == high) == 1))
   expect links.all(link => links.any(other => other.highs.has(link.low)))
   cited = Plan {
-    files: [],
-    deletes: [],
-    needs: links.flat_map(link => plans[link.reason.owner].needs),
+    needs: links.flat_map(link => {
+      plans[link.reason.owner].needs.filter(
+        ((spot, _)) => spot == sample.spot(link.reason.need.place.id)
+      )
+    }),
   }
 
   expect not samples.any_order_runs(links.map(link => Plan { ..plans[link.low], needs: [] }), [

@@ -1,7 +1,8 @@
 // Builds stacks for tests, and has a slow model of a desktop that uses none of the program's code.
+import unicode
 import ./file_list
 import ./library { Library }
-import ./paths { PathTable, Place }
+import ./paths { PathId, PathTable, Place }
 import ./stack { Stack }
 
 pub data Sample { known: PathTable, stack: Stack }
@@ -29,67 +30,131 @@ pub fn Sample.place(edit self, path: Str) -> Place {
   @known.add(paths.split(path) else panic("bad path"))
 }
 
+// Returns the spot that has this id, however the lists spelled it.
+pub fn Sample.spot(self, id: PathId) -> Spot {
+  path = unicode.lower(@known.spell(id)).replace("\\", "/")
+  Spot.all.first_where(spot => spot.path == path) else panic("no spot is at {path}")
+}
+
 // There are few paths and copies, so that generated layers often clash.
 pub table Spot | path: Str {
   a            | "a"
   ab           | "a/b"
   abc          | "a/b/c"
   ad           | "a/d"
-  e            | "e"
+  e            | "é"
 }
 
-pub type Version = v1 | v2
+// Copies that differ only in case are different copies.
+pub table Version | text: Str {
+  v1              | "v1"
+  v2              | "v2"
+  upper_v1        | "V1"
+}
 
-pub data Plan { files: List<(Spot, Version)>, deletes: List<Spot>, needs: List<(Spot, Version)> }
+// `style` chooses how each line spells its path, and whether deletions come before files.
+pub data Plan {
+  files: List<(Spot, Version)> = [],
+  folders: List<Spot> = [],
+  deletes: List<Spot> = [],
+  needs: List<(Spot, Version)> = [],
+  style: u8 = 0,
+}
 
-fn is_within(inner: Str, outer: Str) -> Bool { inner == outer or inner.starts_with("{outer}/") }
+pub fn Spot.is_within(self, outer: Spot) -> Bool {
+  self == outer or @path.starts_with("{outer.path}/")
+}
 
 // Cuts generated layers down to a few short lists, each of which is consistent in itself.
-pub fn tidy(plans: [Plan]) -> List<Plan> {
-  plans.first_items(5).map(plan => {
-    var files = List<(Spot, Version)>()
-    for (spot, version) in plan.files.first_items(3) {
-      if not files.any(
-        ((had, _)) => is_within(had.path, spot.path) or is_within(spot.path, had.path)
-      ) {
-        files.push((spot, version))
-      }
+pub fn tidy(drawn: [Plan]) -> List<Plan> {
+  var plans = drawn.first_items(5).map(plan => without_clashes(plan))
+  all_files = plans.flat_map(plan => plan.files)
+  for edit plan in plans { plan.needs = likely_needs(plan, all_files) }
+  plans
+}
+
+fn without_clashes(plan: Plan) -> Plan {
+  var files = List<(Spot, Version)>()
+  for (spot, version) in plan.files.first_items(3) {
+    if not files.any(((had, _)) => had.is_within(spot) or spot.is_within(had)) {
+      files.push((spot, version))
+    }
+  }
+
+  folders = plan.folders.filter(spot => not files.any(((had, _)) => spot.is_within(had)))
+  Plan {
+    ..plan,
+    files,
+    folders: folders.first_items(plan.folders.size % 3),
+    deletes: plan.deletes.first_items(plan.deletes.size % 3),
+  }
+}
+
+// Needs that are drawn at random mostly miss, so most become one for a file of the layer's own, or
+// of any layer.
+fn likely_needs(plan: Plan, all_files: [(Spot, Version)]) -> List<(Spot, Version)> {
+  var needs = List<(Spot, Version)>()
+  for (spot, version) in plan.needs.first_items(plan.needs.size % 4) {
+    pick = Int(spot) * Version.all.size + Int(version)
+    choices: List<(Spot, Version)> = match (pick + plan.style) % 8 {
+      0..=4 => plan.files
+      5 | 6 => all_files
+      else => [(spot, version)]
     }
 
-    // Needs that are drawn at random mostly miss, so half of the layers need their own first file.
-    needs = if plan.needs.size % 2 == 0 { files.first_items(1) } else { plan.needs.first_items(1) }
-    Plan { files, deletes: plan.deletes.first_items(plan.deletes.size % 3), needs }
-  })
+    if choices.is_empty() { continue }
+
+    need = choices[pick % choices.size]
+    if not needs.any(((had, _)) => had == need.0) { needs.push(need) }
+  }
+
+  needs
+}
+
+fn spelled(spot: Spot, style: Int) -> Text {
+  match style % 4 {
+    0 => spot.path
+    1 => unicode.upper(spot.path)
+    2 => "\\{spot.path.replace("/", "\\")}"
+    else => "{unicode.upper(spot.path).replace("/", "\\/")}/"
+  }
 }
 
 pub fn Plan.list(self) -> Text {
-  files = @files.map(((spot, version)) => "file {version.name} {spot.path}")
-  needs = @needs.map(((spot, version)) => "need {version.name} {spot.path}")
-  (files + @deletes.map(spot => "delete {spot.path}") + needs).join(";")
+  supplied = @files.map(((spot, version)) => ("file {version.text}", spot))
+    + @folders.map(spot => (Text("folder"), spot))
+  deleted = @deletes.map(spot => (Text("delete"), spot))
+  needed = @needs.map(((spot, version)) => ("need {version.text}", spot))
+  lines = if @style % 8 < 4 { supplied + deleted + needed } else { needed + deleted + supplied }
+  List.filled_by(lines.size, at => "{lines[at].0} {spelled(lines[at].1, @style + at)}").join(";")
 }
 
 // Installs the layers on an empty disk, from the bottom up. Returns each path's copy, or "folder".
-pub fn install(plans: [Plan]) -> Map<Text, Text> {
-  var disk = Map<Text, Text>()
+pub fn install(plans: [Plan]) -> Map<Spot, Text> {
+  var disk = Map<Spot, Text>()
   for plan in plans.reversed() {
-    for spot in plan.deletes { disk.retain((path, _) => not is_within(path, spot.path)) }
+    for spot in plan.deletes { disk.retain((had, _) => not had.is_within(spot)) }
+    for spot in plan.folders { make_folders(edit disk, spot) }
     for (spot, version) in plan.files {
-      disk.retain((path, _) => not is_within(path, spot.path))
-      for outer in Spot.all {
-        if is_within(spot.path, outer.path) { disk[outer.path] = "folder" }
-      }
-
-      disk[spot.path] = version.name
+      disk.retain((had, _) => not had.is_within(spot))
+      make_folders(edit disk, spot)
+      disk[spot] = version.text
     }
   }
 
   disk
 }
 
+fn make_folders(edit disk: Map<Spot, Text>, innermost: Spot) {
+  for spot in Spot.all {
+    if innermost.is_within(spot) { disk[spot] = "folder" }
+  }
+}
+
 // Whether every application finds its copies once the layers are installed.
 pub fn all_run(plans: [Plan]) -> Bool {
   disk = install(plans)
-  plans.all(plan => plan.needs.all(((spot, version)) => disk.get(spot.path) == version.name))
+  plans.all(plan => plan.needs.all(((spot, version)) => disk.get(spot) == version.text))
 }
 
 // Tries every order of `left` below `placed`.

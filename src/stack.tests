@@ -34,5 +34,5 @@ test "every path ends up as if the layers were installed from the bottom up" (dr
   plans = samples.tidy(drawn)
   disk = samples.install(plans)
   var sample = Sample(plans.map(plan => plan.list()))
-  for spot in Spot.all { expect sample.gets(spot.path) == disk.get(spot.path) }
+  for spot in Spot.all { expect sample.gets(spot.path) == disk.get(spot) }
 }

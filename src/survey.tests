@@ -24,6 +24,6 @@ test "the broken applications are those that wouldn't find their copies" (drawn:
   broken = Survey(library, names).broken_apps()
   for at, plan in plans {
     expect broken.has(names[at])
-      == plan.needs.any(((spot, version)) => disk.get(spot.path) != version.name)
+      == plan.needs.any(((spot, version)) => disk.get(spot) != version.text)
   }
 }

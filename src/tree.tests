@@ -40,10 +40,10 @@ test "a query opens the way to its matches, whatever their case" {
   expect outline(Options { query: each("sys/x", "had", "*") }) == ""
 }
 
-fn listed(sample: Sample, filter: Filter) -> Set<Text> {
+fn listed(sample: Sample, filter: Filter) -> Set<Spot> {
   opened = Map.of_pairs(List.filled_by(sample.known.nodes.size, id => (PathId(id), true)))
   found = rows(sample.known, sample.stack, Options { filter, opened })
-  Set.of(found.map(row => sample.known.spell(row.id).replace("\\", "/")))
+  Set.of(found.map(row => sample.spot(row.id)))
 }
 
 test "the desktop has just what installing the layers leaves" (drawn: List<Plan>) {
@@ -58,9 +58,7 @@ test "a path is contested if putting some layer on top changes it, or what's in 
   plans = samples.tidy(drawn)
   disk = samples.install(plans)
   others = plans.map(plan => samples.install([plan] + plans))
-  changing =
-    Spot.all.filter(spot => others.any(other => other.get(spot.path) != disk.get(spot.path)))
-  expected = Spot.all.filter(spot => changing.any(inner => inner.path.starts_with(spot.path)))
-  expect listed(Sample(plans.map(plan => plan.list())), :contested)
-    == Set.of(expected.map(spot => "{spot.path}"))
+  changing = Spot.all.filter(spot => others.any(other => other.get(spot) != disk.get(spot)))
+  expected = Spot.all.filter(spot => changing.any(inner => inner.is_within(spot)))
+  expect listed(Sample(plans.map(plan => plan.list())), :contested) == Set.of(expected)
 }
