@@ -41,3 +41,12 @@ pub fn Desk.shows(self, text: Str) -> Bool {
 }
 
 pub fn Desk.layers(self) -> Text { (@app.lane() else return "").layers.join(" ") }
+
+// The rows of the panel below the lanes that aren't blank, without its border.
+pub fn Desk.panel_lines(self) -> List<Text> {
+  lines = @screen.lines()
+  top = lines.find_where(line => line.contains("1 Files")) else panic("there's no panel")
+  inside =
+    lines[top + 1..].filter_map(line => Text(try (try line.strip_prefix("│")).strip_suffix("│")))
+  inside.filter(line => not line.is_blank())
+}

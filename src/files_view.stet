@@ -65,7 +65,7 @@ fn cell(app: App, shown: Survey, row: Row, column: Size) {
       )
     }
     1 => {
-      beaten = shown.stack[winner + 1..].count(lower => lower.has(row.id))
+      beaten = shown.stack[winner + 1..].count(lower => lower.has_file(row.id))
       over = if beaten > 0 and outcome is :file(_) { " +{beaten}" } else { "" }
       ui.label(if outcome is :folder { "" } else { "{shown.name(winner)}{over}" })
     }
@@ -75,11 +75,11 @@ fn cell(app: App, shown: Survey, row: Row, column: Size) {
       :hidden => ui.label("removed", style: styles.muted)
     }
     else => {
-      // An open folder leaves that to the rows inside it.
-      owners = if row.fold is :open {
-        []
-      } else {
-        copy app.browser.broken_below.value.get(row.id) else []
+      // An open folder leaves what's broken inside it to the rows there. But it may itself stand
+      // where an application needs a file.
+      var owners = copy app.browser.broken_below.value.get(row.id) else []
+      if row.fold is :open {
+        owners.retain(owner => shown.broken[owner].any(need => need.place.id == row.id))
       }
 
       ui.label(owners.map(owner => "✗ {shown.name(owner)}").join(" "), style: styles.bad)

@@ -1,5 +1,9 @@
 import io
-import ./desk { Desk, down, escape, left, right }
+import unicode
+import ./desk { Desk, down, escape, left, right, up }
+import ./samples { Plan, Spot }
+import ./site_model { Site }
+import ./tree
 
 with Fs, Disk, FileInfo, FileControl = desk.demo_disk()
 
@@ -70,4 +74,105 @@ test "a reload that renumbers the paths starts the tree afresh" {
 
   seat.press("l")
   expect seat.highlighted == "only billing-portal +4 1"
+}
+
+test "a folder in place of a needed file says what it breaks, and isn't counted as a copy" {
+  io.save("site/hardening.layer", "file 1 clash/inner")
+  io.save("site/crm.layer", "file 1 clash\nneed 1 clash")
+  var seat = Desk()
+  seat.press("/clash\r{right}")
+  expect seat.highlighted == "▾ clash ✗ crm"
+  seat.press("-")
+  expect seat.highlighted == "• ▾ clash crm 1"
+}
+
+// One row of the tree, as it's read off the screen.
+data Cells { spot: Spot, is_open: Bool, is_marked: Bool, name: Text, columns: List<Text> }
+
+fn cells_on(seat: Desk) -> List<Cells> {
+  lines = seat.panel_lines()
+  header = lines.find_where(line => line.contains("Decided by")) else panic("the tree has a header")
+  starts =
+    ["Decided by", "Copy", "Breaks"].map(title => lines[header].cut_text(title).0.char_count())
+  lines[header + 1..].map(line => {
+    path = between(line, 0, starts[0])
+    name = path.words().last() else panic("a row has a name")
+    spot = Spot.all.first_where(each_spot => each_spot.path.ends_with(unicode.lower(name)))
+    Cells {
+      spot: spot else panic("no spot is named {name}"),
+      is_open: path.contains("▾"),
+      is_marked: path.contains("•"),
+      name,
+      columns: [
+        between(line, starts[0], starts[1]),
+        between(line, starts[1], starts[2]),
+        between(line, starts[2], line.char_count()),
+      ],
+    }
+  })
+}
+
+fn between(line: Str, from: Int, to: Int) -> Text {
+  var text = ""
+  for at, char in line.char_list() {
+    if from <= at < to { text.push_char(char) }
+  }
+
+  text.trim()
+}
+
+// Who decides a path, and what it ends up as. A row says neither of a folder.
+fn result_at(site: Site, spot: Spot) -> (Text, Text) {
+  result = site.gets(spot) else "removed"
+  if result == "folder" { ("", "") } else { (site.decider(spot)?.name else "nobody", result) }
+}
+
+fn expected_columns(site: Site, row: Cells) -> List<Text> {
+  (decider, result) = result_at(site, row.spot)
+  copies = site.lane.count(member => member.leaves(row.spot) is some(own) and own != "folder")
+  hidden = if copies > 1 and result != "removed" and result != "" { " +{copies - 1}" } else { "" }
+
+  // An open folder leaves what's broken inside it to the rows there.
+  var broken = site.broken()
+    .filter(wish => wish.spot == row.spot or (not row.is_open and wish.spot.is_within(row.spot)))
+    .map(wish => "✗ {wish.owner}")
+  broken.dedup()
+  ["{decider}{hidden}", result, broken.join(" ")]
+}
+
+fn expect_tree(seat: Desk, site: Site, before: Site) {
+  for row in cells_on(seat) {
+    expect row.name == site.file_name(row.spot)
+    expect row.columns == expected_columns(site, row)
+    expect row.is_marked == (result_at(site, row.spot) != result_at(before, row.spot))
+  }
+}
+
+test "every cell of the tree agrees with the model, open or closed, and after a move" (
+  drawn: List<Plan>,
+  filter: tree.Filter,
+) {
+  run_as_written()
+  set_time_limit(120s)
+  site = Site(drawn)
+  site.write()
+  var seat = Desk((180, 18))  // This is wide enough for all five names under Breaks.
+  seat.press("{"f".repeat(Int(filter))}\t{"{right}{down}".repeat(Spot.all.size)}")
+  expect_tree(seat, site, site)
+  if filter is :everything {
+    supplied = Spot.all.filter(spot => site.lane.any(member => member.leaves(spot) is not none))
+    expect cells_on(seat).map(row => row.spot.path).sorted() == supplied.map(spot => spot.path)
+  }
+
+  var moved = copy site
+  if moved.lane.size > 1 { moved.lane.swap(0, 1) }
+  seat.press("-")
+  expect_tree(seat, moved, site)
+
+  // This closes the folders in turn, from the innermost.
+  for _ in 0..2 * Spot.all.size {
+    is_open = seat.highlighted.contains("▾")
+    seat.press(if is_open { left } else { up })
+    expect_tree(seat, moved, site)
+  }
 }

@@ -55,6 +55,10 @@ pub fn Layer.has(self, id: PathId) -> Bool {
   @marks.get(id) is some(mark) and mark.supply is not none
 }
 
+pub fn Layer.has_file(self, id: PathId) -> Bool {
+  @marks.get(id) is some(mark) and mark.supply is some(:file(_))
+}
+
 pub fn Layer.has_folder(self, id: PathId) -> Bool {
   @marks.get(id) is some(mark) and mark.supply is some(:folder)
 }

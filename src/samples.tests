@@ -120,14 +120,22 @@ fn spelled(spot: Spot, style: Int) -> Text {
   }
 }
 
-pub fn Plan.list(self) -> Text {
+// `start` is all that comes before the path.
+pub data Line { start: Text, spot: Spot, path: Text }
+
+pub fn Plan.lines(self) -> List<Line> {
   supplied = @files.map(((spot, version)) => ("file {version.text}", spot))
     + @folders.map(spot => (Text("folder"), spot))
   deleted = @deletes.map(spot => (Text("delete"), spot))
   needed = @needs.map(((spot, version)) => ("need {version.text}", spot))
-  lines = if @style % 8 < 4 { supplied + deleted + needed } else { needed + deleted + supplied }
-  List.filled_by(lines.size, at => "{lines[at].0} {spelled(lines[at].1, @style + at)}").join(";")
+  parts = if @style % 8 < 4 { supplied + deleted + needed } else { needed + deleted + supplied }
+  List.filled_by(parts.size, at => {
+    (start, spot) = parts[at]
+    Line { start, spot, path: spelled(spot, @style + at) }
+  })
 }
+
+pub fn Plan.list(self) -> Text { @lines().map(line => "{line.start} {line.path}").join("\n") }
 
 // Installs the layers on an empty disk, from the bottom up. Returns each path's copy, or "folder".
 pub fn install(plans: [Plan]) -> Map<Spot, Text> {

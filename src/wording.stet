@@ -15,11 +15,7 @@ pub fn action(known: PathTable, source: Layer, place: Place) -> Text? {
     :hidden => {
       cause = place.folders.first_where(id => source.hides_contents(id)) else return "deletes it"
       name = known.nodes[cause].name
-      if source.has(cause) and not source.has_folder(cause) {
-        "has a file in place of {name}"
-      } else {
-        "deletes {name}"
-      }
+      if source.has_file(cause) { "has a file in place of {name}" } else { "deletes {name}" }
     }
   }
 }
