@@ -50,3 +50,21 @@ pub fn Desk.panel_lines(self) -> List<Text> {
     lines[top + 1..].filter_map(line => Text(try (try line.strip_prefix("│")).strip_suffix("│")))
   inside.filter(line => not line.is_blank())
 }
+
+// The rows inside the box with this title that aren't blank, trimmed.
+pub fn Desk.box_lines(self, title: Str) -> List<Text> {
+  rows = @screen.lines()
+  top = rows.find_where(row => row.contains(title)) else panic("there's no such box")
+  edge = rows[top].cut_text(title).0.char_list().find_last_where(char => char == '╭')
+    else panic("it has no border")
+  var lines = List<Text>()
+  for row in rows[top + 1..] {
+    chars = row.char_list()[edge..]
+    if chars[0] != '│' { break }
+
+    inside = chars[1..].map(char => "{char}").join("")
+    if not inside.cut_text("│").0.is_blank() { lines.push(inside.cut_text("│").0.trim()) }
+  }
+
+  lines
+}

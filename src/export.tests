@@ -1,5 +1,6 @@
 import ./desk { Desk, right }
 import ./samples { Plan, Sample }
+import ./site_model { Ranking, Site }
 
 with Fs, Disk, FileInfo, FileControl = desk.demo_disk()
 
@@ -77,4 +78,60 @@ test "nothing is exported with a list missing, or to a full disk" {
   seat.press("le")
   expect seat.shows("Can't export without the file list of crm.")
   expect not io.exists("site/exports/Billing.txt")
+}
+
+fn rule_lines(site: Site, heading: Str, listed: [Ranking]) -> List<Text> {
+  if listed.is_empty() { return [] }
+  lines: List<Text> = listed.flat_map(rule => ["- {rule.sentence()}", "  {site.why_ranked(rule)}"])
+  [Text(""), heading] + lines
+}
+
+fn expect_working(site: Site, lines: [Text]) {
+  names = lines[3..3 + site.lane.size].map(line => Text(line[3..]))
+  expect names.sorted() == site.names().sorted()
+  expect samples.all_run(
+    names.map(name => site.plans()[site.names().find(name) else panic("it's there")])
+  )
+
+  var broken = site.broken().map(wish => wish.owner)
+  broken.dedup()
+  var heading = "Sales: this order meets every need."
+  if broken.is_empty() {
+    expect names == site.names()
+  } else {
+    heading.add(" It's repaired from the lane's, which breaks {broken.join(", ")}.")
+  }
+
+  expect lines
+    == [heading, "", "Layers, from the top:"]
+      + List.filled_by(names.size, at => "{at + 1}. {names[at]}")
+      + rule_lines(site, "Rules that it keeps:", site.rankings())
+}
+
+fn expect_hopeless(site: Site, lines: [Text]) {
+  rule_sentences =
+    lines.filter(line => line.contains("must sit above")).map(line => Text(line[2..]))
+  var expected: List<Text> = ["Sales: no order meets every need."]
+  expected += rule_lines(site, "These rules go in a circle:", site.expect_circle(rule_sentences))
+  if not site.missing().is_empty() { expected += ["", "These copies are missing:"] }
+  for wish in site.missing() {
+    expected += ["- {site.need_sentence(wish)}", "  {site.why_broken(wish)}"]
+  }
+
+  expect lines == expected
+}
+
+test "every line that e writes agrees with the model" (drawn: List<Plan>, has_spare: Bool) {
+  run_as_written()
+  set_time_limit(120s)
+  site = Site(drawn, has_spare)
+  site.write()
+  var seat = Desk()
+  seat.press("e")
+  lines = io.read_text("site/exports/Sales.txt").lines().map(line => Text(line))
+  if site.can_meet(site.wishes()) {
+    expect_working(site, lines)
+  } else {
+    expect_hopeless(site, lines)
+  }
 }

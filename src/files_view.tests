@@ -176,3 +176,30 @@ test "every cell of the tree agrees with the model, open or closed, and after a 
     expect_tree(seat, moved, site)
   }
 }
+
+test "each layer's say on a path, and who needs it, agree with the model" (drawn: List<Plan>) {
+  run_as_written()
+  set_time_limit(120s)
+  site = Site(drawn)
+  site.write()
+  var seat = Desk((80, 24))
+  seat.press("\t")
+  for at in 0..Spot.all.size {
+    seat.press(right)
+    spot = (cells_on(seat).get(at) else break).spot
+    var expected: List<Text> = [site.path(spot)]
+    for member in site.lane.filter(member => member.has_say(spot)) {
+      say = "{member.name} {site.action(member, spot)}"
+      expected.push(if site.decider(spot) == member { "▸ {say}, and decides" } else { say })
+    }
+
+    for wish in site.wishes().filter(wish => wish.spot == spot) {
+      mark = if site.broken().has(wish) { "✗" } else { "✓" }
+      expected.push("{mark} {wish.owner} needs {wish.version.text}")
+    }
+
+    seat.press("\r")
+    expect seat.box_lines("Who decides this path") == expected
+    seat.press("\r{down}")
+  }
+}

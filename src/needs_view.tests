@@ -1,5 +1,7 @@
 import io
 import ./desk { Desk, down, right }
+import ./samples { Plan }
+import ./site_model { Ranking, Site }
 
 with Fs, Disk, FileInfo, FileControl = desk.demo_disk()
 
@@ -55,4 +57,58 @@ test "with a list missing, nothing is called broken or working" {
   var seat = Desk()
   seat.press(each("2", "3"))
   expect seat.shows("? crm isn't loaded: there's no such file") and not seat.shows("✗")
+}
+
+// Shows a tab of the site's lane, and returns its lines.
+fn tab_lines(site: Site, key: Str) -> List<Text> {
+  site.write()
+  var seat = Desk((130, 100))
+  seat.press(key)
+  seat.panel_lines().map(line => Text(line.trim()))
+}
+
+test "the broken needs, and why each is broken, agree with the model" (
+  drawn: List<Plan>,
+  has_spare: Bool,
+) {
+  run_as_written()
+  set_time_limit(120s)
+  site = Site(drawn, has_spare)
+  expected: List<Text> =
+    site.broken().flat_map(wish => ["✗ {site.need_sentence(wish)}", site.why_broken(wish)])
+  expect tab_lines(site, "2")
+    == if expected.is_empty() {
+      ["Every application gets the copies that it needs."]
+    } else {
+      expected
+    }
+}
+
+fn mark(site: Site, rule: Ranking) -> Str {
+  highest = site.names().first_where(name => name == rule.low.name or rule.highs.has(name))
+  if highest == rule.low.name { "✗" } else { "✓" }
+}
+
+test "the rules, their marks and their reasons agree with the model" (drawn: List<Plan>) {
+  run_as_written()
+  set_time_limit(120s)
+  site = Site(drawn)
+  lines = tab_lines(site, "3")
+  circle = site.expect_circle(lines.filter_map(line => Text(try line.strip_prefix("↻ "))))
+
+  var expected = List<Text>()
+  if not circle.is_empty() {
+    expected.push("No order can keep all of the rules marked ↻.")
+  } else if not site.missing().is_empty() {
+    expected.push("Keeping these isn't enough: a needed copy is in none of the layers.")
+  } else if site.rankings().is_empty() {
+    expected.push("No layer is in another's way, so any order works.")
+  }
+
+  for rule in circle + site.rankings().filter(rule => not circle.has(rule)) {
+    expected.push("{if circle.has(rule) { "↻" } else { mark(site, rule) }} {rule.sentence()}")
+    expected.push(site.why_ranked(rule))
+  }
+
+  expect lines == expected
 }

@@ -69,3 +69,100 @@ pub fn Site.wishes(self) -> List<Wish> {
 pub fn Site.broken(self) -> List<Wish> {
   @wishes().filter(wish => @gets(wish.spot) != wish.version.text)
 }
+
+pub fn Site.path(self, spot: Spot) -> Text {
+  Spot.all.filter(outer => spot.is_within(outer)).map(outer => @file_name(outer)).join("\\")
+}
+
+// What a layer that has a say does to the path.
+pub fn Site.action(self, member: Member, spot: Spot) -> Text {
+  if member.leaves(spot) is some(left) {
+    return if left == "folder" { "has a folder there" } else { "has {left}" }
+  }
+
+  for outer in Spot.all.filter(outer => outer != spot and spot.is_within(outer)) {
+    if member.plan.files.any(((had, _)) => had == outer) {
+      return "has a file in place of {@file_name(outer)}"
+    }
+
+    if member.plan.deletes.has(outer) { return "deletes {@file_name(outer)}" }
+  }
+
+  "deletes it"
+}
+
+fn Wish.is_granted_by(self, member: Member) -> Bool { member.leaves(@spot) == @version.text }
+
+// The names of the layers that have the copy, sorted.
+fn Wish.suppliers(self, members: [Member]) -> List<Text> {
+  members.filter(member => @is_granted_by(member)).map(member => member.name).sorted()
+}
+
+pub fn Site.missing(self) -> List<Wish> {
+  @wishes().filter(wish => wish.suppliers(@lane).is_empty())
+}
+
+pub fn Site.need_sentence(self, wish: Wish) -> Text {
+  "{wish.owner} needs {wish.version.text} of {@path(wish.spot)}"
+}
+
+pub fn Site.why_broken(self, wish: Wish) -> Text {
+  suppliers = wish.suppliers(@lane).join(" or ")
+  if not suppliers.is_empty() and @decider(wish.spot) is some(winner) {
+    return "{winner.name} {@action(winner, wish.spot)}, and sits above {suppliers}."
+  }
+
+  elsewhere = wish.suppliers(@spare).join(" or ")
+  if elsewhere.is_empty() { return "No layer has that copy." }
+  "No layer in this lane has that copy, but {elsewhere} has it."
+}
+
+// `wishes` are all of those that call for the rule.
+pub data Ranking { highs: List<Text>, low: Member, wishes: List<Wish> }
+
+// The rules, by the name of the lower layer and then those of the higher ones.
+pub fn Site.rankings(self) -> List<Ranking> {
+  var rankings = List<Ranking>()
+  for low in @lane.sorted_by(member => member.name) {
+    spoiled = @wishes().filter(wish => low.has_say(wish.spot) and not wish.is_granted_by(low))
+    for highs in Set.of(spoiled.map(wish => wish.suppliers(@lane))).keys().sorted() {
+      wishes = spoiled.filter(wish => wish.suppliers(@lane) == highs)
+      if not highs.is_empty() { rankings.push(Ranking { highs, low, wishes }) }
+    }
+  }
+
+  rankings
+}
+
+pub fn Ranking.sentence(self) -> Text { "{@highs.join(" or ")} must sit above {@low.name}" }
+
+pub fn Site.why_ranked(self, ranking: Ranking) -> Text {
+  wish = ranking.wishes[0]
+  more: Text = match ranking.wishes.size {
+    1 => ""
+    2 => " The same goes for 1 other need."
+    else => " The same goes for {ranking.wishes.size - 1} other needs."
+  }
+
+  "{@need_sentence(wish)}, and {ranking.low.name} {@action(ranking.low, wish.spot)}.{more}"
+}
+
+// Whether the lane has an order that meets these needs, whatever becomes of the others.
+pub fn Site.can_meet(self, wishes: [Wish]) -> Bool {
+  asking = Plan { needs: wishes.map(wish => (wish.spot, wish.version)) }
+  samples.any_order_runs(@plans().map(plan => Plan { ..plan, needs: [] }), [asking])
+}
+
+// Finds the rules with these sentences, and expects the needs that they cite to rule out every
+// order. If there are none, only a missing copy may do that.
+pub fn Site.expect_circle(self, sentences: [Text]) -> List<Ranking> {
+  circle = sentences.filter_map(text => @rankings().first_where(rule => rule.sentence() == text))
+  expect circle.size == sentences.size
+  if circle.is_empty() {
+    expect @can_meet(@wishes().filter(wish => not @missing().has(wish)))
+  } else {
+    expect not @can_meet(circle.map(link => link.wishes[0]))
+  }
+
+  circle
+}

@@ -2,6 +2,8 @@ import io
 import random
 import ./desk { Desk, down, left, right }
 import ./lanes
+import ./samples { Plan }
+import ./site_model { Site }
 import ./tree
 
 with Fs, Disk, FileInfo, FileControl = desk.demo_disk()
@@ -122,4 +124,45 @@ test "a long session of keys keeps the screen true" {
     seat.press("")
     expect_consistent(seat)
   }
+}
+
+fn expected_lane(site: Site) -> List<Text> {
+  broken = Set.of(site.broken().map(wish => wish.owner))
+  verdict: Text = if site.lane.is_empty() {
+    "No layers yet"
+  } else if broken.is_empty() {
+    "Works"
+  } else if site.can_meet(site.wishes()) {
+    "{broken.size} broken, can repair"
+  } else {
+    "{broken.size} broken, {if site.missing().is_empty() { "in a circle" } else { "copy missing" }}"
+  }
+
+  [verdict] + site.lane.map(member => {
+    mark = if broken.has(member.name) {
+      "✗ "
+    } else if member.plan.needs.is_empty() {
+      ""
+    } else {
+      "✓ "
+    }
+
+    "{mark}{member.name}"
+  })
+}
+
+test "a lane's verdict and marks agree with the model, before r and after" (drawn: List<Plan>) {
+  run_as_written()
+  set_time_limit(120s)
+  site = Site(drawn)
+  site.write()
+  var seat = Desk((80, 24))
+  expect seat.box_lines("▸ Sales") == expected_lane(site)
+
+  seat.press("r")
+  saved = lanes.load("site")[0].layers
+  repaired = Site { ..site, lane: site.lane.sorted_by(member => saved.find(member.name) else 0) }
+  expect repaired.names() == saved and seat.box_lines("▸ Sales") == expected_lane(repaired)
+  expect repaired.broken().is_empty() == site.can_meet(site.wishes())
+  if site.broken().is_empty() or not repaired.broken().is_empty() { expect saved == site.names() }
 }
