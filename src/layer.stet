@@ -25,6 +25,11 @@ pub spec fn Layer.supplies(self, need: Need) -> Bool {
   @supply(need.place.id) is some(:file(version)) and version == need.version
 }
 
+// The layer would make something else of the path than the copy that's needed.
+pub spec fn Layer.spoils(self, need: Need) -> Bool {
+  @effect(need.place) is not none and not @supplies(need)
+}
+
 // Returns none if the layer leaves this path to the layers below it.
 pub fn Layer.effect(self, place: Place) -> Effect? {
   // A layer's deletions never hide what it supplies itself.

@@ -16,27 +16,124 @@ pub data Derived { rules: List<Rule>, missing: List<Reason> }
 
 pub fn Rule.is_kept(self) -> Bool { @highs.any(high => high < @low) }
 
+pub spec fn Reason.is_in(self, stack: [Frozen<Layer>]) -> Bool {
+  @owner < stack.size and stack[@owner].needs.has(@need)
+}
+
+pub spec fn is_supplied(stack: [Frozen<Layer>], need: Need) -> Bool {
+  any at in 0..stack.size { stack[at].supplies(need) }
+}
+
+// These are all of the layers that have the needed copy, and no others.
+pub spec fn are_suppliers(highs: [Size], stack: [Frozen<Layer>], need: Need) -> Bool {
+  (every high in highs { high < stack.size and stack[high].supplies(need) })
+    and every at in 0..stack.size {
+      if stack[at].supplies(need) { highs.has(at) }
+    }
+}
+
+// The rule follows from the need that it cites, which is one that the stack has.
+pub spec fn Rule.is_real(self, stack: [Frozen<Layer>]) -> Bool {
+  @reason.is_in(stack)
+    and are_suppliers(@highs, stack, @reason.need)
+    and @low < stack.size
+    and stack[@low].spoils(@reason.need)
+}
+
+// A rule holds down each layer that would spoil this need.
+pub spec fn is_protected(rules: [Rule], stack: [Frozen<Layer>], need: Need) -> Bool {
+  every low in 0..stack.size {
+    if stack[low].spoils(need) {
+      any rule in rules { rule.low == low and are_suppliers(rule.highs, stack, need) }
+    }
+  }
+}
+
+// No rule is made up, and none is left out.
+pub spec fn are_rules_of(rules: [Rule], stack: [Frozen<Layer>]) -> Bool {
+  (every rule in rules { rule.is_real(stack) }) and every owner in 0..stack.size {
+    every need in stack[owner].needs {
+      if is_supplied(stack, need) { is_protected(rules, stack, need) }
+    }
+  }
+}
+
+// The list has just the needs whose copy is in none of the layers.
+pub spec fn are_missing_from(missing: [Reason], stack: [Frozen<Layer>]) -> Bool {
+  (every reason in missing { reason.is_in(stack) and not is_supplied(stack, reason.need) })
+    and every owner in 0..stack.size {
+      every need in stack[owner].needs {
+        is_supplied(stack, need) or missing.has(Reason { owner, need })
+      }
+    }
+}
+
 pub fn derive(stack: [Frozen<Layer>]) -> Derived {
-  var rules = Map<(List<Size>, Size), Rule>(), missing = List<Reason>()
+  // **The rules are just what the needs call for.**
+  claim are_rules_of(result.rules, stack)
+  claim are_missing_from(result.missing, stack)
+
+  var draft = Draft {}
   for owner, candidate in stack {
-    for need in candidate.needs {
-      demand = repair.demand_for(stack, need)
-      if demand.suppliers.is_empty() {
-        missing.push(Reason { owner, need })
-        continue
+    invariant draft.is_real(stack)
+    invariant every done in 0..owner {
+      every need in stack[done].needs { draft.covers(stack, done, need) }
+    }
+
+    for at, need in candidate.needs {
+      invariant draft.is_real(stack)
+      invariant every done in 0..owner {
+        every earlier in stack[done].needs { draft.covers(stack, done, earlier) }
       }
 
-      for low in demand.spoilers {
-        edit rule = rules.get_or_insert_by((demand.suppliers, low), () => {
-          Rule { highs: demand.suppliers, low, reason: Reason { owner, need }, need_count: 0 }
-        })
+      invariant every earlier in candidate.needs[..at] { draft.covers(stack, owner, earlier) }
 
-        rule.need_count += 1
-      }
+      draft.add(stack, owner, need)
     }
   }
 
-  Derived { rules: rules.values(), missing }
+  Derived { rules: draft.rules.values(), missing: draft.missing }
+}
+
+// What's been derived so far. A rule's key is its `highs` and its `low`.
+type Draft { rules: Map<(List<Size>, Size), Rule> = Map(), missing: List<Reason> = [] }
+
+spec fn Draft.is_real(self, stack: [Frozen<Layer>]) -> Bool {
+  (every key, rule in @rules {
+    key.0 == rule.highs and key.1 == rule.low and rule.is_real(stack)
+  }) and every reason in @missing { reason.is_in(stack) and not is_supplied(stack, reason.need) }
+}
+
+spec fn Draft.covers(self, stack: [Frozen<Layer>], owner: Size, need: Need) -> Bool {
+  if not is_supplied(stack, need) { return @missing.has(Reason { owner, need }) }
+  every low in 0..stack.size {
+    if stack[low].spoils(need) {
+      any key, _ in @rules { key.1 == low and are_suppliers(key.0, stack, need) }
+    }
+  }
+}
+
+fn Draft.add(edit self, stack: [Frozen<Layer>], owner: Size, need: Need) {
+  proved require @is_real(stack) and Reason { owner, need }.is_in(stack)
+
+  claim @is_real(stack) and @covers(stack, owner, need)
+  claim every key, _ in old @rules { @rules.has(key) }
+  claim every reason in old @missing { @missing.has(reason) }
+
+  demand = repair.demand_for(stack, need)
+  if demand.suppliers.is_empty() { return @missing.push(Reason { owner, need }) }
+
+  for at, low in demand.spoilers {
+    invariant @is_real(stack)
+    invariant every key, _ in old @rules { @rules.has(key) }
+    invariant every done in demand.spoilers[..at] { @rules.has((demand.suppliers, done)) }
+
+    edit rule = @rules.get_or_insert_by((demand.suppliers, low), () => {
+      Rule { highs: demand.suppliers, low, reason: Reason { owner, need }, need_count: 0 }
+    })
+
+    rule.need_count += 1
+  }
 }
 
 // Every layer that these rules could put on top of another is itself held down by one of them.
