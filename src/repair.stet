@@ -4,7 +4,7 @@ part proofs/repair
 
 import ./layer { Layer, Need }
 import ./ordering { Demand, has_each_layer, is_in_order, keeps_all }
-import ./stack { is_met, works }
+import ./stack { Stack, is_met, works }
 
 pub spec fn arranged(stack: [Frozen<Layer>], order: [Size]) -> [Frozen<Layer>] {
   require every at in order { at < stack.size }
@@ -13,6 +13,12 @@ pub spec fn arranged(stack: [Frozen<Layer>], order: [Size]) -> [Frozen<Layer>] {
   claim every at in 0..order.size { identical(result[at], stack[order[at]]) }
 
   order.map(at => stack[at])
+}
+
+pub spec fn has_working_order(stack: [Frozen<Layer>]) -> Bool {
+  any order: List<Size> {
+    has_each_layer(order, stack.size) and works(arranged(stack, order))
+  }
 }
 
 // The suppliers have the needed copy, and the spoilers would make anything else of its path.

@@ -1,8 +1,11 @@
 // Works out which layers must sit above which, and finds a circle among those rules. A layer is
 // named by its position in the stack.
+part proofs/rules
+
 import ./layer { Layer, Need }
-import ./ordering { Demand }
-import ./repair
+import ./ordering { Demand, has_each_layer }
+import ./repair { arranged, has_working_order }
+import ./stack { is_met, works }
 
 // A need, and the layer whose application has it.
 pub data Reason { owner: Size, need: Need }
@@ -145,6 +148,30 @@ pub spec fn is_closed(circle: [Rule]) -> Bool {
   }
 }
 
+// One of `highs` comes before `low` in this order.
+pub spec fn Rule.is_kept_in(self, order: [Size]) -> Bool {
+  every at in 0..order.size {
+    if order[at] == @low {
+      any above in 0..at { @highs.has(order[above]) }
+    }
+  }
+}
+
+pub spec fn can_all_be_kept(rules: [Rule], layer_count: Int) -> Bool {
+  any order: List<Size> {
+    has_each_layer(order, layer_count) and every rule in rules { rule.is_kept_in(order) }
+  }
+}
+
+// Every order of the stack breaks one of the needs that these rules cite.
+pub spec fn rules_out_every_order(circle: [Rule], stack: [Frozen<Layer>]) -> Bool {
+  every order: List<Size> {
+    if has_each_layer(order, stack.size) {
+      any rule in circle { not is_met(arranged(stack, order), rule.reason.need) }
+    }
+  }
+}
+
 // Returns rules that can't all be kept, or none if all can. They're in the order of a walk around
 // the circle, and layers that are merely stuck below it are left out.
 pub fn find_circle(rules: [Rule], layer_count: Size) -> List<Rule>? {
@@ -157,8 +184,18 @@ pub fn find_circle(rules: [Rule], layer_count: Size) -> List<Rule>? {
     is_closed(circle) and every rule in circle { rules.has(rule) }
   }
 
+  // **If there's no circle, some order keeps every rule.**
+  claim if result is none { can_all_be_kept(rules, layer_count) }
+
   demands = rules.map(rule => Demand { suppliers: rule.highs, spoilers: [rule.low] })
-  :stuck(stuck) = ordering.solve(demands, layer_count) else return none
+  stuck = match ordering.solve(demands, layer_count) {
+    :ordered(order) => {
+      prove every at in 0..rules.size { demands[at].is_kept(order) and rules[at].is_kept_in(order) }
+      return none
+    }
+    :stuck(left) => left
+  }
+
   holding = Map.of(stuck, low => (low, holding_rule(rules, stuck, low)))
   prove every _, rule in holding { rules.has(rule) }
 

@@ -2,23 +2,40 @@
 import ./layer { Layer, Need }
 import ./library { Library }
 import ./ordering { has_each_layer }
-import ./repair { arranged }
-import ./rules { Reason, Rule }
+import ./repair { arranged, has_working_order }
+import ./rules { Reason, Rule, are_missing_from, are_rules_of, is_closed, rules_out_every_order }
 import ./stack { Stack, is_met, works }
 
 // `repairable` holds the positions of the layers in an order that works. `unknown` holds the layers
 // whose lists aren't loaded, since nothing can be promised without them.
 pub type Verdict = works | repairable(List<Size>) | impossible | unknown(List<Text>)
 
-pub data Survey {
-  stack: Stack,
+pub type Survey {
+  pub readonly stack: Stack,
   // For each layer, the needs of its application that aren't met.
-  broken: List<List<Need>>,
-  verdict: Verdict,
-  rules: List<Rule>,
-  missing: List<Reason>,
-  circle: List<Rule>?,
+  pub readonly broken: List<List<Need>>,
+  pub readonly verdict: Verdict,
+  pub readonly rules: List<Rule>,
+  pub readonly missing: List<Reason>,
+  pub readonly circle: List<Rule>?,
 }
+  // **A need is listed as broken exactly when it isn't met.**
+  claim @broken.size == @stack.size
+    and every at in 0..@stack.size { lists_unmet(@broken[at], @stack, @stack[at]) }
+
+  claim is_right(@verdict, @stack)
+  claim are_rules_of(@rules, @stack) and are_missing_from(@missing, @stack)
+
+  // **The circle is the reason.** No order meets even the needs that it cites.
+  claim if @circle is some(links) {
+    is_closed(links)
+      and (every link in links { @rules.has(link) })
+      and rules_out_every_order(links, @stack)
+  }
+
+  // **There's a circle or a missing copy to show just when no order works.**
+  claim @verdict is :unknown(_)
+    or (@verdict is :impossible) == (@circle is not none or @missing.size > 0)
 
 // A layer whose list isn't loaded keeps its position, as an empty one.
 pub fn Survey.new(library: Library, names: [Text]) -> Survey {
@@ -27,25 +44,26 @@ pub fn Survey.new(library: Library, names: [Text]) -> Survey {
     if library.layers.get(names[at]) is some(loaded) { identical(result.stack[at], loaded) }
   }
 
-  // **A need is listed as broken exactly when it isn't met.**
-  claim result.broken.size == result.stack.size
-  claim every at in 0..result.stack.size {
-    lists_unmet(result.broken[at], result.stack, result.stack[at])
-  }
-
   claim (result.verdict is :unknown(_)) == any name in names { not library.layers.has(name) }
-  claim is_right(result.verdict, result.stack)
 
   stack: Stack = names.map(name => library.layers.get(name) else Frozen.of(Layer { name }))
   broken = stack.map(owner => unmet_needs(stack, owner))
   unloaded = names.filter(name => not library.layers.has(name))
   verdict = if unloaded.is_empty() { judge(stack, broken) } else { :unknown(unloaded) }
+  derived = rules.derive(stack)
+  listed = by_name(derived.rules, names)
+  prove are_rules_of(listed, stack)
+  circle = rules.find_circle(listed, stack.size)
+  proof repair.own_order_counts(stack)
+  proof rules.explains_every_order(listed, derived.missing, circle, stack)
+  Survey { stack, broken, verdict, rules: listed, missing: derived.missing, circle }
+}
 
-  // Sorting by name keeps each rule on its row while the layers move.
-  var derived = rules.derive(stack)
-  derived.rules.sort_by(rule => (names[rule.low], rule.highs.map(high => names[high]).sorted()))
-  circle = rules.find_circle(derived.rules, stack.size)
-  Survey { stack, broken, verdict, rules: derived.rules, missing: derived.missing, circle }
+// Sorting by name keeps each rule on its row while the layers move.
+fn by_name(listed: [Rule], names: [Text]) -> List<Rule> {
+  claim (every rule in result { listed.has(rule) }) and every rule in listed { result.has(rule) }
+
+  listed.sorted_by(rule => (names[rule.low], rule.highs.map(high => names[high]).sorted()))
 }
 
 spec fn lists_unmet(listed: [Need], stack: [Frozen<Layer>], owner: Layer) -> Bool {
@@ -64,9 +82,7 @@ spec fn is_right(verdict: Verdict, stack: [Frozen<Layer>]) -> Bool {
     :works => works(stack)
     :repairable(order) =>
       not works(stack) and has_each_layer(order, stack.size) and works(arranged(stack, order))
-    :impossible => every order: List<Size> {
-      if has_each_layer(order, stack.size) { not works(arranged(stack, order)) }
-    }
+    :impossible => not has_working_order(stack)
     :unknown(_) => true
   }
 }

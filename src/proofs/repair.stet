@@ -51,3 +51,11 @@ proof fn working_stack_is_in_order(demands: [Demand], stack: [Frozen<Layer>]) {
 
   claim if works(stack) { are_supplied(demands) and is_in_order(demands, stack.size) }
 }
+
+pub proof fn own_order_counts(stack: Stack) {
+  claim if works(stack) { has_working_order(stack) }
+
+  spec order: [Size] = range_list(0, stack.size).map(at => Size(at))
+  prove has_each_layer(order, stack.size)
+  prove identical(arranged(stack, order), stack[..])
+}

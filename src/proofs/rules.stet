@@ -1,0 +1,117 @@
+// Why a circle rules out every order, and why nothing else but a missing copy does.
+part of rules
+
+pub proof fn explains_every_order(
+  rules: [Rule],
+  missing: [Reason],
+  circle: List<Rule>?,
+  stack: [Frozen<Layer>],
+) {
+  require are_rules_of(rules, stack) and are_missing_from(missing, stack)
+  require if circle is some(links) {
+    is_closed(links) and every link in links { rules.has(link) }
+  } else {
+    can_all_be_kept(rules, stack.size)
+  }
+
+  claim if circle is some(links) { rules_out_every_order(links, stack) }
+  claim has_working_order(stack) == (circle is none and missing.size == 0)
+
+  if circle is some(links) {
+    circle_rules_out_every_order(links, stack)
+    prove every order: List<Size> {
+      if has_each_layer(order, stack.size) { not works(arranged(stack, order)) }
+    } by {
+      prove every link in links {
+        if not is_met(arranged(stack, order), link.reason.need) {
+          not works(arranged(stack, order))
+        }
+      } by {
+        unmet_need_breaks_order(link.reason, stack, order)
+      }
+    }
+  } else if missing.size > 0 {
+    prove every order: List<Size> {
+      if has_each_layer(order, stack.size) { not works(arranged(stack, order)) }
+    } by {
+      unmet_need_breaks_order(missing[0], stack, order)
+    }
+  } else {
+    prove every order: List<Size> {
+      if has_each_layer(order, stack.size) and every rule in rules { rule.is_kept_in(order) } {
+        works(arranged(stack, order))
+      }
+    } by {
+      kept_rules_make_it_work(rules, stack, order)
+    }
+  }
+}
+
+proof fn unmet_need_breaks_order(reason: Reason, stack: [Frozen<Layer>], order: [Size]) {
+  require reason.is_in(stack) and has_each_layer(order, stack.size)
+  require not is_met(arranged(stack, order), reason.need)
+
+  claim not works(arranged(stack, order))
+
+  if order.find(reason.owner) is some(at) {
+    prove arranged(stack, order)[at].needs.has(reason.need)
+  }
+}
+
+proof fn circle_rules_out_every_order(circle: [Rule], stack: [Frozen<Layer>]) {
+  require is_closed(circle) and every rule in circle { rule.is_real(stack) }
+
+  claim rules_out_every_order(circle, stack)
+
+  prove every order: List<Size> {
+    if has_each_layer(order, stack.size) {
+      any rule in circle { not is_met(arranged(stack, order), rule.reason.need) }
+    }
+  } by {
+    circle_breaks_order(circle, stack, order)
+  }
+}
+
+// Whichever layer of the circle is highest has no supplier above it.
+proof fn circle_breaks_order(circle: [Rule], stack: [Frozen<Layer>], order: [Size]) {
+  require is_closed(circle) and every rule in circle { rule.is_real(stack) }
+  require has_each_layer(order, stack.size)
+
+  claim any rule in circle { not is_met(arranged(stack, order), rule.reason.need) }
+
+  prove order.has(circle[0].low)
+
+  if order.find_where(layer => circle.any(rule => rule.low == layer)) is some(top) {
+    if circle.first_where(rule => rule.low == order[top]) is some(rule) {
+      prove every above in 0..top { not rule.highs.has(order[above]) }
+      prove not is_met(arranged(stack, order), rule.reason.need)
+    }
+  }
+}
+
+proof fn kept_rules_make_it_work(rules: [Rule], stack: [Frozen<Layer>], order: [Size]) {
+  require are_rules_of(rules, stack) and are_missing_from([], stack)
+  require has_each_layer(order, stack.size) and every rule in rules { rule.is_kept_in(order) }
+
+  claim works(arranged(stack, order))
+
+  prove every owner in 0..stack.size {
+    every need in stack[owner].needs { is_met(arranged(stack, order), need) }
+  } by {
+    kept_rules_meet_need(rules, stack, order, need)
+  }
+}
+
+// The highest layer that has a say can't be a spoiler, since a supplier would be above it.
+proof fn kept_rules_meet_need(rules: [Rule], stack: [Frozen<Layer>], order: [Size], need: Need) {
+  require is_supplied(stack, need) and is_protected(rules, stack, need)
+  require has_each_layer(order, stack.size) and every rule in rules { rule.is_kept_in(order) }
+
+  claim is_met(arranged(stack, order), need)
+
+  prove any at in 0..order.size { stack[order[at]].supplies(need) }
+
+  if order.find_where(layer => stack[layer].supplies(need)) is some(top) {
+    prove every above in 0..top { not stack[order[above]].spoils(need) }
+  }
+}
