@@ -8,23 +8,37 @@ import ./paths { PathTable }
 const list_suffix = ".layer"
 
 // `problems` says, for each layer whose list couldn't be loaded, why not.
-pub data Library {
-  known: PathTable,
-  layers: Map<Text, Frozen<Layer>> = Map(),
-  problems: Map<Text, Text> = Map(),
+pub type Library {
+  pub readonly known: PathTable,
+  pub readonly layers: Map<Text, Frozen<Layer>>,
+  pub readonly problems: Map<Text, Text>,
+}
+  // A name that's saved or exported leads back to the layer that it was taken from.
+  claim every name, loaded in @layers { loaded.name == name }
+
+pub fn Library.new(
+  take known: PathTable,
+  layers: [Frozen<Layer>],
+  take problems: Map<Text, Text> = Map(),
+) -> Library {
+  Library { known, layers: Map.of(layers, loaded => (loaded.name, loaded)), problems }
+}
+
+pub spec fn Library.has_all(self, names: [Text]) -> Bool {
+  every name in names { @layers.has(name) }
 }
 
 type Unloadable { reason: Text }
 
 // A list that can't be loaded doesn't stop the others, and no part of it is used.
 pub fn load(folder: Path) -> Library {
-  var library = Library { known: PathTable.new() }
+  var known = PathTable.new(), layers = List<Frozen<Layer>>(), problems = Map<Text, Text>()
   for file_name in io.list_names(folder) {
     name = file_name.strip_suffix(list_suffix) else continue
     if file_name.starts_with(".") { continue }
 
-    loaded = read_layer(name, "{folder}/{file_name}", edit library.known) catch e {
-      library.problems[printf.replace_control_chars(name)] = match e {
+    loaded = read_layer(name, "{folder}/{file_name}", edit known) catch e {
+      problems[printf.replace_control_chars(name)] = match e {
         Unloadable(problem) => problem.reason
         file_list.BadLine(line) => "line {line.number}: {line.problem.message}"
         io.Error(problem) => if problem.reason is :not_utf8 {
@@ -37,11 +51,11 @@ pub fn load(folder: Path) -> Library {
       continue
     }
 
-    library.layers[name] = Frozen.of(loaded)
+    layers.push(Frozen.of(loaded))
   }
 
-  library.known.sort()
-  library
+  known.sort()
+  Library(known, layers, problems)
 }
 
 fn read_layer(name: Str, file: Path, edit known: PathTable) -> Layer {

@@ -22,9 +22,7 @@ pub fn Sample.new(lists: [Text]) -> Sample {
   Sample { known, stack }
 }
 
-pub fn Sample.library(self) -> Library {
-  Library { known: @known, layers: Map.of(@stack, each_layer => (each_layer.name, each_layer)) }
-}
+pub fn Sample.library(self) -> Library { Library(@known, @stack) }
 
 pub fn Sample.place(edit self, path: Str) -> Place {
   @known.add(paths.split(path) else panic("bad path"))

@@ -37,14 +37,23 @@ pub type Survey {
   claim @verdict is :unknown(_)
     or (@verdict is :impossible) == (@circle is not none or @missing.size > 0)
 
-// A layer whose list isn't loaded keeps its position, as an empty one.
-pub fn Survey.new(library: Library, names: [Text]) -> Survey {
-  claim result.stack.size == names.size
-  claim every at in 0..names.size {
-    if library.layers.get(names[at]) is some(loaded) { identical(result.stack[at], loaded) }
-  }
+// This is the survey of the lane with these layers. One whose list isn't loaded keeps its position,
+// as an empty layer, and then the lane isn't judged.
+pub spec fn Survey.is_of(self, library: Library, names: [Text]) -> Bool {
+  @stack.size == names.size
+    and (@verdict is :unknown(_)) == not library.has_all(names)
+    and every at in 0..names.size {
+      @stack[at].name == names[at]
+        and if library.layers.get(names[at]) is some(loaded) {
+          identical(@stack[at], loaded)
+        } else {
+          @stack[at].marks.size == 0 and @stack[at].needs.size == 0
+        }
+    }
+}
 
-  claim (result.verdict is :unknown(_)) == any name in names { not library.layers.has(name) }
+pub fn Survey.new(library: Library, names: [Text]) -> Survey {
+  claim result.is_of(library, names)
 
   stack: Stack = names.map(name => library.layers.get(name) else Frozen.of(Layer { name }))
   broken = stack.map(owner => unmet_needs(stack, owner))

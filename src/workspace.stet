@@ -8,11 +8,13 @@ pub type Workspace {
   pub readonly folder: Path,
   pub readonly library: Frozen<Library>,
   pub readonly lanes: List<Lane> = [],
-  // There's one for each lane.
   pub readonly surveys: List<Frozen<Survey>> = [],
   // The lanes before each change, the oldest first.
   history: List<Frozen<List<Lane>>> = [],
 }
+  // **Each lane's survey is of that lane as it is now, with the lists as they were last loaded.**
+  claim @surveys.size == @lanes.size
+    and every team in 0..@lanes.size { @surveys[team].is_of(@library.value, @lanes[team].layers) }
 
 pub fn Workspace.load(folder: Path) -> Workspace {
   var workspace = Workspace { folder, library: Frozen.of(library.load(folder)) }
