@@ -4,6 +4,8 @@ import printf
 import ./file_list
 import ./layer { Layer }
 import ./paths { PathTable }
+import ./repair { has_working_order }
+import ./stack { works }
 
 const list_suffix = ".layer"
 
@@ -26,6 +28,31 @@ pub fn Library.new(
 
 pub spec fn Library.has_all(self, names: [Text]) -> Bool {
   every name in names { @layers.has(name) }
+}
+
+pub spec fn Library.stack(self, names: [Text]) -> [Frozen<Layer>] {
+  require @has_all(names)
+
+  claim result.size == names.size
+  claim every at in 0..names.size { identical(result[at], @layers[names[at]]) }
+
+  names.map(name => @layers[name])
+}
+
+// A desktop that's built from the layers with these names meets every need.
+pub spec fn Library.runs(self, names: [Text]) -> Bool { @has_all(names) and works(@stack(names)) }
+
+pub spec fn Library.can_run(self, lane: [Text]) -> Bool {
+  @has_all(lane) and has_working_order(@stack(lane))
+}
+
+// The names are the lane's, in an order that meets every need. If the lane's does, it's that one.
+pub spec fn Library.is_working_order(self, names: [Text], lane: [Text]) -> Bool {
+  names.size == lane.size
+    and (every name in names { lane.has(name) })
+    and (every name in lane { names.has(name) })
+    and @runs(names)
+    and if @runs(lane) { names == lane }
 }
 
 type Unloadable { reason: Text }

@@ -1,4 +1,6 @@
 // Everything that follows from one lane's order: what's broken, the rules, and what can be done.
+part proofs/survey
+
 import ./layer { Layer, Need }
 import ./library { Library }
 import ./ordering { has_each_layer }
@@ -107,6 +109,9 @@ fn judge(stack: [Frozen<Layer>], broken: [List<Need>]) -> Verdict {
 }
 
 pub fn Survey.name(self, at: Size) -> Str { @stack[at].name }
+
+// Returns the names of the layers at these positions.
+pub fn Survey.names(self, order: [Size]) -> List<Text> { order.map(at => @stack[at].name) }
 
 // Returns the names of the layers whose applications are broken, from the top.
 pub fn Survey.broken_apps(self) -> List<Text> {

@@ -32,7 +32,8 @@ pub fn Workspace.reload(edit self) {
 
 pub fn Workspace.change(edit self, take changed: List<Lane>) {
   claim before Workspace.adopt(_, adopted) { lanes.save(_, _, adopted) returned _ }
-  claim if fails { @lanes == old @lanes }
+  claim @lanes == if fails { old @lanes } else { old changed }
+  claim identical(@library, old @library)
 
   if changed == @lanes { return }
   lanes.save(@folder, @lanes, changed)
