@@ -262,9 +262,18 @@ pub fn App.repair(edit self) {
 }
 
 pub fn App.export(edit self) {
+  // **What's written is a working order of the selected lane, unless it has none.**
+  claim before io.save(_, text, _) {
+    (old @workspace.lanes).get(old @team) is some(lane)
+      and export.is_export_of(text, (old @workspace.library).value, lane)
+  }
+
+  claim if old @team < (old @workspace.lanes).size { export.save called }
+  claim lanes.save never called and @workspace.lanes == old @workspace.lanes
+
   current = @survey() else return
-  team = copy @workspace.lanes[@team].team
-  file = export.save(@workspace.folder, @workspace.library.value, team, current.value) catch e {
+  lane = @workspace.lanes[@team]
+  file = export.save(@workspace.folder, @workspace.library.value, lane, current.value) catch e {
     return match e {
       export.Unloaded(layers) =>
         @warn("Can't export without the file list of {layers.names.join(", ")}.")

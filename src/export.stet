@@ -1,6 +1,7 @@
 // Writes a lane's working order, or else why it has none. A team has one export, so a working order
 // never lies beside the circle that has replaced it.
 import io
+import ./lanes { Lane }
 import ./library { Library }
 import ./rules { Rule }
 import ./survey { Survey }
@@ -11,66 +12,108 @@ const folder_name = "exports"
 // The layers whose file lists aren't loaded.
 pub data Unloaded { names: List<Text> }
 
-// Returns the file's path inside `folder`.
-pub fn save(folder: Path, library: Library, team: Str, shown: Survey) -> Text {
-  text = report(library, team, shown)
-  io.make_folders("{folder}/{folder_name}")
-  io.save("{folder}/{folder_name}/{team}.txt", text)
-  "{folder_name}/{team}.txt"
+// A line such as `2. crm` for each name.
+pub spec fn numbered(names: [Text]) -> [u8] {
+  last = names.last() else return []
+  numbered(names[..names.size - 1]) + signed_decimal(names.size) + ". " + last + "\n"
 }
 
-fn report(library: Library, team: Str, shown: Survey) -> Text {
-  paragraphs: List<Text> = match shown.verdict {
-    :works => working(
-      library,
-      "{team}: this order meets every need.",
-      shown,
-      shown.stack.map(source => source.name),
-    )
-    :repairable(order) => {
-      heading = "{team}: this order meets every need. It's repaired from the lane's, which breaks {shown.broken_apps().join(", ")}."
-      working(library, heading, shown, order.map(at => shown.stack[at].name))
+pub spec fn gives_order(text: [u8], team: Str, remark: Str, names: [Text]) -> Bool {
+  (
+    team
+      + ": this order meets every need."
+      + remark
+      + "\n\nLayers, from the top:\n"
+      + numbered(names)
+  ).is_prefix_of(text)
+}
+
+// The text lists a working order of the lane if there is one, and otherwise says that there's none.
+pub spec fn is_export_of(text: [u8], library: Library, lane: Lane) -> Bool {
+  library.has_all(lane.layers)
+    and if library.can_run(lane.layers) {
+      any names: List<Text> {
+        library.is_working_order(names, lane.layers)
+          and any remark: Text { gives_order(text, lane.team, remark, names) }
+      }
+    } else {
+      (lane.team + ": no order meets every need.\n").is_prefix_of(text)
     }
-    :impossible => hopeless(library, team, shown)
+}
+
+// Returns the file's path inside `folder`.
+pub fn save(folder: Path, library: Library, lane: Lane, shown: Survey) -> Text {
+  proved require shown.is_of(library, lane.layers)
+
+  claim before io.save(_, text, _) { is_export_of(text, library, lane) }
+  claim if succeeds { io.save returned _ }
+  claim (fails Unloaded) == not library.has_all(lane.layers)
+
+  text = report(library, lane, shown)
+  io.make_folders("{folder}/{folder_name}")
+  io.save("{folder}/{folder_name}/{lane.team}.txt", text)
+  "{folder_name}/{lane.team}.txt"
+}
+
+fn report(library: Library, lane: Lane, shown: Survey) -> Text {
+  proved require shown.is_of(library, lane.layers)
+
+  claim if library.has_all(lane.layers) {
+    succeeds and is_export_of(result, library, lane)
+  } else {
+    fails
+  }
+
+  proof survey.verdict_fits_lane(shown, library, lane.layers)
+  match shown.verdict {
+    :works => working(library, lane.team, "", shown, lane.layers)
+    :repairable(order) => {
+      names = shown.names(order)
+      proof survey.repaired_names_work(shown, library, lane.layers, order, names)
+      remark = " It's repaired from the lane's, which breaks {shown.broken_apps().join(", ")}."
+      working(library, lane.team, remark, shown, names)
+    }
+    :impossible => "{lane.team}: no order meets every need.\n{why_hopeless(library, shown)}"
     :unknown(names) => fail Unloaded { names }
   }
-
-  paragraphs.join("\n")
 }
 
-fn working(library: Library, heading: Str, shown: Survey, names: [Text]) -> List<Text> {
-  var order = "Layers, from the top:\n"
-  for at, name in names { order.add("{at + 1}. {name}\n") }
+fn working(library: Library, team: Str, remark: Str, shown: Survey, names: [Text]) -> Text {
+  claim gives_order(result, team, remark, names)
 
-  var paragraphs: List<Text> = ["{heading}\n", order]
-  if not shown.rules.is_empty() {
-    paragraphs.push(rule_list(library, "Rules that it keeps:", shown, shown.rules))
-  }
-
-  paragraphs
+  kept = rule_list(library, "Rules that it keeps:", shown, shown.rules)
+  "{team}: this order meets every need.{remark}\n\nLayers, from the top:\n{numbered_lines(names)}{kept}"
 }
 
-fn hopeless(library: Library, team: Str, shown: Survey) -> List<Text> {
-  var paragraphs: List<Text> = ["{team}: no order meets every need.\n"]
-  if shown.circle is some(circle) {
-    paragraphs.push(rule_list(library, "These rules go in a circle:", shown, circle))
+fn numbered_lines(names: [Text]) -> Text {
+  claim result == numbered(names)
+
+  var lines = ""
+  for at, name in names {
+    invariant lines == numbered(names[..at])
+
+    lines.add("{at + 1}. {name}\n")
   }
 
-  if not shown.missing.is_empty() {
-    var missing = "These copies are missing:\n"
-    for reason in shown.missing {
-      missing.add("- {wording.need(library.known, shown, reason)}\n")
-      missing.add("  {wording.why_missing(library, reason.need)}\n")
-    }
-
-    paragraphs.push(missing)
-  }
-
-  paragraphs
+  lines
 }
 
+fn why_hopeless(library: Library, shown: Survey) -> Text {
+  var text = rule_list(library, "These rules go in a circle:", shown, shown.circle else [])
+  if not shown.missing.is_empty() { text.add("\nThese copies are missing:\n") }
+  for reason in shown.missing {
+    text.add("- {wording.need(library.known, shown, reason)}\n")
+    text.add("  {wording.why_missing(library, reason.need)}\n")
+  }
+
+  text
+}
+
+// Returns a paragraph with a blank line above it, or nothing if there are no rules.
 fn rule_list(library: Library, heading: Str, shown: Survey, listed: [Rule]) -> Text {
-  var text = "{heading}\n"
+  if listed.is_empty() { return "" }
+
+  var text = "\n{heading}\n"
   for rule in listed {
     text.add("- {wording.rule(shown, rule)}\n  {wording.why_rule(library.known, shown, rule)}\n")
   }

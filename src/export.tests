@@ -6,7 +6,8 @@ with Fs, Disk, FileInfo, FileControl = desk.demo_disk()
 
 fn report_on(lists: [Text]) -> Text {
   library = Sample(lists).library()
-  report(library, "Sales", Survey(library, library.layers.keys()))
+  lane = Lane { team: "Sales", layers: library.layers.keys() }
+  report(library, lane, Survey(library, lane.layers))
 }
 
 test "a working order is exported with its rules" {
