@@ -64,8 +64,14 @@ pub fn load(folder: Path) -> List<Lane> {
 
 // Saves `lanes`, but only if the file still holds `expected`, so that nobody's work is overwritten.
 pub fn save(folder: Path, expected: [Lane], lanes: [Lane]) {
+  claim never uses files except [io.update]
+  claim if succeeds { io.update returned _ }
+
   check(lanes)
   io.update("{folder}/{file_name}", wait: 5s, contents => {
+    // **A file that's damaged, or that someone else has changed, is never replaced.**
+    claim succeeds == (decode(contents) returns found and found == expected)
+
     if decode(contents) != expected { fail Refusal.changed_on_disk }
     concat([json.pretty(json.encode(Saved { lanes })), "\n"])
   })

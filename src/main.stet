@@ -8,9 +8,14 @@ import system
 import terminal
 import extra/term_ui as ui
 import ./app { App }
+import ./export
 import ./lanes
 import ./view
 import ./workspace { Workspace }
+
+// **Nothing is written but the lanes and the exports,** and the lanes only by a change or an undo.
+claim never uses files except [files.read, lanes.save, export.save]
+claim never uses lanes.save except [Workspace.change, Workspace.undo]
 
 // Stacks desktop layers. FOLDER holds a NAME.layer file for each, and the teams' lanes.
 data Options { folder: cli.File }

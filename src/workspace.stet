@@ -17,6 +17,9 @@ pub type Workspace {
     and every team in 0..@lanes.size { @surveys[team].is_of(@library.value, @lanes[team].layers) }
 
 pub fn Workspace.load(folder: Path) -> Workspace {
+  // A lane keeps all of its layers, whether or not their lists load.
+  claim if succeeds { last lanes.load returned saved and result.lanes == saved }
+
   var workspace = Workspace { folder, library: Frozen.of(library.load(folder)) }
   workspace.adopt(lanes.load(folder))
   workspace
@@ -25,13 +28,23 @@ pub fn Workspace.load(folder: Path) -> Workspace {
 // Reads the folder again. If someone else has changed the lanes, undoing would overwrite their
 // work, so the history is dropped.
 pub fn Workspace.reload(edit self) {
+  claim if succeeds {
+    last lanes.load returned saved and @lanes == saved
+  } else {
+    @lanes == old @lanes
+  }
+
+  claim @lanes == old @lanes or @history.size == 0
+
   var fresh = Workspace.load(@folder)
   if fresh.lanes == @lanes { fresh.history = @history }
   self = fresh
 }
 
 pub fn Workspace.change(edit self, take changed: List<Lane>) {
+  claim before lanes.save(_, expected, _) { expected == old @lanes }
   claim before Workspace.adopt(_, adopted) { lanes.save(_, _, adopted) returned _ }
+  claim @lanes == old @lanes or lanes.save(_, _, @lanes) returned _
   claim @lanes == if fails { old @lanes } else { old changed }
   claim identical(@library, old @library)
 
@@ -43,7 +56,9 @@ pub fn Workspace.change(edit self, take changed: List<Lane>) {
 
 // Returns false if there's nothing to undo.
 pub fn Workspace.undo(edit self) -> Bool {
+  claim before lanes.save(_, expected, _) { expected == old @lanes }
   claim before Workspace.adopt(_, adopted) { lanes.save(_, _, adopted) returned _ }
+  claim @lanes == old @lanes or lanes.save(_, _, @lanes) returned _
   claim if fails { @lanes == old @lanes }
 
   earlier = copy (@history.last() else return false).value
