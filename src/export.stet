@@ -89,11 +89,7 @@ fn numbered_lines(names: [Text]) -> Text {
   claim result == numbered(names)
 
   var lines = ""
-  for at, name in names {
-    invariant lines == numbered(names[..at])
-
-    lines.add("{at + 1}. {name}\n")
-  }
+  for at, name in names { lines.add("{at + 1}. {name}\n") }
 
   lines
 }

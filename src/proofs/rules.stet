@@ -31,6 +31,7 @@ pub proof fn explains_every_order(
       }
     }
   } else if missing.size > 0 {
+    // No order can supply a missing copy.
     prove every order: List<Size> {
       if has_each_layer(order, stack.size) { not works(arranged(stack, order)) }
     } by {
@@ -52,10 +53,6 @@ proof fn unmet_need_breaks_order(reason: Reason, stack: [Frozen<Layer>], order: 
   require not is_met(arranged(stack, order), reason.need)
 
   claim not works(arranged(stack, order))
-
-  if order.find(reason.owner) is some(at) {
-    prove arranged(stack, order)[at].needs.has(reason.need)
-  }
 }
 
 proof fn circle_rules_out_every_order(circle: [Rule], stack: [Frozen<Layer>]) {
@@ -78,8 +75,6 @@ proof fn circle_breaks_order(circle: [Rule], stack: [Frozen<Layer>], order: [Siz
   require has_each_layer(order, stack.size)
 
   claim any rule in circle { not is_met(arranged(stack, order), rule.reason.need) }
-
-  prove order.has(circle[0].low)
 
   if order.find_where(layer => circle.any(rule => rule.low == layer)) is some(top) {
     if circle.first_where(rule => rule.low == order[top]) is some(rule) {
@@ -108,8 +103,6 @@ proof fn kept_rules_meet_need(rules: [Rule], stack: [Frozen<Layer>], order: [Siz
   require has_each_layer(order, stack.size) and every rule in rules { rule.is_kept_in(order) }
 
   claim is_met(arranged(stack, order), need)
-
-  prove any at in 0..order.size { stack[order[at]].supplies(need) }
 
   if order.find_where(layer => stack[layer].supplies(need)) is some(top) {
     prove every above in 0..top { not stack[order[above]].spoils(need) }

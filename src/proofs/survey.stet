@@ -29,6 +29,5 @@ pub proof fn repaired_names_work(
   verdict_fits_lane(shown, library, lane)
   prove every at in 0..names.size { names[at] == lane[order[at]] }
   prove every at in 0..lane.size { order.has(at) and names.has(lane[at]) }
-  prove library.has_all(names)
   prove identical(library.stack(names), arranged(shown.stack, order))
 }
