@@ -35,6 +35,7 @@
 - A change that can't be saved doesn't happen. If someone else has changed the lanes, changes are
   refused until they're loaded again, and that clears the undo history. So does quitting.
 - A damaged lanes.json stops the program from starting, and is never overwritten.
-- A team's name has to be usable as a file's, and to differ from the others by more than case.
+- A team's name has to be usable as a file's, and to differ from the others by more than case. One
+  over 251 bytes, or a Windows device's such as `AUX`, is refused when it's typed, but still loads.
 - The tree only has paths that some layer in the lane supplies. A path is contested if the order
   decides what ends up there, so identical copies aren't.

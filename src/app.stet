@@ -190,7 +190,12 @@ pub fn App.name_team(edit self, naming: Naming) {
     :rename => changed[@team].team = team
   }
 
-  if not @attempt((edit current) => current.change(changed)) { return }
+  is_done = @attempt((edit current) => {
+    lanes.check_new_team(team)
+    current.change(changed)
+  })
+
+  if not is_done { return }
   @dialog = none
   if naming is not :rename { @select_team(changed.size - 1) }
   if naming is :new { @say("Press a to add layers to this lane.") }

@@ -43,6 +43,29 @@ test "a name that's taken is refused, and can be corrected" {
   expect saved[3] == Lane { team: "sales 2", layers: saved[0].layers } and seat.shows("▸ sales 2")
 }
 
+test "a name that no export could have is refused" {
+  (name, reason): (Text, Text) =
+    each(("é".repeat(126), "too long"), ("Aux", "Windows keeps"), ("com1 .east", "Windows keeps"))
+  var seat = Desk()
+  seat.press("{each("n", "c", "m\x15")}{name}\r")
+  expect seat.shows(reason)
+    and lanes.load("site").map(lane => lane.team) == ["Billing", "Sales", "Quality"]
+}
+
+test "a name that only comes close to those is accepted" {
+  name: Text = each("a".repeat(251), "Auxiliary", "Comm", "COM10")
+  var seat = Desk()
+  seat.press("n{name}\re")
+  expect io.exists("site/exports/{name}.txt")
+}
+
+test "a team that was saved with such a name isn't lost" {
+  io.save("site/lanes.json", `{"lanes":[{"team":"Aux","layers":["crm"]}]}`)
+  var seat = Desk()
+  seat.press("Du")
+  expect lanes.load("site") == [Lane { team: "Aux", layers: ["crm"] }]
+}
+
 test "a team can be renamed, and Esc cancels that" {
   var seat = Desk()
   seat.press("m east\rm gone{escape}")

@@ -16,6 +16,8 @@ Saved is Json { is_saved = true }
 pub table Refusal | message: Str {
   blank_team      | "a team needs a name"
   bad_team        | `a team's name can't begin with a dot, or have control characters or \ / : * ? " < > |`
+  long_team       | "a team's name is too long for a file's"
+  device_team     | "Windows keeps that name for a device, so a file can't have it"
   repeated_team   | "two teams can't have the same name"
   repeated_layer  | "a layer can't be in a lane twice"
   bad_layer       | "a layer's name can't have control characters"
@@ -30,6 +32,19 @@ pub fn Damaged.message(self) -> Text { "{file_name} is damaged: {@reason}" }
 const not_in_file_names = ascii_set(`\/:*?"<>|`)
 
 fn is_printable(name: Str) -> Bool { not name.chars.any(char => char.is_unsafe_to_print()) }
+
+// A file's name has at most 255 bytes, and an export's ends with .txt.
+const max_team_bytes = 251
+
+// This is only asked of a name as it's typed, so that lanes that were saved with one still load.
+pub fn check_new_team(team: Str) {
+  if team.size > max_team_bytes { fail Refusal.long_team }
+
+  stem = team.cut('.').0.trim_end().upper_ascii()
+  is_port =
+    stem.size == 4 and (stem.starts_with("COM") or stem.starts_with("LPT")) and stem[3] is '1'..='9'
+  if is_port or stem is "CON" | "PRN" | "AUX" | "NUL" { fail Refusal.device_team }
+}
 
 fn check(lanes: [Lane]) {
   var teams = Set<Text>()
