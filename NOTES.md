@@ -33,9 +33,13 @@
   lane as it is. An export replaces that team's last one, and stays if the team is renamed or deleted.
 - Everything, including an export, goes by the lists as they were last loaded.
 - A change that can't be saved doesn't happen. If someone else has changed the lanes, changes are
-  refused until they're loaded again, and that clears the undo history. So does quitting.
+  refused until they're loaded again, and that clears the undo history. So does quitting. If the disk
+  fails just as a save ends, the file may have the change even so, which counts as someone else's.
 - A damaged lanes.json stops the program from starting, and is never overwritten.
 - A team's name has to be usable as a file's, and to differ from the others by more than case. One
   over 251 bytes, or a Windows device's such as `AUX`, is refused when it's typed, but still loads.
 - The tree only has paths that some layer in the lane supplies. A path is contested if the order
   decides what ends up there, so identical copies aren't.
+- In the tree, `+2` counts the files that lower layers have at that path, and not their folders.
+- A row's Breaks has the broken needs of its own path, and for a closed folder those inside it too.
+  So one with no row, in an open folder, only shows in the lane and among the broken needs.

@@ -43,24 +43,59 @@ The top of a lane is its highest layer.
 | `?` `q` | Help, quit |
 
 ## What's proved
-For any stack of layers, once their lists have been read:
+These hold for any layers, once their lists have been read.
 
+**Who wins a file**
 - The highest layer that has a say on a path decides it. A layer has a say if it supplies or deletes
   the path, deletes a folder above it, or has a file in place of such a folder.
 - A deletion never hides a file of its own layer or of a higher one.
-- A need is listed as broken exactly when the desktop doesn't get that copy.
-- A repaired order has the same layers and meets every need. A stack that works keeps its order.
-- Repair only finds no order when none works.
-- A circle has no way out: each layer that one of its rules puts on top is held down by another.
 
-It's also proved that a change or an undo whose save fails leaves the lanes on the screen as they
-were. What the save writes is only tested.
+**A lane's verdict**
+- What's known of each lane is about that lane as it is now, and the lists as they were last loaded,
+  after any change, undo or reload. A lane is judged just when all of its lists are loaded.
+- A need is listed as broken exactly when the desktop doesn't get that copy. A lane is only judged
+  to work if it does, to be repairable if another order does, and to be hopeless if none does.
+
+**Repair and export**
+- Repair only saves the selected lane's own layers, in an order that meets every need. The other
+  teams' lanes stay as they were. If any order works, the lane ends up with one unless the save fails.
+- Repair saves nothing if the lane already works.
+- An export's text begins with the lane's layers, numbered in an order that meets every need, which
+  is the lane's own if that works. If no order works, it begins by saying so. Nothing is exported for
+  a lane with a list that isn't loaded, and exporting never changes a lane.
+
+**Rules and circles**
+- Each rule follows from a need in the lane, and names all the layers that have that copy. Every
+  layer that would spoil such a copy has a rule. The missing copies are just those that none has.
+- A circle is made of those rules, and every order breaks one of the needs that it cites.
+- A judged lane has a circle or a missing copy exactly when no order works.
+
+**Saving**
+- The program only writes by saving the lanes or an export, and only a change or an undo saves lanes.
+- A change or an undo only takes effect once its save has succeeded.
+- A save refuses to replace a file that doesn't read as the lanes that this run last had.
+- Loading keeps each lane as it was read, even if one of its lists won't load.
+
+The proofs start at the layers that were read, and stop at what's handed to the screen or the disk.
+They don't rule out a panic, and don't say that a save or an export will succeed.
 
 ## What's only tested
-Reading the lists and matching their paths, the tree, deriving the rules that a circle is made of,
-finding a circle whenever there is one, the exports' text and the whole screen. The tree, the rules,
-repair and exports are compared with a slow model that installs the layers on an empty disk, in every
-order. Saving is tested with a full disk, power cuts and two runs at once.
+- Reading the lists, and matching their paths.
+- Which key does what, and all that's drawn: the lanes, the tree, the lists and the boxes.
+- The rest of an export: its file's name, and the sentences about rules, circles and missing copies.
+- That a circle leaves out the layers that are merely stuck below it, how many needs a rule counts,
+  and that repair moves a layer no further than it has to.
+- What moving, adding, removing, naming and undoing do to the lanes.
+- That lanes.json reads back as it was saved, and survives a full or failing disk, power cuts and
+  several runs at once.
+
+Drawn sites of up to five layers are compared with a slow model that installs the layers on an empty
+disk, in every order. Their lists have files, folders, deletions, several needs and mixed spellings.
+The comparison takes in each lane's verdict and marks, every cell of the tree, every sentence about
+a need, a rule or a path, and every line of an export.
+
+Whenever lanes are saved or loaded, it's checked that the teams' names are usable and differ, and
+that no lane has a layer twice.
 
 test/large.stet runs the built program on 42 layers with 700,000 files and 40,000 needs. There it
 takes about 2 s to start and 0.3 s to move a layer, in about 230 MB.
