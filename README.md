@@ -60,9 +60,9 @@ These hold for any layers, once their lists have been read.
 - Repair only saves the selected lane's own layers, in an order that meets every need. The other
   teams' lanes stay as they were. If any order works, the lane ends up with one unless the save fails.
 - Repair saves nothing if the lane already works.
-- An export's text begins with the lane's layers, numbered in an order that meets every need, which
-  is the lane's own if that works. If no order works, it begins by saying so. Nothing is exported for
-  a lane with a list that isn't loaded, and exporting never changes a lane.
+- Under its heading, an export numbers the lane's layers in an order that meets every need, which is
+  the lane's own if that works. If no order works, it begins by saying so. Nothing is exported for a
+  lane with a list that isn't loaded, and exporting never changes a lane.
 
 **Rules and circles**
 - Each rule follows from a need in the lane, and names all the layers that have that copy. Every

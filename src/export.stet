@@ -46,6 +46,7 @@ pub fn save(folder: Path, library: Library, lane: Lane, shown: Survey) -> Text {
   proved require shown.is_of(library, lane.layers)
 
   claim before io.save(_, text, _) { is_export_of(text, library, lane) }
+  claim never uses files except [io.make_folders, io.save]
   claim if succeeds { io.save returned _ }
   claim (fails Unloaded) == not library.has_all(lane.layers)
 

@@ -39,25 +39,27 @@ pub type Survey {
   claim @verdict is :unknown(_)
     or (@verdict is :impossible) == (@circle is not none or @missing.size > 0)
 
-// This is the survey of the lane with these layers. One whose list isn't loaded keeps its position,
-// as an empty layer, and then the lane isn't judged.
+// This is the survey of the lane with these layers. It's only judged if all their lists are loaded.
 pub spec fn Survey.is_of(self, library: Library, names: [Text]) -> Bool {
-  @stack.size == names.size
-    and (@verdict is :unknown(_)) == not library.has_all(names)
-    and every at in 0..names.size {
-      @stack[at].name == names[at]
-        and if library.layers.get(names[at]) is some(loaded) {
-          identical(@stack[at], loaded)
-        } else {
-          @stack[at].marks.size == 0 and @stack[at].needs.size == 0
-        }
-    }
+  is_stack_of(@stack, library, names) and (@verdict is :unknown(_)) == not library.has_all(names)
+}
+
+// A layer whose list isn't loaded keeps its position, as an empty one.
+pub spec fn is_stack_of(stack: [Frozen<Layer>], library: Library, names: [Text]) -> Bool {
+  stack.size == names.size and every at in 0..names.size {
+    stack[at].name == names[at]
+      and if library.layers.get(names[at]) is some(loaded) {
+        identical(stack[at], loaded)
+      } else {
+        stack[at].marks.size == 0 and stack[at].needs.size == 0
+      }
+  }
 }
 
 pub fn Survey.new(library: Library, names: [Text]) -> Survey {
   claim result.is_of(library, names)
 
-  stack: Stack = names.map(name => library.layers.get(name) else Frozen.of(Layer { name }))
+  stack = stack_of(library, names)
   broken = stack.map(owner => unmet_needs(stack, owner))
   unloaded = names.filter(name => not library.layers.has(name))
   verdict = if unloaded.is_empty() { judge(stack, broken) } else { :unknown(unloaded) }
@@ -68,6 +70,12 @@ pub fn Survey.new(library: Library, names: [Text]) -> Survey {
   proof repair.own_order_counts(stack)
   proof rules.explains_every_order(listed, derived.missing, circle, stack)
   Survey { stack, broken, verdict, rules: listed, missing: derived.missing, circle }
+}
+
+fn stack_of(library: Library, names: [Text]) -> Stack {
+  claim is_stack_of(result, library, names)
+
+  names.map(name => library.layers.get(name) else Frozen.of(Layer { name }))
 }
 
 // Sorting by name keeps each rule on its row while the layers move.
