@@ -34,8 +34,6 @@ pub proof fn explains_every_order(
     // No order can supply a missing copy.
     prove every order: List<Size> {
       if has_each_layer(order, stack.size) { not works(arranged(stack, order)) }
-    } by {
-      unmet_need_breaks_order(missing[0], stack, order)
     }
   } else {
     prove every order: List<Size> {
