@@ -65,6 +65,19 @@ test "Enter shows every layer's say on a path" {
   }
 }
 
+test "Enter doesn't call a need met while a list that could spoil it is missing" {
+  io.remove("site/crm.layer")
+  var seat = Desk()
+  seat.press("/msvcp\r{down}{down}\r")
+  expect seat.box_lines("Who decides this path") == [
+    `Windows\System32\msvcp140.dll`,
+    "? crm isn't loaded, so it's left out",
+    "▸ softphone has 14.38, and decides",
+    "windows-11 has 14.20",
+    "? softphone needs 14.38",
+  ]
+}
+
 test "a reload that renumbers the paths starts the tree afresh" {
   var seat = Desk()
   seat.press("r\t\x1b[F")
