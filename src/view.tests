@@ -2,7 +2,7 @@ import io
 import random
 import ./desk { Desk, down, left, right }
 import ./lanes
-import ./samples { Plan }
+import ./samples { Plan, Spot }
 import ./site_model { Site }
 import ./tree
 
@@ -165,4 +165,27 @@ test "a lane's verdict and marks agree with the model, before r and after" (draw
   expect repaired.names() == saved and seat.box_lines("▸ Sales") == expected_lane(repaired)
   expect repaired.broken().is_empty() == site.can_meet(site.wishes())
   if site.broken().is_empty() or not repaired.broken().is_empty() { expect saved == site.names() }
+}
+
+fn expect_unjudged(seat: Desk) {
+  verdicts = ["✓", "✗", "↻", "Works", "broken,", ". Breaks", "Mends", "order works"]
+  expect verdicts.filter(word => seat.screen.contains(word)) == []
+}
+
+test "no screen judges a lane that lacks a list" (drawn: List<Plan>, lost: u8, is_damaged: Bool) {
+  run_as_written()
+  set_time_limit(120s)
+  site = Site(drawn)
+  if site.lane.is_empty() { return }
+
+  site.write()
+  file: Path = "site/{site.names()[lost % site.lane.size]}.layer"
+  if is_damaged { io.save(file, "fiel 1 a") } else { io.remove(file) }
+
+  var seat = Desk((80, 24))
+  each_row: List<Text> = Spot.all.flat_map(_ => [right, "\r", desk.escape, down])
+  for key in [Text("\t")] + each_row + ["-", "u", "2", "\r", "3", "\r", "r", "e"] {
+    seat.press(key)
+    expect_unjudged(seat)
+  }
 }
