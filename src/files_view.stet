@@ -97,6 +97,12 @@ fn summary(layers: [Frozen<Layer>], place: Place) -> (Str, layer.Effect)? {
 // Every layer's say on one path, from the top, and who needs which copy of it.
 pub fn details(known: PathTable, shown: Survey, place: Place) {
   ui.text(known.spell(place.id), style: Style { bold: true })
+  if shown.verdict is :unknown(unloaded) {
+    for name in unloaded {
+      ui.text("? {name} isn't loaded, so it's left out", style: styles.bad)
+    }
+  }
+
   winner = stack.decider(shown.stack, place)
   if winner is none { ui.label("No layer in this lane has it.") }
 
@@ -111,7 +117,9 @@ pub fn details(known: PathTable, shown: Survey, place: Place) {
 
   for owner in shown.stack {
     need = owner.needs.first_where(candidate => candidate.place.id == place.id) else continue
-    (mark, style) = if stack.meets(shown.stack, need) {
+    (mark, style) = if shown.verdict is :unknown(_) {
+      ("?", styles.muted)
+    } else if stack.meets(shown.stack, need) {
       ("✓", styles.good)
     } else {
       ("✗", styles.bad)
