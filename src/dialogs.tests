@@ -81,6 +81,14 @@ test "deleted teams come back with undo" {
   expect lanes.load("site") == before and seat.highlighted == "✓ hardening"
 }
 
+test "a Left arrow that arrives in two pieces doesn't delete the lane" {
+  before = lanes.load("site")
+  var seat = Desk()
+  seat.press(escape)
+  seat.press("[D")
+  expect lanes.load("site") == before
+}
+
 test "the help fits a small terminal" {
   var seat = Desk((80, 24))
   seat.press("?")
