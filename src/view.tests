@@ -189,3 +189,22 @@ test "no screen judges a lane that lacks a list" (drawn: List<Plan>, lost: u8, i
     expect_unjudged(seat)
   }
 }
+
+// What terminals send for the keys that only look around, after the Esc that begins each: the
+// arrows in both modes and with Ctrl, Home, End, the page keys, a click and the wheel.
+const looking_keys =
+  "[A [B [C [D OA OB OC OD [1;5C [1;5D [H [F [5~ [6~ [<0;40;4M [<0;40;4m [<65;9;3M"
+
+test "looking around changes no lane, even if the keys arrive in pieces" (keys: List<(u8, Bool)>) {
+  run_as_written()
+  set_time_limit(120s)
+  saved = io.read("site/lanes.json")
+  endings = looking_keys.words().list()
+  var seat = Desk((80, 24))
+  for (choice, is_late) in keys.first_items(20) {
+    ending = endings[choice % endings.size]
+    if is_late { seat.press(desk.escape) }
+    seat.press(if is_late { ending } else { "{desk.escape}{ending}" })
+    expect io.read("site/lanes.json") == saved
+  }
+}
