@@ -34,7 +34,7 @@ The top of a lane is its highest layer.
 | `←` `→` `↑` `↓` | Choose a team and a layer. In the tree, move, and close or open a folder |
 | `+` `-`, or Shift with `↑` `↓` | Raise or lower the layer, even while you're in the tree |
 | `a` `x` | Add layers to the lane, or take one out |
-| `n` `c` `m` `D` | Make, copy, rename or delete a team's lane |
+| `n` `c` `m` `D` | Make, copy, rename or delete a team's lane. Deleting asks first |
 | `r` `e` `u` | Repair the order, export it, undo |
 | `l` | Load the folder again, after adding or editing a list |
 | `1` `2` `3` | Show the tree, the broken needs, or the rules and any circle |

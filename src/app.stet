@@ -28,7 +28,7 @@ pub table Tab | key: Char | title: Str {
   rules       | '3'       | "Rules"
 }
 
-pub type Dialog = team_name(Naming) | add_layer | search | details(PathId) | help
+pub type Dialog = team_name(Naming) | delete_team | add_layer | search | details(PathId) | help
 
 pub data App {
   workspace: Workspace,
@@ -202,8 +202,7 @@ pub fn App.name_team(edit self, naming: Naming) {
 }
 
 pub fn App.delete_team(edit self) {
-  if @lane() is none { return }
-
+  @dialog = none
   var changed = copy @workspace.lanes
   deleted = changed.remove(@team)
   if @attempt((edit current) => current.change(changed)) {

@@ -8,6 +8,7 @@ import ./styles
 pub fn show(edit app: App) {
   match copy app.dialog else return {
     :team_name(naming) => team_name(edit app, naming)
+    :delete_team => delete_team(edit app)
     :add_layer => add_layer(edit app)
     :search => search(edit app)
     :details(id) => details(edit app, id)
@@ -32,6 +33,15 @@ fn team_name(edit app: App, naming: Naming) {
 
     notice_line(app)
     ui.label("Enter accepts, Esc cancels", style: styles.muted)
+    close_on_escape(edit app)
+  })
+}
+
+// D has to ask first, since it's also how the Left arrow ends if a slow link splits it.
+fn delete_team(edit app: App) {
+  ui.dialog("delete_team", "Delete the lane of {app.lane()?.team else ""}?", () => {
+    ui.label("Enter deletes it, Esc keeps it")
+    if ui.is_pressed(:enter) { app.delete_team() }
     close_on_escape(edit app)
   })
 }

@@ -62,7 +62,7 @@ test "a name that only comes close to those is accepted" {
 test "a team that was saved with such a name isn't lost" {
   io.save("site/lanes.json", `{"lanes":[{"team":"Aux","layers":["crm"]}]}`)
   var seat = Desk()
-  seat.press("Du")
+  seat.press("D\ru")
   expect lanes.load("site") == [Lane { team: "Aux", layers: ["crm"] }]
 }
 
@@ -72,10 +72,18 @@ test "a team can be renamed, and Esc cancels that" {
   expect lanes.load("site").map(lane => lane.team) == ["Billing east", "Sales", "Quality"]
 }
 
+test "D asks first, and Esc keeps the lane" {
+  var seat = Desk()
+  seat.press("{right}D")
+  expect seat.shows("Delete the lane of Sales?")
+  seat.press("{escape}{right}D\r")
+  expect lanes.load("site").map(lane => lane.team) == ["Billing", "Sales"]
+}
+
 test "deleted teams come back with undo" {
   before = lanes.load("site")
   var seat = Desk()
-  seat.press("DDDD")
+  seat.press("D\r".repeat(4))
   expect lanes.load("site").is_empty()
   seat.press("uuu")
   expect lanes.load("site") == before and seat.highlighted == "✓ hardening"

@@ -84,7 +84,7 @@ fn shortcuts(edit app: App) {
   if ui.is_pressed(:char('n')) { app.open(:team_name(:new)) }
   if ui.is_pressed(:char('c')) { app.open(:team_name(:duplicate)) }
   if ui.is_pressed(:char('m')) { app.open(:team_name(:rename)) }
-  if ui.is_pressed(:char('D')) { app.delete_team() }
+  if ui.is_pressed(:char('D')) { app.open(:delete_team) }
   if ui.is_pressed(:char('r'), help: "repair") { app.repair() }
   if ui.is_pressed(:char('e'), help: "export") { app.export() }
   if ui.is_pressed(:char('u'), help: "undo") { app.undo() }
