@@ -67,6 +67,11 @@ test "a mistake is reported with its line" {
   }
 }
 
+test "a list whose lines end in CR alone doesn't pass for one long comment" {
+  expect problem_in("# The dialer\rfile 2 audio.dll\rneed 2 audio.dll\r")
+    == BadLine { number: 1, problem: :control_character }
+}
+
 test "any text is read or refused, with no panic" (start: Bool, text: Text) {
   _ = problem_in(if start { "file {text}" } else { text })
 }
