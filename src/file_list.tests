@@ -72,6 +72,36 @@ test "a list whose lines end in CR alone doesn't pass for one long comment" {
     == BadLine { number: 1, problem: :control_character }
 }
 
+// All that Unicode counts as the end of a line.
+table Ending          | text: Str {
+  lf                  | "\n"
+  cr_lf               | "\r\n"
+  cr                  | "\r"
+  vertical_tab        | "\u{b}"
+  form_feed           | "\u{c}"
+  next_line           | "\u{85}"
+  line_separator      | "\u{2028}"
+  paragraph_separator | "\u{2029}"
+}
+
+test "every line of a list counts or the list is refused, however its lines end" (
+  lines: List<(Bool, Ending)>,
+) {
+  var list = "", file_count = 0
+  for at, (is_comment, ending) in lines {
+    list.add(if is_comment { "#\ta note{ending.text}" } else { "file 1 f{at}{ending.text}" })
+    if not is_comment { file_count += 1 }
+  }
+
+  var known = PathTable.new()
+  parsed = parse("test", list, edit known) catch _ {
+    expect lines.any(((_, ending)) => ending is not :lf | :cr_lf)
+    return
+  }
+
+  expect parsed.marks.size == file_count
+}
+
 test "any text is read or refused, with no panic" (start: Bool, text: Text) {
   _ = problem_in(if start { "file {text}" } else { text })
 }
