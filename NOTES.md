@@ -21,7 +21,8 @@
 - Copies are compared exactly, including case. A path is shown as it was first spelled, in the lists
   taken by name. A drive such as `C:` is just a folder, so the lists have to agree on using one.
 - A list is refused whole if a line is malformed, a path has quotes, wildcards, `.` or `..`, or it
-  supplies or needs two copies of one file, or has a file and a folder at one path.
+  supplies or needs two copies of one file, or has a file and a folder at one path. Lines end in LF
+  or CR LF, and any other ending between two lines is malformed, even after a comment.
 - Only the needs of a lane's own layers count. A need that none of them supplies is a missing copy,
   which is reported apart from circles.
 - A lane whose list is refused or gone keeps that layer. It's drawn as if the layer were empty, and

@@ -35,7 +35,12 @@ pub fn parse(name: Str, text: Str, edit known: PathTable) -> Layer {
 }
 
 fn Draft.add_line(edit self, line: Str, edit known: PathTable) {
-  if line.is_empty() or line.starts_with("#") { return }
+  if line.is_empty() { return }
+  if line.starts_with("#") {
+    // Lines are only split at LF, so a comment that ends any other way would swallow the next.
+    if line.chars.any(char => is_line_ending(char)) { fail Problem.control_character }
+    return
+  }
 
   (word, rest) = first_word(line)
   match word {
@@ -53,6 +58,8 @@ fn Draft.add_line(edit self, line: Str, edit known: PathTable) {
     else => fail Problem.unknown_word
   }
 }
+
+fn is_line_ending(char: Char) -> Bool { char is '\n'..='\r' | '\u{85}' | '\u{2028}' | '\u{2029}' }
 
 const blanks = ascii_set(" \t")
 
