@@ -79,6 +79,19 @@ test "a list that's damaged is reported, and its lanes aren't judged" {
   expect seat.shows("Can't repair without the file list of crm.") and seat.layers() == billing
 }
 
+test "a drive, or a dot or a space after a name, doesn't hide a clash" {
+  path = each(
+    `C:\Windows\System32\msvcp140.dll`,
+    `Windows\System32\msvcp140.dll.`,
+    `Windows\System32 \msvcp140.dll`,
+  )
+
+  io.save("site/update.layer", "file 14.50 {path}")
+  var seat = Desk()
+  seat.press("{right}aupdate\r")
+  expect seat.shows("Added update on top. Breaks softphone.")
+}
+
 test "a move that can't be saved says so, and doesn't happen" {
   var seat = Desk()
   Fs.free_bytes = 0
