@@ -110,10 +110,13 @@ fn likely_needs(plan: Plan, all_files: [(Spot, Version)]) -> List<(Spot, Version
 }
 
 fn spelled(spot: Spot, style: Int) -> Text {
-  match style % 4 {
+  match style % 7 {
     0 => spot.path
     1 => unicode.upper(spot.path)
     2 => "\\{spot.path.replace("/", "\\")}"
+    3 => "C:\\{spot.path}"
+    4 => "{spot.path.replace("/", " /")}."
+    5 => "c:/{unicode.upper(spot.path).replace("/", "./")} ."
     else => "{unicode.upper(spot.path).replace("/", "\\/")}/"
   }
 }

@@ -39,8 +39,11 @@ pub fn Site.plans(self) -> List<Plan> { @lane.map(member => member.plan) }
 pub fn Site.file_name(self, spot: Spot) -> Text {
   lines = @by_name().flat_map(member => member.plan.lines())
   first = lines.first_where(line => line.spot.is_within(spot)) else panic("no list names it")
-  path = first.path.replace("\\", "/")
-  path.split('/').filter(name => not name.is_empty())[spot.path.count("/")]
+
+  // Each name is one letter, and all else in a spelling is a drive, slashes, dots or spaces.
+  letters = (first.path.cut_last(':').1 else first.path).char_list()
+    .filter(char => char is not '/' | '\\' | '.' | ' ')
+  "{letters[spot.path.count("/")]}"
 }
 
 // What the layer leaves at the path on an empty disk: a copy, "folder" or nothing.
