@@ -19,7 +19,8 @@
 ## Other rules
 - If a layer both supplies and deletes a path, its own file or folder stays.
 - Copies are compared exactly, including case. A path is shown as it was first spelled, in the lists
-  taken by name. A drive such as `C:` is just a folder, so the lists have to agree on using one.
+  taken by name. A path with no drive is on `C:`, and any other drive is shown as a folder. Dots and
+  spaces at the end of a name don't count, as on Windows.
 - A list is refused whole if a line is malformed, a path has quotes, wildcards, `.` or `..`, or it
   supplies or needs two copies of one file, or has a file and a folder at one path. Lines end in LF
   or CR LF, and any other ending between two lines is malformed, even after a comment.

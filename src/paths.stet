@@ -20,12 +20,17 @@ const separators = ascii_set("/\\")
 // Windows allows none of these in a name. A quoted path or a wildcard would quietly match nothing.
 const forbidden = ascii_set(`"*?<>|`)
 
-// Returns the names in a path, or none if it isn't one. `.` and `..` are refused, since they would
-// give one file two spellings.
+// Windows drops these from the end of a name, so `hosts.` is `hosts`.
+const name_padding = ascii_set(". ")
+
+// Returns the names in a path, or none if it isn't one. A path with no drive is on C:, so that
+// drive is left out. `.` and `..` are refused, since they would give one file two spellings.
 pub fn split(path: Str) -> List<Str>? {
   if path.find_in(forbidden) is not none { return none }
-  names = path.split_in(separators).filter(name => not name.is_empty())
-  if names.is_empty() or names.any(name => name == "." or name == "..") { return none }
+  on_drive = path.strip_prefix("C:") else path.strip_prefix("c:") else path
+  written = on_drive.split_in(separators).filter(name => not name.is_empty())
+  names = written.map(name => name.trim_end_chars(name_padding))
+  if names.is_empty() or names.any(name => name.is_empty()) { return none }
   names
 }
 

@@ -12,6 +12,11 @@ test "the same name in another folder is another path" {
   expect Set.of(["a/x", "b/x", "x", "a/x/x", "ß", "ss"].map(path => known.id_of(path))).size == 6
 }
 
+test "another drive, or a dot or a space before a name, makes another path" {
+  var known = PathTable.new()
+  expect Set.of([`C:\x`, `D:\x`, `C\x`, ".x", "/ x"].map(path => known.id_of(path))).size == 5
+}
+
 test "a place lists its folders from the outermost inward" {
   var known = PathTable.new()
   place = known.add(["a", "b", "c"])
@@ -20,5 +25,6 @@ test "a place lists its folders from the outermost inward" {
 }
 
 test "a path needs a name, and can't have dots for one, quotes or wildcards" {
-  expect split(each("", "/", `\\`, "a/../b", "./a", `"a b"`, "a/*")) is none
+  expect split(each("", "/", `\\`, "a/../b", "./a", `"a b"`, "a/*", `C:\`, "a/.../b", "a/ /b"))
+    is none
 }
