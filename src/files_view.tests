@@ -42,6 +42,12 @@ test "f narrows the tree to what's contested, and then to what agents get" {
   expect seat.shows("kernel32.dll") and not seat.shows("Internet Explorer")
 }
 
+test "what agents get still shows that a deleted folder breaks an application" {
+  var seat = Desk()
+  seat.press("ff")
+  expect seat.shows("▾ Program Files ✗ billing-portal")
+}
+
 test "a search narrows the tree until Esc" {
   var seat = Desk()
   seat.press("/lnk\r")
