@@ -106,7 +106,7 @@ test "a folder in place of a needed file says what it breaks, and isn't counted 
 }
 
 // One row of the tree, as it's read off the screen.
-data Cells { spot: Spot, is_open: Bool, is_marked: Bool, name: Text, columns: List<Text> }
+data Cells { spot: Spot, is_marked: Bool, name: Text, columns: List<Text> }
 
 fn cells_on(seat: Desk) -> List<Cells> {
   lines = seat.panel_lines()
@@ -119,7 +119,6 @@ fn cells_on(seat: Desk) -> List<Cells> {
     spot = Spot.all.first_where(each_spot => each_spot.path.ends_with(unicode.lower(name)))
     Cells {
       spot: spot else panic("no spot is named {name}"),
-      is_open: path.contains("▾"),
       is_marked: path.contains("•"),
       name,
       columns: [
@@ -146,23 +145,26 @@ fn result_at(site: Site, spot: Spot) -> (Text, Text) {
   if result == "folder" { ("", "") } else { (site.decider(spot)?.name else "nobody", result) }
 }
 
-fn expected_columns(site: Site, row: Cells) -> List<Text> {
+// Each path is spoken for by its own row, or else by the innermost one that it lies in.
+fn Cells.speaks_for(self, spot: Spot, rows: [Cells]) -> Bool {
+  rows.last_where(row => spot.is_within(row.spot))?.spot == @spot
+}
+
+fn expected_columns(site: Site, row: Cells, rows: [Cells]) -> List<Text> {
   (decider, result) = result_at(site, row.spot)
   copies = site.lane.count(member => member.leaves(row.spot) is some(own) and own != "folder")
   hidden = if copies > 1 and result != "removed" and result != "" { " +{copies - 1}" } else { "" }
-
-  // An open folder leaves what's broken inside it to the rows there.
-  var broken = site.broken()
-    .filter(wish => wish.spot == row.spot or (not row.is_open and wish.spot.is_within(row.spot)))
-    .map(wish => "✗ {wish.owner}")
+  var broken =
+    site.broken().filter(wish => row.speaks_for(wish.spot, rows)).map(wish => "✗ {wish.owner}")
   broken.dedup()
   ["{decider}{hidden}", result, broken.join(" ")]
 }
 
 fn expect_tree(seat: Desk, site: Site, before: Site) {
-  for row in cells_on(seat) {
+  rows = cells_on(seat)
+  for row in rows {
     expect row.name == site.file_name(row.spot)
-    expect row.columns == expected_columns(site, row)
+    expect row.columns == expected_columns(site, row, rows)
     expect row.is_marked == (result_at(site, row.spot) != result_at(before, row.spot))
   }
 }
