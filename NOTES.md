@@ -43,5 +43,5 @@
 - The tree only has paths that some layer in the lane supplies. A path is contested if the order
   decides what ends up there, so identical copies aren't.
 - In the tree, `+2` counts the files that lower layers have at that path, and not their folders.
-- A row's Breaks has the broken needs of its own path, and for a closed folder those inside it too.
-  So one with no row, in an open folder, only shows in the lane and among the broken needs.
+- A broken need is under Breaks on its path's row, or else on the innermost folder that has a row. If
+  not even its outermost folder has one, it only shows in the lane and among the broken needs.

@@ -7,8 +7,8 @@ pub data Browser {
   options: tree.Options = tree.Options {},
   rows: Frozen<List<Row>> = Frozen.of([]),
   selected: Size = 0,
-  // The positions of the layers that have a broken need at or below each path.
-  broken_below: Frozen<Map<PathId, List<Size>>> = Frozen.of(Map()),
+  // For each row, the positions of the layers that have a broken need there.
+  breaks: Frozen<Map<PathId, List<Size>>> = Frozen.of(Map()),
 }
 
 pub fn Browser.row(self) -> Row? { @rows.value.get(@selected) }
@@ -16,28 +16,33 @@ pub fn Browser.row(self) -> Row? { @rows.value.get(@selected) }
 // Call this after a change to the lane or the options. The selection stays on its path, or else
 // goes to the nearest folder above it that's still shown.
 pub fn Browser.refresh(edit self, known: PathTable, shown: Survey) {
-  var id = @row()?.id else paths.root
+  was_selected = @row()?.id else paths.root
   @rows = Frozen.of(tree.rows(known, shown.stack, @options))
-  @broken_below = Frozen.of(broken_below(shown))
+  listed = Set.of(@rows.value.map(row => row.id))
+  @breaks = Frozen.of(breaks_by_row(known, listed, shown))
   @selected = 0
-  while id != paths.root and not @select(id) { id = known.nodes[id].parent }
+  @select(nearest_row(known, listed, was_selected))
 }
 
-// Returns false if no row has that path.
-fn Browser.select(edit self, id: PathId) -> Bool {
-  @selected = @rows.value.find_where(row => row.id == id) else return false
-  true
+// A path that has no row is spoken for by the innermost folder that has one, or else by the root.
+fn nearest_row(known: PathTable, listed: Set<PathId>, path: PathId) -> PathId {
+  var id = path
+  while id != paths.root and not listed.has(id) { id = known.nodes[id].parent }
+  id
 }
 
-fn broken_below(shown: Survey) -> Map<PathId, List<Size>> {
+// Does nothing if no row has that path.
+fn Browser.select(edit self, id: PathId) {
+  @selected = @rows.value.find_where(row => row.id == id) else return
+}
+
+fn breaks_by_row(known: PathTable, listed: Set<PathId>, shown: Survey) -> Map<PathId, List<Size>> {
   var owners = Map<PathId, List<Size>>()
   if shown.verdict is :unknown(_) { return owners }
 
   for owner, needs in shown.broken {
     for need in needs {
-      for id in need.place.folders + [need.place.id] {
-        owners.get_or_insert(id, []).push_unique(owner)
-      }
+      owners.get_or_insert(nearest_row(known, listed, need.place.id), []).push_unique(owner)
     }
   }
 
@@ -59,6 +64,6 @@ pub fn Browser.close(edit self, known: PathTable, shown: Survey) {
     @options.opened[row.id] = false
     @refresh(known, shown)
   } else {
-    _ = @select(known.nodes[row.id].parent)
+    @select(known.nodes[row.id].parent)
   }
 }

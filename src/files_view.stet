@@ -75,13 +75,7 @@ fn cell(app: App, shown: Survey, row: Row, column: Size) {
       :hidden => ui.label("removed", style: styles.muted)
     }
     else => {
-      // An open folder leaves what's broken inside it to the rows there. But it may itself stand
-      // where an application needs a file.
-      var owners = copy app.browser.broken_below.value.get(row.id) else []
-      if row.fold is :open {
-        owners.retain(owner => shown.broken[owner].any(need => need.place.id == row.id))
-      }
-
+      owners = copy app.browser.breaks.value.get(row.id) else []
       ui.label(owners.map(owner => "✗ {shown.name(owner)}").join(" "), style: styles.bad)
     }
   }
