@@ -24,6 +24,14 @@ test "moving a layer changes the tree, and marks the rows that changed" {
   expect seat.shows("msvcp140.dll vc-runtime +3 14.38 │") and not seat.shows("•")
 }
 
+test "a closed folder is marked if a move changes what's in it" {
+  io.save("site/hardening.layer", "delete Dialer\nfile 2 Dialer/dial.exe")
+  io.save("site/crm.layer", "file 1 Dialer/dial.exe")
+  var seat = Desk()
+  seat.press("-")
+  expect seat.shows("• ▸ Dialer")
+}
+
 test "the arrows open and close folders, and the selection stays on its path" {
   var seat = Desk()
   seat.press("\t{down.repeat(4)}{right}{down}")
