@@ -170,14 +170,19 @@ fn expected_columns(site: Site, row: Cells, rows: [Cells]) -> List<Text> {
 
 fn expect_tree(seat: Desk, site: Site, before: Site) {
   rows = cells_on(seat)
+  changed = Spot.all.filter(spot => {
+    (site.lane + before.lane).any(member => member.leaves(spot) is not none)
+      and result_at(site, spot) != result_at(before, spot)
+  })
+
   for row in rows {
     expect row.name == site.file_name(row.spot)
     expect row.columns == expected_columns(site, row, rows)
-    expect row.is_marked == (result_at(site, row.spot) != result_at(before, row.spot))
+    expect row.is_marked == changed.any(spot => row.speaks_for(spot, rows))
   }
 }
 
-test "every cell of the tree agrees with the model, open or closed, and after a move" (
+test "every cell of the tree agrees with the model, open or closed, and after a change" (
   drawn: List<Plan>,
   filter: tree.Filter,
 ) {
@@ -204,6 +209,14 @@ test "every cell of the tree agrees with the model, open or closed, and after a 
     seat.press(if is_open { left } else { up })
     expect_tree(seat, moved, site)
   }
+
+  // This takes out the layer that was moved, and then puts it back.
+  if site.lane.is_empty() { return }
+  fewer = Site { lane: site.lane[1..], spare: [site.lane[0]] }
+  seat.press("x")
+  expect_tree(seat, fewer, moved)
+  seat.press("u")
+  expect_tree(seat, moved, fewer)
 }
 
 test "each layer's say on a path, and who needs it, agree with the model" (drawn: List<Plan>) {
