@@ -45,3 +45,5 @@
 - In the tree, `+2` counts the files that lower layers have at that path, and not their folders.
 - A broken need is under Breaks on its path's row, or else on the innermost folder that has a row. If
   not even its outermost folder has one, it only shows in the lane and among the broken needs.
+- In the same way, `•` is on the row of each path whose copy or deciding layer the last change
+  altered, or else on the innermost folder that has a row.

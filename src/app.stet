@@ -39,8 +39,6 @@ pub data App {
   browser: Browser = Browser {},
   // The selected row among the broken needs or the rules.
   finding: Size = 0,
-  // The selected lane before its last change, so that the tree can mark what that did.
-  earlier: Stack? = none,
   notice: Notice? = none,
   dialog: Dialog? = none,
   // The text that's been typed in the dialog, and its selected row.
@@ -66,7 +64,7 @@ fn App.warn(edit self, text: Str) { @notice = Notice { text, is_bad: true } }
 // Selects this lane, or the nearest one.
 pub fn App.select_team(edit self, team: Int) {
   @team = team.clamp(0, max(@workspace.lanes.size - 1, 0))
-  @earlier = none
+  @browser.changed = Frozen.of([])
   @refresh()
 }
 
@@ -79,6 +77,13 @@ pub fn App.select_tab(edit self, tab: Tab) {
 fn App.refresh(edit self) {
   @layer = min(@layer, max((@lane()?.layers.size else 0) - 1, 0))
   if @survey() is some(current) { @browser.refresh(@workspace.library.known, current.value) }
+}
+
+// Refreshes, and marks in the tree how the selected lane differs from what it was.
+fn App.show_change(edit self, earlier: Stack) {
+  now = @workspace.surveys[@team].stack
+  @browser.changed = Frozen.of(tree.changed_paths(@workspace.library.known, earlier, now))
+  @refresh()
 }
 
 // Runs a step that reads or saves the lanes. If that fails, this says why and returns false.
@@ -108,8 +113,7 @@ fn App.set_layers(edit self, take layers: List<Text>, summary: Str) -> Bool {
   changed[@team].layers = layers
   if not @attempt((edit current) => current.change(changed)) { return false }
 
-  @earlier = before.stack
-  @refresh()
+  @show_change(before.stack)
   after = @workspace.surveys[@team]
   were_broken = before.broken_apps()
   are_broken = after.broken_apps()
@@ -299,8 +303,13 @@ pub fn App.undo(edit self) {
   if not @attempt((edit current) => { was_undone = current.undo() }) { return }
   if not was_undone { return @say("There's nothing to undo.") }
 
-  @select_team(@workspace.lanes.find_where(lane => not before.lanes.has(lane)) else @team)
-  if before.lanes.size == @workspace.lanes.size { @earlier = before.surveys[@team].stack }
+  @team = @workspace.lanes.find_where(lane => not before.lanes.has(lane)) else @team
+  if before.lanes.size == @workspace.lanes.size {
+    @show_change(before.surveys[@team].stack)
+  } else {
+    @select_team(@team)
+  }
+
   @say("Undone.")
 }
 

@@ -9,6 +9,9 @@ pub data Browser {
   selected: Size = 0,
   // For each row, the positions of the layers that have a broken need there.
   breaks: Frozen<Map<PathId, List<Size>>> = Frozen.of(Map()),
+  // The paths that the lane's last change affected, and the rows that are marked for them.
+  changed: Frozen<List<PathId>> = Frozen.of([]),
+  marked: Frozen<Set<PathId>> = Frozen.of(Set()),
 }
 
 pub fn Browser.row(self) -> Row? { @rows.value.get(@selected) }
@@ -20,6 +23,7 @@ pub fn Browser.refresh(edit self, known: PathTable, shown: Survey) {
   @rows = Frozen.of(tree.rows(known, shown.stack, @options))
   listed = Set.of(@rows.value.map(row => row.id))
   @breaks = Frozen.of(breaks_by_row(known, listed, shown))
+  @marked = Frozen.of(Set.of(@changed.value.map(id => nearest_row(known, listed, id))))
   @selected = 0
   @select(nearest_row(known, listed, was_selected))
 }

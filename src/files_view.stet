@@ -2,7 +2,6 @@
 import extra/term_ui as ui
 import extra/tui { Style }
 import ./app { App }
-import ./layer { Layer }
 import ./paths { PathTable, Place }
 import ./stack
 import ./styles
@@ -47,8 +46,7 @@ fn cell(app: App, shown: Survey, row: Row, column: Size) {
   outcome = shown.stack[winner].effect(place) else panic("the decider has a say")
   match column {
     0 => {
-      is_changed =
-        app.earlier is some(earlier) and summary(earlier, place) != summary(shown.stack, place)
+      is_changed = app.browser.marked.value.has(row.id)
       style = Style {
         color: if is_changed { :yellow } else { :usual },
         dim: outcome is :hidden,
@@ -79,13 +77,6 @@ fn cell(app: App, shown: Survey, row: Row, column: Size) {
       ui.label(owners.map(owner => "✗ {shown.name(owner)}").join(" "), style: styles.bad)
     }
   }
-}
-
-// What a row says of a path, which for a folder doesn't include who supplies it.
-fn summary(layers: [Frozen<Layer>], place: Place) -> (Str, layer.Effect)? {
-  winner = try stack.decider(layers, place)
-  outcome = try layers[winner].effect(place)
-  (if outcome is :folder { "" } else { layers[winner].name[..] }, outcome)
 }
 
 // Every layer's say on one path, from the top, and who needs which copy of it.

@@ -42,6 +42,12 @@ fn Visit.children(self, known: PathTable) -> List<Visit> {
   })
 }
 
+fn Visit.is_supplied(self) -> Bool { @layers.any(source => source.has(@place.id)) }
+
+fn Visit.has_same_layers(self, other: Visit) -> Bool {
+  @layers.map(source => source.name[..]) == other.layers.map(source => source.name[..])
+}
+
 // A folder starts open if it leads to a match for the query. With no query, it does if it leads to
 // a contested file, unless a layer deletes it, since that contests everything in it.
 pub fn rows(known: PathTable, layers: [Frozen<Layer>], options: Options) -> List<Row> {
@@ -55,9 +61,7 @@ pub fn rows(known: PathTable, layers: [Frozen<Layer>], options: Options) -> List
   while pending.pop() is some((visit, is_in_match)) {
     id = visit.place.id
     is_matched = is_in_match or matches.has(id)
-    if not (is_matched or leads.has(id)) or not visit.layers.any(source => source.has(id)) {
-      continue
-    }
+    if not (is_matched or leads.has(id)) or not visit.is_supplied() { continue }
 
     var is_folder = visit.layers.any(source => source.has_folder(id))
     match options.filter {
@@ -102,6 +106,36 @@ fn contested_paths(known: PathTable, layers: [Frozen<Layer>]) -> Set<PathId> {
   }
 
   contested.union(folders_above(known, contested))
+}
+
+// Returns the paths that either stack supplies, and of which the two would say different things.
+pub fn changed_paths(
+  known: PathTable,
+  before: [Frozen<Layer>],
+  after: [Frozen<Layer>],
+) -> List<PathId> {
+  var changed = List<PathId>()
+  var pending: List<(Visit, Visit)> = [(Visit.of_root(before), Visit.of_root(after))]
+  while pending.pop() is some((old_folder, new_folder)) {
+    old_visits = old_folder.children(known)
+    for at, now in new_folder.children(known) {
+      was = old_visits[at]
+      id = now.place.id
+      if now.has_same_layers(was) or not (was.is_supplied() or now.is_supplied()) { continue }
+
+      if summary(was.layers, was.place) != summary(now.layers, now.place) { changed.push(id) }
+      if not known.nodes[id].children.is_empty() { pending.push((was, now)) }
+    }
+  }
+
+  changed
+}
+
+// What a row says of a path, which for a folder doesn't include who supplies it.
+fn summary(layers: [Frozen<Layer>], place: Place) -> (Str, layer.Effect)? {
+  winner = try stack.decider(layers, place)
+  outcome = try layers[winner].effect(place)
+  (if outcome is :folder { "" } else { layers[winner].name[..] }, outcome)
 }
 
 // A query such as `system32\msvc` matches a name that contains its last part, in folders whose
