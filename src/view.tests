@@ -99,6 +99,14 @@ test "a move that can't be saved says so, and doesn't happen" {
   expect seat.shows("Not done:") and seat.layers() == billing and seat.app.layer == 0
 }
 
+test "a save that fails after replacing the file isn't said to be not done" {
+  var seat = Desk()
+  Fs.syncs_before_failure = 1
+  seat.press("D\r")
+  expect lanes.load("site").map(lane => lane.team) == ["Sales", "Quality"]
+  expect seat.shows("may have the change even so") and not seat.shows("Not done")
+}
+
 // The selection is inside what's shown, the screen is what's saved, and no survey is stale.
 fn expect_consistent(seat: Desk) {
   current = seat.app.workspace
