@@ -107,6 +107,29 @@ test "a save that fails after replacing the file isn't said to be not done" {
   expect seat.shows("may have the change even so") and not seat.shows("Not done")
 }
 
+test "wherever the disk fails, the screen doesn't deny what reached it" {
+  run_as_written()
+  set_time_limit(120s)
+  var seat = Desk((120, 16))
+  seat.press("-")
+  before = lanes.load("site")
+
+  // One call fails, or all of them from there on. The last choice is past the end of a save.
+  calls_before = each(0..=40)
+  Fs.failing_calls = [calls_before] + List.filled(each(0, 99), 0)
+  seat.press(each("+", "u", "e"))
+  if calls_before == 40 {
+    expect Fs.failing_calls.size > 0 and seat.app.notice?.is_bad == false
+  }
+
+  Fs.failing_calls = []
+
+  saved = lanes.load("site")
+  if seat.shows("Not done") { expect saved == before }
+  if seat.shows("Not exported") { expect not io.exists("site/exports/Billing.txt") }
+  expect seat.app.workspace.lanes == saved or seat.shows("may have the change")
+}
+
 // The selection is inside what's shown, the screen is what's saved, and no survey is stale.
 fn expect_consistent(seat: Desk) {
   current = seat.app.workspace
