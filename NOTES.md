@@ -36,7 +36,8 @@
 - Everything, including an export, goes by the lists as they were last loaded.
 - A change that can't be saved doesn't happen. If someone else has changed the lanes, changes are
   refused until they're loaded again, and that clears the undo history. So does quitting. If the disk
-  fails just as a save ends, the file may have the change even so, which counts as someone else's.
+  fails just as a save ends, the screen says that the file may have the change even so. If it has,
+  that counts as someone else's. An export that fails so late may also have replaced the last one.
 - A damaged lanes.json stops the program from starting, and is never overwritten.
 - A team's name has to be usable as a file's, and to differ from the others by more than case. One
   over 251 bytes, or a Windows device's such as `AUX`, is refused when it's typed, but still loads.

@@ -90,16 +90,16 @@ fn App.show_change(edit self, earlier: Stack) {
 // Otherwise the caller has to refresh.
 fn App.attempt(
   edit self,
-  step: fn(edit Workspace) fails lanes.Refusal | lanes.Damaged | io.Error,
+  step: fn(edit Workspace) fails lanes.Refusal | lanes.Damaged | lanes.Unconfirmed | io.Error,
 ) -> Bool {
   step(edit @workspace) catch e {
-    reason: Text = match e {
-      lanes.Refusal(refusal) => refusal.message
-      lanes.Damaged(damaged) => damaged.message()
-      io.Error(problem) => problem.unquoted()
-    }
+    @warn(match e {
+      lanes.Refusal(refusal) => "Not done: {refusal.message}."
+      lanes.Damaged(damaged) => "Not done: {damaged.message()}."
+      io.Error(problem) => "Not done: {problem.unquoted()}."
+      lanes.Unconfirmed(save) => "The save failed, but the file may have the change even so. Press l to see. {save.problem.unquoted()}."
+    })
 
-    @warn("Not done: {reason}.")
     return false
   }
 
@@ -285,7 +285,7 @@ pub fn App.export(edit self) {
     return match e {
       export.Unloaded(layers) =>
         @warn("Can't export without the file list of {layers.names.join(", ")}.")
-      io.Error(problem) => @warn("Not exported: {problem.unquoted()}.")
+      io.Error(problem) => @warn("The export failed: {problem.unquoted()}.")
     }
   }
 

@@ -74,7 +74,7 @@ test "nothing is exported with a list missing, or to a full disk" {
   var seat = Desk()
   Fs.free_bytes = 0
   seat.press("e")
-  expect seat.shows("Not exported:")
+  expect seat.shows("The export failed:")
   io.remove("site/crm.layer")
   seat.press("le")
   expect seat.shows("Can't export without the file list of crm.")

@@ -28,6 +28,9 @@ pub data Damaged { reason: Text }
 
 pub fn Damaged.message(self) -> Text { "{file_name} is damaged: {@reason}" }
 
+// A save failed, and the file isn't known to be as it was.
+pub data Unconfirmed { problem: io.Error }
+
 // A team's name is also the name of its export, which may be copied to Windows.
 const not_in_file_names = ascii_set(`\/:*?"<>|`)
 
@@ -79,15 +82,21 @@ pub fn load(folder: Path) -> List<Lane> {
 
 // Saves `lanes`, but only if the file still holds `expected`, so that nobody's work is overwritten.
 pub fn save(folder: Path, expected: [Lane], lanes: [Lane]) {
-  claim never uses files except [io.update]
+  claim never uses files except [io.update, load]
   claim if succeeds { io.update returned _ }
 
   check(lanes)
+  var has_begun_writing = false
   io.update("{folder}/{file_name}", wait: 5s, contents => {
     // **A file that's damaged, or that someone else has changed, is never replaced.**
     claim succeeds == (decode(contents) returns found and found == expected)
 
     if decode(contents) != expected { fail Refusal.changed_on_disk }
+    has_begun_writing = true
     concat([json.pretty(json.encode(Saved { lanes })), "\n"])
-  })
+  }) catch io.Error(problem) {
+    // The disk can fail after the new file has taken the old one's place.
+    is_as_it_was = not has_begun_writing or ((load(folder) == expected) catch _ { false })
+    if is_as_it_was { fail problem } else { fail Unconfirmed { problem } }
+  }
 }

@@ -125,8 +125,10 @@ test "wherever the disk fails, the screen doesn't deny what reached it" {
   Fs.failing_calls = []
 
   saved = lanes.load("site")
-  if seat.shows("Not done") { expect saved == before }
-  if seat.shows("Not exported") { expect not io.exists("site/exports/Billing.txt") }
+  if seat.shows("Not ") {
+    expect saved == before and not io.exists("site/exports/Billing.txt")
+  }
+
   expect seat.app.workspace.lanes == saved or seat.shows("may have the change")
 }
 
