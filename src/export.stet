@@ -18,14 +18,14 @@ pub spec fn numbered(names: [Text]) -> [u8] {
   numbered(names[..names.size - 1]) + signed_decimal(names.size) + ". " + last + "\n"
 }
 
+// The list ends with the text or at a blank line, so it has no layers but these.
 pub spec fn gives_order(text: [u8], team: Str, remark: Str, names: [Text]) -> Bool {
-  (
-    team
-      + ": this order meets every need."
-      + remark
-      + "\n\nLayers, from the top:\n"
-      + numbered(names)
-  ).is_prefix_of(text)
+  start = team
+    + ": this order meets every need."
+    + remark
+    + "\n\nLayers, from the top:\n"
+    + numbered(names)
+  text == start or (start + "\n").is_prefix_of(text)
 }
 
 // The text lists a working order of the lane if there is one, and otherwise says that there's none.

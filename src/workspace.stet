@@ -16,6 +16,8 @@ pub type Workspace {
   claim @surveys.size == @lanes.size
     and every team in 0..@lanes.size { @surveys[team].is_of(@library.value, @lanes[team].layers) }
 
+spec fn Workspace.past(self) -> [List<Lane>] { @history.map(step => step.value) }
+
 pub fn Workspace.load(folder: Path) -> Workspace {
   // A lane keeps all of its layers, whether or not their lists load.
   claim if succeeds { last lanes.load returned saved and result.lanes == saved }
@@ -35,6 +37,12 @@ pub fn Workspace.reload(edit self) {
   }
 
   claim @lanes == old @lanes or @history.size == 0
+  claim if @lanes == old @lanes { identical(@history, old @history) }
+
+  // The lists really are read again.
+  claim if succeeds {
+    last library.load returned loaded and identical(@library.value, loaded)
+  }
 
   var fresh = Workspace.load(@folder)
   if fresh.lanes == @lanes { fresh.history = @history }
@@ -48,6 +56,10 @@ pub fn Workspace.change(edit self, take changed: List<Lane>) {
   claim @lanes == if fails { old @lanes } else { old changed }
   claim identical(@library, old @library)
 
+  // Each change adds one step to undo, which leads back to the lanes before it.
+  claim @past()
+    == if @lanes == old @lanes { (old self).past() } else { (old self).past() + [old @lanes] }
+
   if changed == @lanes { return }
   lanes.save(@folder, @lanes, changed)
   @history.push(Frozen.of(@lanes))
@@ -60,6 +72,14 @@ pub fn Workspace.undo(edit self) -> Bool {
   claim before Workspace.adopt(_, adopted) { lanes.save(_, _, adopted) returned _ }
   claim @lanes == old @lanes or lanes.save(_, _, @lanes) returned _
   claim if fails { @lanes == old @lanes }
+
+  // **Undo brings back the lanes from before the last change,** if there's been one.
+  claim if succeeds { result == ((old @history).size > 0) }
+  claim if succeeds and result {
+    @past() + [@lanes] == (old self).past()
+  } else {
+    @past() == (old self).past()
+  }
 
   earlier = copy (@history.last() else return false).value
   lanes.save(@folder, @lanes, earlier)
