@@ -172,6 +172,34 @@ test "a long session of keys keeps the screen true" {
   }
 }
 
+test "a long session keeps the screen true while the lists change, break and vanish" {
+  run_as_written()
+  set_time_limit(120s)
+  names = io.list_names("site").filter(name => name.ends_with(".layer"))
+  lists =
+    names.map(name => io.read_text("site/{name}")) + ["fiel 1 x", "delete Windows", "file 1 Users"]
+  var seat = Desk((80, 24)), rng = random.new(each(0..4))
+  for step in 0..400 {
+    if step % 20 == 0 {
+      file: Path = "site/{names[rng.below(names.size)]}"
+      if lists.get(rng.below(lists.size + 1)) is some(list) {
+        io.save(file, list)
+      } else {
+        io.remove(file)
+      }
+
+      seat.press("l")
+    }
+
+    event = rng.choice(seat.session.active_events()) else panic("Tab is always active")
+    if event is :key(:char('q'), _) { continue }
+
+    seat.session.send_event(event)
+    seat.press("")
+    expect_consistent(seat)
+  }
+}
+
 fn expected_lane(site: Site) -> List<Text> {
   broken = Set.of(site.broken().map(wish => wish.owner))
   verdict: Text = if site.lane.is_empty() {
