@@ -4,8 +4,14 @@
 - **Is "the exact copy" a particular layer's file, or a particular content?** Taken as content: a
   need names a version or a hash, and any layer that supplies that copy meets it.
 - **Are the desktops Windows?** Taken as yes, so paths ignore case, and `\` is the same as `/`.
+  Short names such as `PROGRA~1` and variables such as `%SystemRoot%` aren't resolved, so a clash
+  that's spelled with one is missed. Case follows Unicode, so Turkish `kır` and `kir` are one file.
 - **What if one layer has a file where another has a folder?** The higher one decides. A file hides
   what lower layers keep in a folder of its name, as a deletion would.
+- **Should a list be refused for what only looks like a slip?** Taken as no, since each can be a real
+  path. `delete Old # unused` names a path that ends in `# unused`, and `file Program Files\x.dll`
+  supplies the copy `Program` of `Files\x.dll`. Either can make a lane that's broken look as if it
+  works. Refusing ` # ` in a path, or putting a tab after the copy, would catch them.
 
 ## Rules that must always hold
 1. For each path, the highest layer that supplies or deletes it decides what my agents get.
@@ -43,6 +49,8 @@
   over 251 bytes, or a Windows device's such as `AUX`, is refused when it's typed, but still loads.
 - The tree only has paths that some layer in the lane supplies. A path is contested if the order
   decides what ends up there, so identical copies aren't.
+- In each folder, names that some list has something inside come first, so an empty folder is among
+  the files. The order is the same in every lane.
 - In the tree, `+2` counts the files that lower layers have at that path, and not their folders.
 - A broken need is under Breaks on its path's row, or else on the innermost folder that has a row. If
   not even its outermost folder has one, it only shows in the lane and among the broken needs.

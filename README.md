@@ -53,8 +53,9 @@ These hold for any layers, once their lists have been read.
 **A lane's verdict**
 - What's known of each lane is about that lane as it is now, and the lists as they were last loaded,
   after any change, undo or reload. A lane is judged just when all of its lists are loaded.
-- A need is listed as broken exactly when the desktop doesn't get that copy. A lane is only judged
-  to work if it does, to be repairable if another order does, and to be hopeless if none does.
+- In a judged lane, a need is listed as broken exactly when the desktop doesn't get that copy. A lane
+  is only judged to work if it does, to be repairable if another order does, and to be hopeless if
+  none does.
 
 **Repair and export**
 - Repair only saves the selected lane's own layers, in an order that meets every need. The other
@@ -73,6 +74,7 @@ These hold for any layers, once their lists have been read.
 **Saving**
 - The program only writes by saving the lanes or an export, and only a change or an undo saves lanes.
 - A change or an undo only takes effect once its save has succeeded.
+- Each change adds one step to undo, and an undo brings back the lanes from before the last one.
 - A save refuses to replace a file that doesn't read as the lanes that this run last had.
 - Loading keeps each lane as it was read, even if one of its lists won't load.
 
@@ -81,11 +83,13 @@ They don't rule out a panic, and don't say that a save or an export will succeed
 
 ## What's only tested
 - Reading the lists, and matching their paths.
-- Which key does what, and all that's drawn: the lanes, the tree, the lists and the boxes.
-- The rest of an export: its file's name, and the sentences about rules, circles and missing copies.
+- Which key does what, and all that's drawn: the lanes, the tree, the lists and the boxes. That takes
+  in showing no verdict for a lane that isn't judged, and what's said when a save fails.
+- The rest of an export: its file's name, the heading's remark on a repair, and the sentences about
+  rules, circles and missing copies.
 - That a circle leaves out the layers that are merely stuck below it, how many needs a rule counts,
   and that repair moves a layer no further than it has to.
-- What moving, adding, removing, naming and undoing do to the lanes.
+- What moving, adding, removing, naming and deleting do to the lanes.
 - That lanes.json reads back as it was saved, and survives a full or failing disk, power cuts and
   several runs at once.
 
@@ -98,4 +102,4 @@ Whenever lanes are saved or loaded, it's checked that the teams' names are usabl
 that no lane has a layer twice.
 
 test/large.stet runs the built program on 42 layers with 700,000 files and 40,000 needs. There it
-takes about 2 s to start and 0.3 s to move a layer, in about 230 MB.
+takes 2 to 5 s to start and 0.3 to 0.6 s to move a layer, depending on the machine, in about 250 MB.

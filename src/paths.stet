@@ -70,7 +70,7 @@ fn PathTable.add_child(edit self, parent: PathId, name: Str) -> PathId {
   id
 }
 
-// Puts the contents of each folder in the order that Explorer shows them: folders first, by name.
+// Sorts the contents of each folder by name, with those that have contents of their own first.
 pub fn PathTable.sort(edit self) {
   for id in 0..@nodes.size {
     if @nodes[id].children.size < 2 { continue }
