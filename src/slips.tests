@@ -3,7 +3,9 @@ import io
 import json
 import system { FakeDisk }
 import ./desk { Desk }
+import ./file_list
 import ./lanes { Lane }
+import ./paths { PathTable }
 
 with Fs, Disk, FileInfo, FileControl = FakeDisk.new()
 
@@ -59,4 +61,109 @@ test "a refused list stays in its lane, and doesn't hold up a team that does wit
   expect io.read_text("site/exports/Billing.txt")
     == "Billing: this order meets every need.\n\nLayers, from the top:\n1. portal\n"
   expect lanes.load("site")[0] == Lane { team: "Sales", layers: ["hard", "portal"] }
+}
+
+// The parts of a drawn line. Many of them look like a slip, and none is one.
+table Word | takes_copy: Bool {
+  file     | true
+  need     | true
+  folder   | false
+  delete   | false
+}
+
+table Version | text: Str {
+  number      | "14.38"
+  hash        | "sha256:q/8+Zw=="
+  longer      | "Program2"
+  shorter     | "Progra"
+  numbered    | "#1"
+  percent     | "%1%"
+}
+
+table Start     | text: Str              | spelled: Str {
+  drive         | `C:\`                  | ""
+  backslash     | `\`                    | ""
+  windows       | `Windows\`             | `Windows\`
+  shared_folder | `#Shared\`             | `#Shared\`
+  programs      | `Program Files\`       | `Program Files\`
+  old_programs  | "pROGRAM Files (x86)/" | `pROGRAM Files (x86)\`
+}
+
+table Name      | text: Str {
+  plain         | "a.dll"
+  program       | "Program"
+  sharp         | "C# Samples"
+  numbered      | "Form #3.docx"
+  doubled       | "a ## b"
+  ends_in_sharp | "F#"
+  only_sharp    | "#"
+  event_log     | "Setup%4Operational.evtx"
+  odd           | "%odd%"
+}
+
+table Gap | text: Str {
+  space   | " "
+  tab     | "\t"
+  wide    | " \t  "
+}
+
+// Lines that may come before the drawn one. They count towards its number.
+table Filler | text: Str {
+  blank      | ""
+  comment    | "# file %TEMP%\\x # old #"
+  indented   | " \t#"
+}
+
+data Entry {
+  above: List<Filler>,
+  word: Word,
+  version: Version,
+  start: Start,
+  outermost: Name,
+  inner: List<Name>,
+  gap: Gap,
+}
+
+fn Entry.names(self) -> Text { ([@outermost] + @inner).map(name => name.text).join("\\") }
+
+fn Entry.path(self) -> Text { "{@start.text}{@names()}" }
+
+// The parts of a line that names this path.
+fn Entry.parts(self, path: Str) -> List<Text> {
+  if @word.takes_copy { [@word.name, @version.text, path] } else { [@word.name, path] }
+}
+
+fn Entry.list(self, parts: [Text]) -> Text {
+  @above.map(line => "{line.text}\n").join("") + parts.join(@gap.text) + "\r\n"
+}
+
+// Puts a list whose last line has these parts above the portal's.
+fn Entry.expect_slip(self, parts: [Text], reason: Str) {
+  var seat = open_lane([("patch", @list(parts)), ("portal", portal)])
+  expect_refused(edit seat, "patch", @above.size + 1, reason)
+}
+
+test "a line with no slip is read as it was meant" (entry: Entry) {
+  var known = PathTable.new()
+  parsed = file_list.parse("patch", entry.list(entry.parts(entry.path())), edit known)
+  id = known.nodes.size - 1
+  expect known.spell(id) == "{entry.start.spelled}{entry.names()}"
+  expect match entry.word {
+    :file => parsed.marks[id].supply == :file(entry.version.text)
+    :need => parsed.needs.map(need => (need.place.id, need.version)) == [(id, entry.version.text)]
+    :folder => parsed.has_folder(id)
+    :delete => parsed.marks[id].is_deleted
+  }
+}
+
+test "no lane is judged with a remark in a line of its lists" (
+  entry: Entry,
+  cut: u8,
+  remark: List<Name>,
+) {
+  run_as_written()
+  set_time_limit(120s)
+  var parts = entry.parts(entry.path())
+  parts.truncate(parts.size - cut % parts.size)
+  entry.expect_slip(parts + ["#"] + remark.map(name => Text(name.text)), remark_reason)
 }
