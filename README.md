@@ -24,6 +24,11 @@ The program works in one folder. Put each layer's file list there as `NAME.layer
 copy is any one word, such as a version or a hash. The path is the rest of the line. `folder` is only
 needed for an empty folder, and `delete` takes a file or a folder.
 
+Some slips would be read as another path, and could make a broken lane look as if it works. A list
+is refused for these, with the line's number and what to change:
+- **A remark after a path:** `#` as a word of its own, in a line that isn't a comment. So a path with
+  a lone `#` can't be listed. `C# Samples` and `#unused` are taken as written.
+
 The lanes are saved in `lanes.json` at every change, and exports go to `exports/TEAM.txt`.
 
 ## Keys

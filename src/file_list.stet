@@ -11,6 +11,7 @@ import ./paths { PathId, PathTable, Place }
 pub table Problem   | message: Str {
   unknown_word      | "a line has to begin with file, folder, delete or need"
   control_character | "the line has a control character"
+  remark            | "a comment needs a line to itself"
   no_copy           | "expected a copy and then a path"
   bad_path          | "expected a path, with no quotes, wildcards, . or .. in it"
   two_copies        | "the layer already supplies another copy of this file"
@@ -42,6 +43,8 @@ fn Draft.add_line(edit self, line: Str, edit known: PathTable) {
     return
   }
 
+  if has_remark(line) { fail Problem.remark }
+
   (word, rest) = first_word(line)
   match word {
     "file" => {
@@ -62,6 +65,11 @@ fn Draft.add_line(edit self, line: Str, edit known: PathTable) {
 fn is_line_ending(char: Char) -> Bool { char is '\n'..='\r' | '\u{85}' | '\u{2028}' | '\u{2029}' }
 
 const blanks = ascii_set(" \t")
+
+// A remark would be read as the end of the path. Few lines have a `#`, so that's tested first.
+fn has_remark(line: Str) -> Bool {
+  line.has('#') and line.split_in(blanks).any(word => word == "#")
+}
 
 fn first_word(text: Str) -> (Str, Str) {
   end = text.find_in(blanks) else text.size
