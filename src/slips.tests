@@ -11,10 +11,12 @@ with Fs, Disk, FileInfo, FileControl = FakeDisk.new()
 
 const portal_file = `Program Files\Internet Explorer\ieproxy.dll`
 const portal = "file 11 {portal_file}\nneed 11 {portal_file}"
-
+const phone_file = `Windows\System32\msvcp140.dll`
+const phone = "file 14.38 {phone_file}\nneed 14.38 {phone_file}"
 const hardening = "# Hardening # 2027\ndelete Program Files\\Internet Explorer"
 
 const remark_reason = "a comment needs a line to itself"
+const copy_reason = "the copy comes before the path, so put its version or hash first"
 
 // Opens a site whose one team, Sales, has these layers from the top. Each is a name and a list.
 fn open_lane(layers: [(Text, Text)]) -> Desk {
@@ -61,6 +63,18 @@ test "a refused list stays in its lane, and doesn't hold up a team that does wit
   expect io.read_text("site/exports/Billing.txt")
     == "Billing: this order meets every need.\n\nLayers, from the top:\n1. portal\n"
   expect lanes.load("site")[0] == Lane { team: "Sales", layers: ["hard", "portal"] }
+}
+
+test "a line whose copy is forgotten, or comes last, is refused" {
+  line = each(
+    `file Program Files\Internet Explorer\ieproxy.dll`,
+    `file C:\Program Files\x.dll`,
+    `need PROGRAM Files (x86)\x.dll`,
+    `file Windows\System32\msvcp140.dll 14.29`,
+  )
+
+  var seat = open_lane([("patch", line), ("portal", portal), ("phone", phone)])
+  expect_refused(edit seat, "patch", 1, copy_reason)
 }
 
 // The parts of a drawn line. Many of them look like a slip, and none is one.
