@@ -181,3 +181,11 @@ test "no lane is judged with a remark in a line of its lists" (
   parts.truncate(parts.size - cut % parts.size)
   entry.expect_slip(parts + ["#"] + remark.map(name => Text(name.text)), remark_reason)
 }
+
+test "no lane is judged with a path in place of a copy in its lists" (entry: Entry) {
+  run_as_written()
+  set_time_limit(120s)
+  word = each("file", "need")
+  entry.expect_slip([word, entry.path()], copy_reason)
+  entry.expect_slip([word, entry.path(), entry.version.text], copy_reason)
+}
