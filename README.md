@@ -28,6 +28,8 @@ Some slips would be read as another path, and could make a broken lane look as i
 is refused for these, with the line's number and what to change:
 - **A remark after a path:** `#` as a word of its own, in a line that isn't a comment. So a path with
   a lone `#` can't be listed. `C# Samples` and `#unused` are taken as written.
+- **A forgotten copy:** a copy that has a `\` in it, or is `Program` in any case. A copy may have `/`
+  or `:`. Other forgotten copies, as in `file My Tools\x.dll`, are taken as written.
 
 The lanes are saved in `lanes.json` at every change, and exports go to `exports/TEAM.txt`.
 

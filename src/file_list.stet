@@ -13,6 +13,7 @@ pub table Problem   | message: Str {
   control_character | "the line has a control character"
   remark            | "a comment needs a line to itself"
   no_copy           | "expected a copy and then a path"
+  path_as_copy      | "the copy comes before the path, so put its version or hash first"
   bad_path          | "expected a path, with no quotes, wildcards, . or .. in it"
   two_copies        | "the layer already supplies another copy of this file"
   file_and_folder   | "the layer would have a file and a folder with the same path"
@@ -78,9 +79,15 @@ fn first_word(text: Str) -> (Str, Str) {
 
 fn parse_copy(text: Str, edit known: PathTable) -> (Text, Place) {
   (version, path) = first_word(text)
+  if looks_like_path(version) { fail Problem.path_as_copy }
   if path.is_empty() { fail Problem.no_copy }
   refuse_control_characters(version)
   (version, parse_path(path, edit known))
+}
+
+// `Program` is the first word of Program Files. A `/` or a `:` is no sign, since hashes have them.
+fn looks_like_path(version: Str) -> Bool {
+  version.has('\\') or version.equals_no_case_ascii("Program")
 }
 
 fn parse_path(text: Str, edit known: PathTable) -> Place {
