@@ -2,7 +2,7 @@
 import io
 import json
 import system { FakeDisk }
-import ./desk { Desk }
+import ./desk { Desk, down, right }
 import ./file_list
 import ./lanes { Lane }
 import ./paths { PathTable }
@@ -17,6 +17,7 @@ const hardening = "# Hardening # 2027\ndelete Program Files\\Internet Explorer"
 
 const remark_reason = "a comment needs a line to itself"
 const copy_reason = "the copy comes before the path, so put its version or hash first"
+const variable_reason = "write the folder out, since a path can't begin with a %variable%"
 
 // Opens a site whose one team, Sales, has these layers from the top. Each is a name and a list.
 fn open_lane(layers: [(Text, Text)]) -> Desk {
@@ -75,6 +76,43 @@ test "a line whose copy is forgotten, or comes last, is refused" {
 
   var seat = open_lane([("patch", line), ("portal", portal), ("phone", phone)])
   expect_refused(edit seat, "patch", 1, copy_reason)
+}
+
+test "a path that begins with a variable is refused, and the clash shows once it's written out" {
+  line = each(
+    `file 14.29 %SystemRoot%\System32\msvcp140.dll`,
+    "delete %TEMP%",
+    `folder %ProgramData%\CRM`,
+    `need 1 %windir%\x.dll`,
+  )
+
+  var seat = open_lane([("crm", line), ("phone", phone)])
+  expect_refused(edit seat, "crm", 1, variable_reason)
+
+  io.save("site/crm.layer", `file 14.29 Windows\System32\msvcp140.dll`)
+  seat.press("l")
+  expect seat.verdict() == "1 broken, can repair"
+}
+
+test "lines that only look like slips load, and their files are in the tree" {
+  copies = [
+    `1 Tools\C# Samples\a.cs`,
+    `1 Forms\Form #3.docx`,
+    `1 #Shared\x`,
+    `sha256:q/8+Zw== Windows\a.dll`,
+    "Program2 b.dll",
+    `1 Logs\Setup%4Operational.evtx`,
+    `1 Users\%USERNAME%\c.ini`,
+    `1 C:\%odd%\d`,
+  ]
+
+  var seat = open_lane([("odd", copies.map(rest => "file {rest}\nneed {rest}\n").join(""))])
+  expect seat.verdict() == "Works"
+  seat.press("\t")
+  for _ in 0..17 { seat.press("{right}{down}") }
+  files = seat.panel_lines().filter(row => row.contains(" odd "))
+  expect files.map(row => Text(row.cut_text(" odd ").0.trim()))
+    == ["x", "d", "Form #3.docx", "Setup%4Operational.evtx", "a.cs", "c.ini", "a.dll", "b.dll"]
 }
 
 // The parts of a drawn line. Many of them look like a slip, and none is one.
