@@ -227,3 +227,12 @@ test "no lane is judged with a path in place of a copy in its lists" (entry: Ent
   entry.expect_slip([word, entry.path()], copy_reason)
   entry.expect_slip([word, entry.path(), entry.version.text], copy_reason)
 }
+
+test "no lane is judged with a path that begins with a variable in its lists" (entry: Entry) {
+  run_as_written()
+  set_time_limit(120s)
+  variable = "%{entry.outermost.text}%"
+  for path in [variable, "{variable}\\{entry.names()}", "%~dp0{entry.names()}"] {
+    entry.expect_slip(entry.parts(path), variable_reason)
+  }
+}
