@@ -30,6 +30,10 @@ is refused for these, with the line's number and what to change:
   a lone `#` can't be listed. `C# Samples` and `#unused` are taken as written.
 - **A forgotten copy:** a copy that has a `\` in it, or is `Program` in any case. A copy may have `/`
   or `:`. Other forgotten copies, as in `file My Tools\x.dll`, are taken as written.
+- **A variable:** a path that begins with `%`, such as `%SystemRoot%\x.dll`. Write the folder out. A
+  `%` anywhere else is an ordinary character, so a real folder of that kind is `C:\%odd%`.
+
+These rules can't catch every slip. A short name such as `PROGRA~1` is taken as written too.
 
 The lanes are saved in `lanes.json` at every change, and exports go to `exports/TEAM.txt`.
 

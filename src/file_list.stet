@@ -15,6 +15,7 @@ pub table Problem   | message: Str {
   no_copy           | "expected a copy and then a path"
   path_as_copy      | "the copy comes before the path, so put its version or hash first"
   bad_path          | "expected a path, with no quotes, wildcards, . or .. in it"
+  variable          | "write the folder out, since a path can't begin with a %variable%"
   two_copies        | "the layer already supplies another copy of this file"
   file_and_folder   | "the layer would have a file and a folder with the same path"
   two_needs         | "the layer already needs another copy of this file"
@@ -91,6 +92,7 @@ fn looks_like_path(version: Str) -> Bool {
 }
 
 fn parse_path(text: Str, edit known: PathTable) -> Place {
+  if text.starts_with("%") { fail Problem.variable }
   refuse_control_characters(text)
   known.add(paths.split(text) else fail Problem.bad_path)
 }
