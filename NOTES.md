@@ -1,17 +1,7 @@
 # Notes
 
 ## Open questions
-- **Is "the exact copy" a particular layer's file, or a particular content?** Taken as content: a
-  need names a version or a hash, and any layer that supplies that copy meets it.
-- **Are the desktops Windows?** Taken as yes, so paths ignore case, and `\` is the same as `/`.
-  Short names such as `PROGRA~1` and variables such as `%SystemRoot%` aren't resolved, so a clash
-  that's spelled with one is missed. Case follows Unicode, so Turkish `kır` and `kir` are one file.
-- **What if one layer has a file where another has a folder?** The higher one decides. A file hides
-  what lower layers keep in a folder of its name, as a deletion would.
-- **Should a list be refused for what only looks like a slip?** Taken as no, since each can be a real
-  path. `delete Old # unused` names a path that ends in `# unused`, and `file Program Files\x.dll`
-  supplies the copy `Program` of `Files\x.dll`. Either can make a lane that's broken look as if it
-  works. Refusing ` # ` in a path, or putting a tab after the copy, would catch them.
+None.
 
 ## Rules that must always hold
 1. For each path, the highest layer that supplies or deletes it decides what my agents get.
@@ -21,15 +11,25 @@
 5. Repair leaves a stack that already works untouched.
 6. I'm told that no order works only when none does, and the circle that I'm shown is the reason.
 7. My lanes are never lost: not by a failed save, a second run, or a file list that won't load.
+8. A list with a remark after a path, a forgotten copy or a variable, as README.md gives them, is
+   refused, and its lane is never shown or exported as working.
+9. The circle that I'm shown or that I export has only rules that are part of it: from any of them,
+   following the layers that must sit above leads round to all of the others.
 
 ## Other rules
+- A copy is its content: a need names a version or a hash, and any layer that has that copy meets it.
+- The desktops are Windows, so paths ignore case, and `\` is the same as `/`. Case follows Unicode,
+  so Turkish `kır` and `kir` are one file.
+- If one layer has a file where another has a folder, the higher one decides. A file hides what lower
+  layers keep in a folder of its name, as a deletion would.
 - If a layer both supplies and deletes a path, its own file or folder stays.
 - Copies are compared exactly, including case. A path is shown as it was first spelled, in the lists
   taken by name. A path with no drive is on `C:`, and any other drive is shown as a folder. Dots and
   spaces at the end of a name don't count, as on Windows.
 - A list is refused whole if a line is malformed, a path has quotes, wildcards, `.` or `..`, or it
   supplies or needs two copies of one file, or has a file and a folder at one path. Lines end in LF
-  or CR LF, and any other ending between two lines is malformed, even after a comment.
+  or CR LF, and any other ending between two lines is malformed, even after a comment. Blanks of any
+  kind at either end of a line don't count, so a no-break space after a final `#` doesn't excuse it.
 - Only the needs of a lane's own layers count. A need that none of them supplies is a missing copy,
   which is reported apart from circles.
 - A lane whose list is refused or gone keeps that layer. It's drawn as if the layer were empty, and
@@ -43,7 +43,8 @@
 - A change that can't be saved doesn't happen. If someone else has changed the lanes, changes are
   refused until they're loaded again, and that clears the undo history. So does quitting. If the disk
   fails just as a save ends, the screen says that the file may have the change even so. If it has,
-  that counts as someone else's. An export that fails so late may also have replaced the last one.
+  that counts as someone else's, so `l` clears the undo history. An export that fails so late may
+  also have replaced the last one.
 - A damaged lanes.json stops the program from starting, and is never overwritten.
 - A team's name has to be usable as a file's, and to differ from the others by more than case. One
   over 251 bytes, or a Windows device's such as `AUX`, is refused when it's typed, but still loads.
