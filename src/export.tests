@@ -70,6 +70,15 @@ test "a circle replaces the order that was exported before" {
   expect io.read_text("site/exports/Sales.txt").starts_with("Sales: no order")
 }
 
+test "Quality's export has the two rules in its circle, and names no other layer" {
+  var seat = Desk()
+  seat.press("{right}{right}e")
+  text = io.read_text("site/exports/Quality.txt")
+  expect text.lines().filter(line => line.starts_with("- "))
+    == ["- softphone must sit above recorder", "- recorder must sit above softphone"]
+  expect not text.contains("crm") and not text.contains("windows-11")
+}
+
 test "nothing is exported with a list missing, or to a full disk" {
   var seat = Desk()
   Fs.free_bytes = 0

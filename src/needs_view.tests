@@ -52,6 +52,14 @@ test "a repair that fails shows the circle" {
   )
 }
 
+test "of Quality's five rules, just the two in its circle are marked" {
+  var seat = Desk()
+  seat.press("{right}{right}3")
+  expect seat.shows("[3 Rules (5)]")
+  expect seat.panel_lines().filter(line => line.starts_with("↻")).map(line => Text(line.trim()))
+    == ["↻ softphone must sit above recorder", "↻ recorder must sit above softphone"]
+}
+
 test "with a list missing, nothing is called broken or working" {
   io.remove("site/crm.layer")
   var seat = Desk()
