@@ -156,11 +156,23 @@ pub fn Site.can_meet(self, wishes: [Wish]) -> Bool {
   samples.any_order_runs(@plans().map(plan => Plan { ..plan, needs: [] }), [asking])
 }
 
-// Finds the rules with these sentences, and expects the needs that they cite to rule out every
-// order. If there are none, only a missing copy may do that.
+// The rules that are come to from `start`, by following the layers that must sit above.
+fn reached_from(start: Ranking, rules: [Ranking]) -> List<Ranking> {
+  var reached = List<Ranking>()
+  for _ in rules {
+    reached = rules.filter(rule => ([start] + reached).any(had => had.highs.has(rule.low.name)))
+  }
+
+  reached
+}
+
+// Finds the rules with these sentences, and expects each to lead round to them all, and the needs
+// that they cite to rule out every order. If there are none, only a missing copy may do that.
 pub fn Site.expect_circle(self, sentences: [Text]) -> List<Ranking> {
   circle = sentences.filter_map(text => @rankings().first_where(rule => rule.sentence() == text))
   expect circle.size == sentences.size
+  expect circle.all(link => reached_from(link, circle) == circle)
+  expect Set.of(circle.map(link => link.low.name)).size == circle.size
   if circle.is_empty() {
     expect @can_meet(@wishes().filter(wish => not @missing().has(wish)))
   } else {
