@@ -148,6 +148,29 @@ pub spec fn is_closed(circle: [Rule]) -> Bool {
   }
 }
 
+// Following the circle's rules upward from any of these layers only comes to others of them.
+spec fn has_all_above(layers: [Size], circle: [Rule]) -> Bool {
+  every rule in circle {
+    if layers.has(rule.low) {
+      every high in rule.highs { layers.has(high) }
+    }
+  }
+}
+
+// Following the layers that must sit above, from `start`, comes to every rule in the circle.
+spec fn leads_to_all(start: Size, circle: [Rule]) -> Bool {
+  every reached: List<Size> {
+    if reached.has(start) and has_all_above(reached, circle) {
+      every rule in circle { reached.has(rule.low) }
+    }
+  }
+}
+
+// Each layer is held down by one rule, and each rule leads round to all of the others.
+pub spec fn has_no_bystanders(circle: [Rule]) -> Bool {
+  circle.all_distinct(rule => rule.low) and every rule in circle { leads_to_all(rule.low, circle) }
+}
+
 // One of `highs` comes before `low` in this order.
 pub spec fn Rule.is_kept_in(self, order: [Size]) -> Bool {
   every at in 0..order.size {
@@ -184,6 +207,9 @@ pub fn find_circle(rules: [Rule], layer_count: Size) -> List<Rule>? {
     is_closed(circle) and every rule in circle { rules.has(rule) }
   }
 
+  // **It has only rules that are part of it.**
+  claim if result is some(circle) { has_no_bystanders(circle) }
+
   // **If there's no circle, some order keeps every rule.**
   claim if result is none { can_all_be_kept(rules, layer_count) }
 
@@ -205,7 +231,18 @@ pub fn find_circle(rules: [Rule], layer_count: Size) -> List<Rule>? {
     every rule in circle { rules.has(rule) }
   }
 
-  circles.min_by(circle => circle.size) else panic("some layer is stuck")
+  shortest = circles.min_by(circle => circle.size) else panic("some layer is stuck")
+  prove every at in 0..stuck.size { is_walk(circles[at], holding, stuck[at]) }
+  prove every rule in shortest { stuck.has(rule.low) }
+  prove every rule in shortest { leads_to_all(rule.low, shortest) } by {
+    prove every other in circles {
+      if is_walk(other, holding, rule.low) { leads_to_all(rule.low, shortest) }
+    } by {
+      shortest_walk_leads_round(shortest, other, holding, rule.low)
+    }
+  }
+
+  shortest
 }
 
 // A rule with one high layer is preferred, since it makes for a plain circle.
@@ -216,11 +253,19 @@ fn holding_rule(rules: [Rule], stuck: [Size], low: Size) -> Rule {
   blocking.min_by(rule => rule.highs.size) else panic("a stuck layer is held by a rule")
 }
 
+// The rules of `holding` that are come to from `start`, once each.
+spec fn is_walk(circle: [Rule], holding: Map<Size, Rule>, start: Size) -> Bool {
+  is_closed(circle)
+    and (every rule in circle { holding.get(rule.low) == some(rule) })
+    and circle.all_distinct(rule => rule.low)
+    and leads_to_all(start, circle)
+}
+
 // Follows the rule that holds down each layer, to the layers that have to sit above it.
 fn walk(holding: Map<Size, Rule>, start: Size) -> List<Rule> {
   proved require every low, rule in holding { rule.low == low }
 
-  claim is_closed(result) and every rule in result { holding.get(rule.low) == some(rule) }
+  claim is_walk(result, holding, start)
 
   var circle: List<Rule> = [holding[start]], done = 0
   while done < circle.size {
@@ -230,10 +275,34 @@ fn walk(holding: Map<Size, Rule>, start: Size) -> List<Rule> {
       }
     }
 
-    fresh = circle[done].highs.filter(high => not circle.any(rule => rule.low == high))
-    circle.append(fresh.map(high => holding[high]))
+    invariant circle.size > 0 and circle[0].low == start
+    invariant every rule in circle { holding.get(rule.low) == some(rule) }
+    invariant circle.all_distinct(rule => rule.low)
+    invariant is_chained(circle)
+
+    highs = copy circle[done].highs
+    for at, high in highs {
+      invariant done < circle.size and circle[done].highs == highs and circle[0].low == start
+      invariant every rule in circle { holding.get(rule.low) == some(rule) }
+      invariant circle.all_distinct(rule => rule.low)
+      invariant is_chained(circle)
+      invariant every rule in circle[..done] {
+        every above in rule.highs {
+          any other in circle { other.low == above }
+        }
+      }
+
+      invariant every above in highs[..at] {
+        any other in circle { other.low == above }
+      }
+
+      if not circle.any(rule => rule.low == high) { circle.push(holding[high]) }
+    }
+
     done += 1
   }
+
+  proof chain_leads_to_all(circle)
 
   circle
 }

@@ -5,7 +5,9 @@ import ./layer { Layer, Need }
 import ./library { Library }
 import ./ordering { has_each_layer }
 import ./repair { arranged, has_working_order }
-import ./rules { Reason, Rule, are_missing_from, are_rules_of, is_closed, rules_out_every_order }
+import ./rules {
+  Reason, Rule, are_missing_from, are_rules_of, has_no_bystanders, is_closed, rules_out_every_order,
+}
 import ./stack { Stack, is_met, works }
 
 // `repairable` holds the positions of the layers in an order that works. `unknown` holds the layers
@@ -34,6 +36,9 @@ pub type Survey {
       and (every link in links { @rules.has(link) })
       and rules_out_every_order(links, @stack)
   }
+
+  // **The circle has only rules that are part of it.**
+  claim if @circle is some(links) { has_no_bystanders(links) }
 
   // **There's a circle or a missing copy to show just when no order works.**
   claim @verdict is :unknown(_)

@@ -106,3 +106,57 @@ proof fn kept_rules_meet_need(rules: [Rule], stack: [Frozen<Layer>], order: [Siz
     prove every above in 0..top { not stack[order[above]].spoils(need) }
   }
 }
+
+// Each rule but the first holds down a layer that an earlier one puts on top.
+spec fn is_chained(circle: [Rule]) -> Bool {
+  every at in 1..circle.size {
+    any earlier in 0..at { circle[earlier].highs.has(circle[at].low) }
+  }
+}
+
+proof fn chain_leads_to_all(circle: [Rule]) {
+  require circle.size > 0 and is_chained(circle)
+
+  claim leads_to_all(circle[0].low, circle)
+
+  prove every reached: List<Size> {
+    if reached.has(circle[0].low) and has_all_above(reached, circle) {
+      every rule in circle { reached.has(rule.low) }
+    }
+  } by {
+    chain_is_reached(circle, reached, circle.size)
+  }
+}
+
+proof fn chain_is_reached(circle: [Rule], reached: [Size], count: Int) {
+  require 0 < count <= circle.size and is_chained(circle)
+  require reached.has(circle[0].low) and has_all_above(reached, circle)
+
+  claim every at in 0..count { reached.has(circle[at].low) }
+
+  if count > 1 { chain_is_reached(circle, reached, count - 1) }
+}
+
+// A walk from one of the circle's layers stays inside it, so if it's no shorter, it has all of it.
+proof fn shortest_walk_leads_round(
+  circle: [Rule],
+  other: [Rule],
+  holding: Map<Size, Rule>,
+  start: Size,
+) {
+  require is_closed(circle) and every rule in circle { holding.get(rule.low) == some(rule) }
+  require any rule in circle { rule.low == start }
+  require is_walk(other, holding, start) and circle.size <= other.size
+
+  claim leads_to_all(start, circle)
+
+  lows = circle.map(rule => rule.low)
+  prove lows.has(start) and has_all_above(lows, other)
+  prove every rule in other { lows.has(rule.low) }
+  pigeonhole(other, rule => rule.low, lows)
+  prove every rule in other { circle.has(rule) }
+  prove every rule in circle { other.has(rule) }
+  prove every reached: List<Size> {
+    if has_all_above(reached, circle) { has_all_above(reached, other) }
+  }
+}
