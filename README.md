@@ -80,6 +80,10 @@ These hold for any layers, once their lists have been read.
 - Each rule follows from a need in the lane, and names all the layers that have that copy. Every
   layer that would spoil such a copy has a rule. The missing copies are just those that none has.
 - A circle is made of those rules, and every order breaks one of the needs that it cites.
+- A circle has no bystanders: from any of its rules, following the layers that must sit above leads
+  round to all of the others. It has one rule for each layer in it.
+- The list of rules only marks the circle's with `↻`. If no order works, those are the only rules that
+  an export puts into words.
 - A judged lane has a circle or a missing copy exactly when no order works.
 
 **Saving**
@@ -93,12 +97,12 @@ The proofs start at the layers that were read, and stop at what's handed to the 
 They don't rule out a panic, and don't say that a save or an export will succeed.
 
 ## What's only tested
-- Reading the lists, and matching their paths.
-- Which key does what, and all that's drawn: the lanes, the tree, the lists and the boxes. That takes
+- Reading the lists, refusing the three slips, and matching their paths.
+- Which key does what, and all else that's drawn: the lanes, the tree, the lists and the boxes. That takes
   in showing no verdict for a lane that isn't judged, and what's said when a save fails.
 - The rest of an export: its file's name, the heading's remark on a repair, and the sentences about
   rules, circles and missing copies.
-- That a circle leaves out the layers that are merely stuck below it, how many needs a rule counts,
+- That the screen and the export leave out none of a circle's rules, how many needs a rule counts,
   and that repair moves a layer no further than it has to.
 - What moving, adding, removing, naming and deleting do to the lanes.
 - That lanes.json reads back as it was saved, and survives a full or failing disk, power cuts and

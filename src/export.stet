@@ -50,6 +50,9 @@ pub fn save(folder: Path, library: Library, lane: Lane, shown: Survey) -> Text {
   claim if succeeds { io.save returned _ }
   claim (fails Unloaded) == not library.has_all(lane.layers)
 
+  // **If no order works, the only rules that it spells out are the circle's.**
+  claim before wording.rule(_, rule) { library.can_run(lane.layers) or shown.is_in_circle(rule) }
+
   text = report(library, lane, shown)
   io.make_folders("{folder}/{folder_name}")
   io.save("{folder}/{folder_name}/{lane.team}.txt", text)

@@ -27,6 +27,16 @@ pub fn show_broken(edit app: App, shown: Survey) {
 
 // A circle's rules come first.
 pub fn show_rules(edit app: App, shown: Survey) {
+  // **Only a rule of the circle is marked as one.** A muted line is an explanation, and begins
+  // with a layer's name, which could be anything.
+  claim before ui.text(row, row_style, _, _) {
+    if row.starts_with("↻") and row_style != styles.muted {
+      last wording.rule(_, rule) returned sentence
+        and shown.is_in_circle(rule)
+        and row == "↻ " + sentence
+    }
+  }
+
   circle = copy shown.circle else []
   if not circle.is_empty() {
     ui.text("No order can keep all of the rules marked ↻.", style: styles.bad)

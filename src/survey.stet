@@ -49,6 +49,10 @@ pub spec fn Survey.is_of(self, library: Library, names: [Text]) -> Bool {
   is_stack_of(@stack, library, names) and (@verdict is :unknown(_)) == not library.has_all(names)
 }
 
+pub spec fn Survey.is_in_circle(self, rule: Rule) -> Bool {
+  @circle is some(links) and links.has(rule)
+}
+
 // A layer whose list isn't loaded keeps its position, as an empty one.
 pub spec fn is_stack_of(stack: [Frozen<Layer>], library: Library, names: [Text]) -> Bool {
   stack.size == names.size and every at in 0..names.size {
