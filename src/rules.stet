@@ -227,12 +227,7 @@ pub fn find_circle(rules: [Rule], layer_count: Size) -> List<Rule>? {
 
   // The fewest layers that any walk reaches are ones that all lead back to each other.
   circles = stuck.map(start => walk(holding, start))
-  prove every circle in circles {
-    every rule in circle { rules.has(rule) }
-  }
-
   shortest = circles.min_by(circle => circle.size) else panic("some layer is stuck")
-  prove every at in 0..stuck.size { is_walk(circles[at], holding, stuck[at]) }
   prove every rule in shortest { stuck.has(rule.low) }
   prove every rule in shortest { leads_to_all(rule.low, shortest) } by {
     prove every other in circles {
@@ -269,21 +264,12 @@ fn walk(holding: Map<Size, Rule>, start: Size) -> List<Rule> {
 
   var circle: List<Rule> = [holding[start]], done = 0
   while done < circle.size {
-    invariant every rule in circle[..done] {
-      every high in rule.highs {
-        any other in circle { other.low == high }
-      }
-    }
-
-    invariant circle.size > 0 and circle[0].low == start
     invariant every rule in circle { holding.get(rule.low) == some(rule) }
     invariant circle.all_distinct(rule => rule.low)
     invariant is_chained(circle)
 
     highs = copy circle[done].highs
     for at, high in highs {
-      invariant done < circle.size and circle[done].highs == highs and circle[0].low == start
-      invariant every rule in circle { holding.get(rule.low) == some(rule) }
       invariant circle.all_distinct(rule => rule.low)
       invariant is_chained(circle)
       invariant every rule in circle[..done] {

@@ -118,23 +118,6 @@ proof fn chain_leads_to_all(circle: [Rule]) {
   require circle.size > 0 and is_chained(circle)
 
   claim leads_to_all(circle[0].low, circle)
-
-  prove every reached: List<Size> {
-    if reached.has(circle[0].low) and has_all_above(reached, circle) {
-      every rule in circle { reached.has(rule.low) }
-    }
-  } by {
-    chain_is_reached(circle, reached, circle.size)
-  }
-}
-
-proof fn chain_is_reached(circle: [Rule], reached: [Size], count: Int) {
-  require 0 < count <= circle.size and is_chained(circle)
-  require reached.has(circle[0].low) and has_all_above(reached, circle)
-
-  claim every at in 0..count { reached.has(circle[at].low) }
-
-  if count > 1 { chain_is_reached(circle, reached, count - 1) }
 }
 
 // A walk from one of the circle's layers stays inside it, so if it's no shorter, it has all of it.
@@ -152,10 +135,9 @@ proof fn shortest_walk_leads_round(
 
   lows = circle.map(rule => rule.low)
   prove lows.has(start) and has_all_above(lows, other)
-  prove every rule in other { lows.has(rule.low) }
+  prove every rule in other { lows.has(rule.low) }  // The other walk stays inside the circle.
   pigeonhole(other, rule => rule.low, lows)
-  prove every rule in other { circle.has(rule) }
-  prove every rule in circle { other.has(rule) }
+  prove every rule in circle { other.has(rule) }  // So it has all of the circle's rules.
   prove every reached: List<Size> {
     if has_all_above(reached, circle) { has_all_above(reached, other) }
   }
