@@ -82,8 +82,8 @@ These hold for any layers, once their lists have been read.
 - A circle is made of those rules, and every order breaks one of the needs that it cites.
 - A circle has no bystanders: from any of its rules, following the layers that must sit above leads
   round to all of the others. It has one rule for each layer in it.
-- The list of rules only marks the circle's with `↻`. If no order works, those are the only rules that
-  an export puts into words.
+- In the list of rules, a rule is only marked `↻` if it's in the circle. If no order works, an export
+  puts no other rule into words.
 - A judged lane has a circle or a missing copy exactly when no order works.
 
 **Saving**
@@ -98,8 +98,8 @@ They don't rule out a panic, and don't say that a save or an export will succeed
 
 ## What's only tested
 - Reading the lists, refusing the three slips, and matching their paths.
-- Which key does what, and all else that's drawn: the lanes, the tree, the lists and the boxes. That takes
-  in showing no verdict for a lane that isn't judged, and what's said when a save fails.
+- Which key does what, and all else that's drawn: the lanes, the tree, the lists and the boxes. That
+  takes in showing no verdict for a lane that isn't judged, and what's said when a save fails.
 - The rest of an export: its file's name, the heading's remark on a repair, and the sentences about
   rules, circles and missing copies.
 - That the screen and the export leave out none of a circle's rules, how many needs a rule counts,
@@ -111,7 +111,8 @@ They don't rule out a panic, and don't say that a save or an export will succeed
 Drawn sites of up to five layers are compared with a slow model that installs the layers on an empty
 disk, in every order. Their lists have files, folders, deletions, several needs and mixed spellings.
 The comparison takes in each lane's verdict and marks, every cell of the tree, every sentence about
-a need, a rule or a path, and every line of an export.
+a need, a rule or a path, and every line of an export. Drawn lines that only look like slips have to
+load as they were meant, and with a slip put in, their lane mustn't be judged, repaired or exported.
 
 Whenever lanes are saved or loaded, it's checked that the teams' names are usable and differ, and
 that no lane has a layer twice.
