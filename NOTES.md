@@ -6,10 +6,13 @@ None.
 ## Rules that must always hold
 1. For each path, the highest layer that supplies or deletes it decides what my agents get.
 2. Deleting a folder hides only what lies in lower layers.
-3. An application is shown as broken exactly when it doesn't get a copy that it needs.
-4. An order that's repaired or exported has the same layers, and meets every recorded need.
+3. A layer is shown as broken exactly when one of its own needs is unmet: a copy, a pin or a `gone`.
+4. An order that's repaired or exported has the same layers. It, and any that's shown as working,
+   meets every recorded need, so every pinned layer is in its place, and nothing is at a path that's
+   needed gone.
 5. Repair leaves a stack that already works untouched.
-6. I'm told that no order works only when none does, and the circle that I'm shown is the reason.
+6. I'm told that no order works only when none does, and what I'm shown is the reason: a circle, a
+   missing copy or a path with no deletion.
 7. My lanes are never lost: not by a failed save, a second run, or a file list that won't load.
 8. A list with a remark after a path, a forgotten copy or a variable, as README.md gives them, is
    refused, and its lane is never shown or exported as working.
@@ -24,19 +27,34 @@ None.
   layers keep in a folder of its name, as a deletion would.
 - If a layer both supplies and deletes a path, its own file or folder stays.
 - Copies are compared exactly, including case. A path is shown as it was first spelled, in the lists
-  taken by name. A path with no drive is on `C:`, and any other drive is shown as a folder. Dots and
-  spaces at the end of a name don't count, as on Windows.
+  taken by name, even if that's on a `gone` line. A path with no drive is on `C:`, and any other drive
+  is shown as a folder. Dots and spaces at the end of a name don't count, as on Windows.
 - A list is refused whole if a line is malformed, a path has quotes, wildcards, `.` or `..`, or it
   supplies or needs two copies of one file, or has a file and a folder at one path. Lines end in LF
   or CR LF, and any other ending between two lines is malformed, even after a comment. Blanks of any
   kind at either end of a line don't count, so a no-break space after a final `#` doesn't excuse it.
-- Only the needs of a lane's own layers count. A need that none of them supplies is a missing copy,
-  which is reported apart from circles.
-- A lane whose list is refused or gone keeps that layer. It's drawn as if the layer were empty, and
-  isn't judged, repaired or exported.
+- A list is also refused if `pin` isn't followed by just `top` or `bottom`, or if it has both. A
+  repeated line counts once. A list may supply or need a path that it also needs gone.
+- Only the needs of a lane's own layers count. A copy that none of them supplies is missing. A `gone`
+  path that one supplies and none would hide has no deletion. Neither gives a rule, and both are
+  reported apart from circles.
+- If no order works, the lane's heading and `r` give the first that applies of "copy missing", "no
+  deletion" and "in a circle". The export gives all that apply.
+- A pin gives a rule for each layer that it must be above or below. A `gone` gives one for each layer
+  that supplies the path: one of those that would hide it must sit above that one.
+- A rule with several reasons is listed once. It shows a pin if it has one, and of those that are left
+  to choose from, the highest layer's. Pins and `gone` lines count among its other needs.
+- An unmet pin is one broken need, which names every layer on its wrong side. A pin isn't in the tree,
+  and Enter does nothing on it, or on a rule that shows it as the reason.
+- `a` puts a top-pinned layer on top, an unpinned one just below the top-pinned layers that head the
+  lane, and a bottom-pinned one just above the bottom-pinned layers that end it. It selects the new
+  layer, and only says "on top" if it is. `+` and `-` can put a layer anywhere.
+- A lane whose list is refused or gone keeps that layer. It's drawn as if the layer were empty and
+  unpinned, and isn't judged, repaired or exported.
 - Repair moves a layer down only as far as it has to, and is all or nothing. It may change who wins a
   file that nobody needs, and it never adds a layer.
-- One circle is shown at a time. If several layers could supply a copy, it takes in all of them.
+- One circle is shown at a time. If several layers could supply a copy or hide a path, it takes in all
+  of them.
 - Exporting a broken lane that can be repaired writes the repaired order, says so, and leaves the
   lane as it is. An export replaces that team's last one, and stays if the team is renamed or deleted.
 - Everything, including an export, goes by the lists as they were last loaded.
