@@ -254,13 +254,10 @@ pub fn App.repair(edit self) {
       proof survey.repaired_names_work(current.value, @workspace.library.value, lane, order, names)
       if @set_layers(names, "Repaired.") { @layer = followed }
     }
-    :impossible if current.missing.is_empty() => {
-      @warn("No order works: the needs go in a circle.")
-      @select_tab(:rules)
-    }
     :impossible => {
-      @warn("No order works: a needed copy is in none of these layers.")
-      @select_tab(:broken)
+      obstacle = current.obstacle()
+      @warn("No order works: {obstacle.explanation}.")
+      @select_tab(if obstacle is :circle { :rules } else { :broken })
     }
     :unknown(names) => {
       @warn("Can't repair without the file list of {names.join(", ")}.")

@@ -1,4 +1,6 @@
 // Drives the whole view with no terminal, on a fake disk that holds the demo.
+import io
+import json
 import system { FakeDisk }
 import extra/term_ui as ui
 import ./app { App }
@@ -27,6 +29,15 @@ pub fn Desk.new(size: (Int, Int) = (100, 40)) -> Desk {
   desk
 }
 
+// Opens a site whose one team, Sales, has these layers from the top. Each is a name and a list.
+pub fn open_lane(layers: [(Text, Text)]) -> Desk {
+  io.make_folders("site")
+  for (name, list) in layers { io.save("site/{name}.layer", list) }
+  names = json.encode(layers.map(((name, _)) => name))
+  io.save("site/lanes.json", `{"lanes":[{"team":"Sales","layers":` + names + "}]}")
+  Desk()
+}
+
 pub fn Desk.press(edit self, keys: Str) {
   @session.send_keys(keys, uses_alt: false)
   edit state = @app
@@ -41,6 +52,8 @@ pub fn Desk.shows(self, text: Str) -> Bool {
 }
 
 pub fn Desk.layers(self) -> Text { (@app.lane() else return "").layers.join(" ") }
+
+pub fn Desk.verdict(self) -> Text { @box_lines("▸ ")[0] }
 
 // The rows of the panel below the lanes that aren't blank, without its border.
 pub fn Desk.panel_lines(self) -> List<Text> {

@@ -115,6 +115,7 @@ const help_text = """
     need 14.38 Windows\\System32\\msvcp140.dll     needs that copy
     folder Users\\Public\\Desktop                  supplies a folder
     delete Program Files\\Internet Explorer       hides it in lower layers
+    gone Program Files\\Internet Explorer         needs nothing there
   """
 
 fn help(edit app: App) {

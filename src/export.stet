@@ -3,7 +3,7 @@
 import io
 import ./lanes { Lane }
 import ./library { Library }
-import ./rules { Rule }
+import ./rules { Reason, Rule }
 import ./survey { Survey }
 import ./wording
 
@@ -99,11 +99,21 @@ fn numbered_lines(names: [Text]) -> Text {
 }
 
 fn why_hopeless(library: Library, shown: Survey) -> Text {
-  var text = rule_list(library, "These rules go in a circle:", shown, shown.circle else [])
-  if not shown.missing.is_empty() { text.add("\nThese copies are missing:\n") }
-  for reason in shown.missing {
+  copies = shown.missing.filter(reason => not reason.is_gone())
+  deletions = shown.missing.filter(reason => reason.is_gone())
+  rule_list(library, "These rules go in a circle:", shown, shown.circle else [])
+    + need_list(library, "These copies are missing:", shown, copies)
+    + need_list(library, "These paths have no deletion:", shown, deletions)
+}
+
+// Returns a paragraph with a blank line above it, or nothing if there are no needs.
+fn need_list(library: Library, heading: Str, shown: Survey, unmet: [Reason]) -> Text {
+  if unmet.is_empty() { return "" }
+
+  var text = "\n{heading}\n"
+  for reason in unmet {
     text.add("- {wording.need(library.known, shown, reason)}\n")
-    text.add("  {wording.why_missing(library, reason.need)}\n")
+    text.add("  {wording.why_broken(library, shown, reason.need)}\n")
   }
 
   text

@@ -4,12 +4,13 @@
 //     folder PATH
 //     delete PATH
 //     need COPY PATH
+//     gone PATH
 import unicode
 import ./layer { Layer, Mark, Need, Supply }
 import ./paths { PathId, PathTable, Place }
 
 pub table Problem   | message: Str {
-  unknown_word      | "a line has to begin with file, folder, delete or need"
+  unknown_word      | "a line has to begin with file, folder, delete, need or gone"
   control_character | "the line has a control character"
   remark            | "a comment needs a line to itself"
   no_copy           | "expected a copy and then a path"
@@ -23,7 +24,10 @@ pub table Problem   | message: Str {
 
 pub data BadLine { number: Int, problem: Problem }
 
-type Draft { marks: Map<PathId, Mark> = Map(), needs: Map<PathId, Need> = Map() }
+// A list has at most one need on each subject.
+type Subject = file(PathId) | gone(PathId)
+
+type Draft { marks: Map<PathId, Mark> = Map(), needs: Map<Subject, Need> = Map() }
 
 // Adds the paths that the list names to `known`.
 pub fn parse(name: Str, text: Str, edit known: PathTable) -> Layer {
@@ -57,8 +61,12 @@ fn Draft.add_line(edit self, line: Str, edit known: PathTable) {
     "delete" => @delete(parse_path(rest, edit known))
     "need" => {
       (version, place) = parse_copy(rest, edit known)
-      recorded = @needs.get_or_insert(place.id, Need { place, version })
-      if recorded.version != version { fail Problem.two_needs }
+      need = Need { place, wanted: :file(version) }
+      if @needs.get_or_insert(:file(place.id), need) != need { fail Problem.two_needs }
+    }
+    "gone" => {
+      place = parse_path(rest, edit known)
+      @needs[:gone(place.id)] = Need { place, wanted: :gone }
     }
     else => fail Problem.unknown_word
   }

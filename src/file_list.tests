@@ -43,7 +43,20 @@ test "a need supplies nothing, and a repeated line counts once" {
   expect effect_on("need 1 a", "a") == "no say"
   var known = PathTable.new()
   parsed = parse("test", "need 1 a\nneed 1 A\nfile 2 b\nfile 2 b", edit known)
-  expect parsed.needs.map(need => need.version) == ["1"] and parsed.marks.size == 1
+  expect parsed.needs.map(need => need.wanted) == [:file("1")] and parsed.marks.size == 1
+}
+
+test "a gone line deletes nothing, counts once, and doesn't clash with a needed copy" {
+  expect effect_on("gone a", each("a", "a/b")) == "no say"
+  var known = PathTable.new()
+  parsed = parse("test", "gone a\nneed 1 a\ngone C:/A.", edit known)
+  expect parsed.needs.map(need => need.wanted) == [:gone, :file("1")]
+}
+
+test "a gone path is refused just as a deleted one is" (path: Text) {
+  if not path.contains("\n") {
+    expect problem_in("gone {path}") == problem_in("delete {path}")
+  }
 }
 
 test "a mistake is reported with its line" {
@@ -53,6 +66,10 @@ test "a mistake is reported with its line" {
     ("need", :no_copy),
     ("delete", :bad_path),
     (`delete \`, :bad_path),
+    ("gone", :bad_path),
+    (`gone IE\*`, :bad_path),
+    ("gone %TEMP%", :variable),
+    ("gone IE # old", :remark),
     ("file 1 a/../b", :bad_path),
     ("file 1 a\x1b[2J", :control_character),
     ("file 1\x07 a", :control_character),

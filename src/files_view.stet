@@ -2,6 +2,7 @@
 import extra/term_ui as ui
 import extra/tui { Style }
 import ./app { App }
+import ./layer { Need }
 import ./paths { PathTable, Place }
 import ./stack
 import ./styles
@@ -79,7 +80,7 @@ fn cell(app: App, shown: Survey, row: Row, column: Size) {
   }
 }
 
-// Every layer's say on one path, from the top, and who needs which copy of it.
+// Every layer's say on one path, from the top, and who needs what of it.
 pub fn details(known: PathTable, shown: Survey, place: Place) {
   ui.text(known.spell(place.id), style: Style { bold: true })
   if shown.verdict is :unknown(unloaded) {
@@ -101,15 +102,21 @@ pub fn details(known: PathTable, shown: Survey, place: Place) {
   }
 
   for owner in shown.stack {
-    need = owner.needs.first_where(candidate => candidate.place.id == place.id) else continue
-    (mark, style) = if shown.verdict is :unknown(_) {
-      ("?", styles.muted)
-    } else if stack.meets(shown.stack, need) {
-      ("✓", styles.good)
-    } else {
-      ("✗", styles.bad)
+    for need in owner.needs.filter(candidate => candidate.place.id == place.id) {
+      need_line(shown, owner.name, need)
     }
-
-    ui.text("{mark} {owner.name} needs {need.version}", style: style)
   }
+}
+
+fn need_line(shown: Survey, owner: Str, need: Need) {
+  (mark, style) = if shown.verdict is :unknown(_) {
+    ("?", styles.muted)
+  } else if stack.meets(shown.stack, need) {
+    ("✓", styles.good)
+  } else {
+    ("✗", styles.bad)
+  }
+
+  wanted = if need.wanted is :file(version) { version[..] } else { "it gone" }
+  ui.text("{mark} {owner} needs {wanted}", style: style)
 }

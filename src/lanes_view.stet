@@ -60,8 +60,7 @@ fn verdict_label(shown: Survey) {
     :works if shown.stack.is_empty() => ("No layers yet", styles.muted)
     :works => ("Works", styles.good)
     :repairable(_) => ("{count} broken, can repair", styles.caution)
-    :impossible if shown.missing.is_empty() => ("{count} broken, in a circle", styles.bad)
-    :impossible => ("{count} broken, copy missing", styles.bad)
+    :impossible => ("{count} broken, {shown.obstacle().heading}", styles.bad)
     :unknown(_) => ("A list isn't loaded", styles.bad)
   }
 

@@ -1,4 +1,4 @@
-// One packaged layer: what it supplies and deletes, and the copies that its application needs.
+// One packaged layer: what it supplies and deletes, and what it needs of the desktop.
 import ./paths { PathId, Place }
 
 // A file's text names its exact copy, as a version number or a hash does.
@@ -8,12 +8,22 @@ pub type Supply = file(Text) | folder
 // neither.
 pub data Mark { supply: Supply? = none, is_deleted: Bool = false }
 
-pub data Need { place: Place, version: Text }
+// What has to be at a path: one exact copy, or no file or folder at all.
+pub type Wanted = file(Text) | gone
+
+pub data Need { place: Place, wanted: Wanted }
 
 pub data Layer { name: Text, marks: Map<PathId, Mark> = Map(), needs: List<Need> = [] }
 
 // What a layer makes of a path, if no higher layer has a say.
 pub type Effect = file(Str) | folder | hidden
+
+pub fn Wanted.accepts(self, effect: Effect) -> Bool {
+  match self {
+    :file(needed) => effect is :file(version) and version == needed
+    :gone => effect is :hidden
+  }
+}
 
 pub spec fn Layer.supply(self, id: PathId) -> Supply? { (try @marks.get(id)).supply }
 
@@ -21,13 +31,17 @@ pub spec fn Layer.deletes(self, id: PathId) -> Bool {
   @marks.get(id) is some(mark) and mark.is_deleted
 }
 
-pub spec fn Layer.supplies(self, need: Need) -> Bool {
-  @supply(need.place.id) is some(:file(version)) and version == need.version
+// The layer would make just what's needed of the path: it has that copy, or it hides the path.
+pub spec fn Layer.grants(self, need: Need) -> Bool {
+  match need.wanted {
+    :file(needed) => @supply(need.place.id) is some(:file(version)) and version == needed
+    :gone => @effect(need.place) is some(:hidden)
+  }
 }
 
-// The layer would make something else of the path than the copy that's needed.
+// The layer would make something else of the path than what's needed.
 pub spec fn Layer.spoils(self, need: Need) -> Bool {
-  @effect(need.place) is not none and not @supplies(need)
+  @effect(need.place) is not none and not @grants(need)
 }
 
 // Returns none if the layer leaves this path to the layers below it.

@@ -41,10 +41,13 @@ pub fn show_rules(edit app: App, shown: Survey) {
   if not circle.is_empty() {
     ui.text("No order can keep all of the rules marked ↻.", style: styles.bad)
   } else if not shown.missing.is_empty() {
-    ui.text(
-      "Keeping these isn't enough: a needed copy is in none of the layers.",
-      style: styles.bad,
-    )
+    lack = if shown.obstacle() is :missing_copy {
+      "a needed copy is in none of the layers"
+    } else {
+      "none of the layers hides a path that's needed gone"
+    }
+
+    ui.text("Keeping these isn't enough: {lack}.", style: styles.bad)
   } else if shown.rules.is_empty() {
     ui.label("No layer is in another's way, so any order works.", style: styles.good)
   }

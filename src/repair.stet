@@ -4,7 +4,7 @@ part proofs/repair
 
 import ./layer { Layer, Need }
 import ./ordering { Demand, has_each_layer, is_in_order, keeps_all }
-import ./stack { Stack, is_met, works }
+import ./stack { Stack, is_met, is_unopposed, works }
 
 pub spec fn arranged(stack: [Frozen<Layer>], order: [Size]) -> [Frozen<Layer>] {
   require every at in order { at < stack.size }
@@ -21,11 +21,11 @@ pub spec fn has_working_order(stack: [Frozen<Layer>]) -> Bool {
   }
 }
 
-// The suppliers have the needed copy, and the spoilers would make anything else of its path.
+// The suppliers grant the need, and the spoilers would make anything else of its path.
 pub spec fn stands_for(demand: Demand, stack: [Frozen<Layer>], need: Need) -> Bool {
-  (every at in demand.suppliers { at < stack.size and stack[at].supplies(need) })
+  (every at in demand.suppliers { at < stack.size and stack[at].grants(need) })
     and (every at in demand.spoilers {
-      at < stack.size and stack[at].effect(need.place) is not none and not stack[at].supplies(need)
+      at < stack.size and stack[at].effect(need.place) is not none and not stack[at].grants(need)
     })
     and every at in 0..stack.size {
       if stack[at].effect(need.place) is not none {
@@ -40,26 +40,30 @@ pub fn demand_for(stack: [Frozen<Layer>], need: Need) -> Demand {
   var suppliers = List<Size>(), spoilers = List<Size>()
   for at, candidate in stack {
     effect = candidate.effect(need.place) else continue
-    if effect is :file(version) and version == need.version {
-      suppliers.push(at)
-    } else {
-      spoilers.push(at)
-    }
+    if need.wanted.accepts(effect) { suppliers.push(at) } else { spoilers.push(at) }
   }
 
   Demand { suppliers, spoilers }
+}
+
+// A path that's needed gone demands nothing unless some layer supplies it.
+pub fn demands_for(stack: [Frozen<Layer>], need: Need) -> List<Demand> {
+  demand = demand_for(stack, need)
+  if need.wanted is :gone and demand.spoilers.is_empty() { [] } else { [demand] }
 }
 
 // Each need in the stack has a demand, and each demand comes from a need.
 spec fn stand_for(demands: [Demand], stack: [Frozen<Layer>]) -> Bool {
   (every owner in stack {
     every need in owner.needs {
-      any demand in demands { stands_for(demand, stack, need) }
+      is_unopposed(stack, need) or any demand in demands { stands_for(demand, stack, need) }
     }
   })
     and every demand in demands {
       any owner in stack {
-        any need in owner.needs { stands_for(demand, stack, need) }
+        any need in owner.needs {
+          not is_unopposed(stack, need) and stands_for(demand, stack, need)
+        }
       }
     }
 }
@@ -68,7 +72,7 @@ spec fn stand_for(demands: [Demand], stack: [Frozen<Layer>]) -> Bool {
 fn distinct_demands(stack: [Frozen<Layer>]) -> List<Demand> {
   claim stand_for(result, stack)
 
-  Set.of(stack.flat_map(owner => owner.needs.map(need => demand_for(stack, need)))).keys()
+  Set.of(stack.flat_map(owner => owner.needs.flat_map(need => demands_for(stack, need)))).keys()
 }
 
 // Returns the positions of the layers in an order that works, or none if there isn't one.

@@ -5,17 +5,19 @@ part proofs/rules
 import ./layer { Layer, Need }
 import ./ordering { Demand, has_each_layer }
 import ./repair { arranged, has_working_order }
-import ./stack { is_met, works }
+import ./stack { is_met, is_unopposed, works }
 
-// A need, and the layer whose application has it.
+// A need, and the layer that has it.
 pub data Reason { owner: Size, need: Need }
 
 // One of `highs` must sit above `low`. `reason` is the first of the needs that say so.
 pub data Rule { highs: List<Size>, low: Size, reason: Reason, need_count: Int }
   where not highs.is_empty()
 
-// `missing` has the needs whose copy no layer supplies, which no order can help.
+// `missing` has the needs that lack a copy or a deletion, which no order can help.
 pub data Derived { rules: List<Rule>, missing: List<Reason> }
+
+pub fn Reason.is_gone(self) -> Bool { @need.wanted is :gone }
 
 pub fn Rule.is_kept(self) -> Bool { @highs.any(high => high < @low) }
 
@@ -23,15 +25,16 @@ pub spec fn Reason.is_in(self, stack: [Frozen<Layer>]) -> Bool {
   @owner < stack.size and stack[@owner].needs.has(@need)
 }
 
-pub spec fn is_supplied(stack: [Frozen<Layer>], need: Need) -> Bool {
-  any at in 0..stack.size { stack[at].supplies(need) }
+// No layer has the needed copy, or some layer supplies a path that's needed gone and none hides it.
+pub spec fn is_missing(stack: [Frozen<Layer>], need: Need) -> Bool {
+  not is_unopposed(stack, need) and every at in 0..stack.size { not stack[at].grants(need) }
 }
 
-// These are all of the layers that have the needed copy, and no others.
+// These are all of the layers that grant the need, and no others.
 pub spec fn are_suppliers(highs: [Size], stack: [Frozen<Layer>], need: Need) -> Bool {
-  (every high in highs { high < stack.size and stack[high].supplies(need) })
+  (every high in highs { high < stack.size and stack[high].grants(need) })
     and every at in 0..stack.size {
-      if stack[at].supplies(need) { highs.has(at) }
+      if stack[at].grants(need) { highs.has(at) }
     }
 }
 
@@ -56,17 +59,17 @@ pub spec fn is_protected(rules: [Rule], stack: [Frozen<Layer>], need: Need) -> B
 pub spec fn are_rules_of(rules: [Rule], stack: [Frozen<Layer>]) -> Bool {
   (every rule in rules { rule.is_real(stack) }) and every owner in 0..stack.size {
     every need in stack[owner].needs {
-      if is_supplied(stack, need) { is_protected(rules, stack, need) }
+      if not is_missing(stack, need) { is_protected(rules, stack, need) }
     }
   }
 }
 
-// The list has just the needs whose copy is in none of the layers.
+// The list has just the needs whose copy or deletion is in none of the layers.
 pub spec fn are_missing_from(missing: [Reason], stack: [Frozen<Layer>]) -> Bool {
-  (every reason in missing { reason.is_in(stack) and not is_supplied(stack, reason.need) })
+  (every reason in missing { reason.is_in(stack) and is_missing(stack, reason.need) })
     and every owner in 0..stack.size {
       every need in stack[owner].needs {
-        is_supplied(stack, need) or missing.has(Reason { owner, need })
+        not is_missing(stack, need) or missing.has(Reason { owner, need })
       }
     }
 }
@@ -104,11 +107,11 @@ type Draft { rules: Map<(List<Size>, Size), Rule> = Map(), missing: List<Reason>
 spec fn Draft.is_real(self, stack: [Frozen<Layer>]) -> Bool {
   (every key, rule in @rules {
     key.0 == rule.highs and key.1 == rule.low and rule.is_real(stack)
-  }) and every reason in @missing { reason.is_in(stack) and not is_supplied(stack, reason.need) }
+  }) and every reason in @missing { reason.is_in(stack) and is_missing(stack, reason.need) }
 }
 
 spec fn Draft.covers(self, stack: [Frozen<Layer>], owner: Size, need: Need) -> Bool {
-  if not is_supplied(stack, need) { return @missing.has(Reason { owner, need }) }
+  if is_missing(stack, need) { return @missing.has(Reason { owner, need }) }
   every low in 0..stack.size {
     if stack[low].spoils(need) {
       any key, _ in @rules { key.1 == low and are_suppliers(key.0, stack, need) }
@@ -123,16 +126,19 @@ fn Draft.add(edit self, stack: [Frozen<Layer>], owner: Size, need: Need) {
   claim every key, _ in old @rules { @rules.has(key) }
   claim every reason in old @missing { @missing.has(reason) }
 
-  demand = repair.demand_for(stack, need)
-  if demand.suppliers.is_empty() { return @missing.push(Reason { owner, need }) }
+  reason = Reason { owner, need }
+  for demand in repair.demands_for(stack, need) { @add_demand(demand, reason) }
+}
+
+fn Draft.add_demand(edit self, demand: Demand, reason: Reason) {
+  if demand.suppliers.is_empty() { return @missing.push(reason) }
 
   for at, low in demand.spoilers {
-    invariant @is_real(stack)
     invariant every key, _ in old @rules { @rules.has(key) }
     invariant every done in demand.spoilers[..at] { @rules.has((demand.suppliers, done)) }
 
     edit rule = @rules.get_or_insert_by((demand.suppliers, low), () => {
-      Rule { highs: demand.suppliers, low, reason: Reason { owner, need }, need_count: 0 }
+      Rule { highs: demand.suppliers, low, reason, need_count: 0 }
     })
 
     rule.need_count += 1

@@ -1,8 +1,7 @@
 // A slip in a list can leave a line that reads as another path, so that a clash goes unseen.
 import io
-import json
 import system { FakeDisk }
-import ./desk { Desk, down, right }
+import ./desk { Desk, down, open_lane, right }
 import ./file_list
 import ./lanes { Lane }
 import ./paths { PathTable }
@@ -18,17 +17,6 @@ const hardening = "# Hardening # 2027\ndelete Program Files\\Internet Explorer"
 const remark_reason = "a comment needs a line to itself"
 const copy_reason = "the copy comes before the path, so put its version or hash first"
 const variable_reason = "write the folder out, since a path can't begin with a %variable%"
-
-// Opens a site whose one team, Sales, has these layers from the top. Each is a name and a list.
-fn open_lane(layers: [(Text, Text)]) -> Desk {
-  io.make_folders("site")
-  for (name, list) in layers { io.save("site/{name}.layer", list) }
-  names = json.encode(layers.map(((name, _)) => name))
-  io.save("site/lanes.json", `{"lanes":[{"team":"Sales","layers":` + names + "}]}")
-  Desk()
-}
-
-fn Desk.verdict(self) -> Text { @box_lines("▸ ")[0] }
 
 // The lane isn't judged, repaired or exported, and the broken needs say why.
 fn expect_refused(edit seat: Desk, name: Str, line: Int, reason: Str) {
@@ -121,6 +109,7 @@ table Word | takes_copy: Bool {
   need     | true
   folder   | false
   delete   | false
+  gone     | false
 }
 
 table Version | text: Str {
@@ -202,7 +191,9 @@ test "a line with no slip is read as it was meant" (entry: Entry) {
   expect known.spell(id) == "{entry.start.spelled}{entry.names()}"
   expect match entry.word {
     :file => parsed.marks[id].supply == :file(entry.version.text)
-    :need => parsed.needs.map(need => (need.place.id, need.version)) == [(id, entry.version.text)]
+    :need =>
+      parsed.needs.map(need => (need.place.id, need.wanted)) == [(id, :file(entry.version.text))]
+    :gone => parsed.needs.map(need => (need.place.id, need.wanted)) == [(id, :gone)]
     :folder => parsed.has_folder(id)
     :delete => parsed.marks[id].is_deleted
   }

@@ -25,10 +25,16 @@ pub fn outcome(stack: [Frozen<Layer>], place: Place) -> layer.Effect? {
   stack[try decider(stack, place)].effect(place)
 }
 
-// Some layer supplies the exact copy that's needed, and none above it has a say on that path.
+// The path is needed gone, and no layer supplies it.
+pub spec fn is_unopposed(stack: [Frozen<Layer>], need: Need) -> Bool {
+  need.wanted is :gone and every at in 0..stack.size { stack[at].supply(need.place.id) is none }
+}
+
+// Some layer supplies the exact copy that's needed, or hides the path that's needed gone, and none
+// above it has a say on that path. Or else there's nothing to hide.
 pub spec fn is_met(stack: [Frozen<Layer>], need: Need) -> Bool {
-  any at in 0..stack.size {
-    stack[at].supplies(need) and every above in 0..at { stack[above].effect(need.place) is none }
+  is_unopposed(stack, need) or any at in 0..stack.size {
+    stack[at].grants(need) and every above in 0..at { stack[above].effect(need.place) is none }
   }
 }
 
@@ -38,11 +44,11 @@ pub spec fn works(stack: [Frozen<Layer>]) -> Bool {
   }
 }
 
-// Returns whether the desktop ends up with the exact copy that's needed.
+// Returns whether the desktop ends up with just what's needed at the path.
 pub fn meets(stack: [Frozen<Layer>], need: Need) -> Bool {
   claim result == is_met(stack, need)
 
-  outcome(stack, need.place) is some(:file(version)) and version == need.version
+  need.wanted.accepts(outcome(stack, need.place) else :hidden)
 }
 
 // **Deleting hides only what's lower.** A layer's file reaches the desktop whatever that layer and

@@ -14,9 +14,16 @@ import ./stack { Stack, is_met, works }
 // whose lists aren't loaded, since nothing can be promised without them.
 pub type Verdict = works | repairable(List<Size>) | impossible | unknown(List<Text>)
 
+// Why no order works.
+pub table Obstacle | heading: Str   | explanation: Str {
+  missing_copy     | "copy missing" | "a needed copy is in none of these layers"
+  no_deletion      | "no deletion"  | "none of these layers hides a path that's needed gone"
+  circle           | "in a circle"  | "the needs go in a circle"
+}
+
 pub type Survey {
   pub readonly stack: Stack,
-  // For each layer, the needs of its application that aren't met.
+  // For each layer, its own needs that aren't met.
   pub readonly broken: List<List<Need>>,
   pub readonly verdict: Verdict,
   pub readonly rules: List<Rule>,
@@ -40,7 +47,7 @@ pub type Survey {
   // **The circle has only rules that are part of it.**
   claim if @circle is some(links) { has_no_bystanders(links) }
 
-  // **There's a circle or a missing copy to show just when no order works.**
+  // **There's a circle, a missing copy or a missing deletion to show just when no order works.**
   claim @verdict is :unknown(_)
     or (@verdict is :impossible) == (@circle is not none or @missing.size > 0)
 
@@ -125,12 +132,18 @@ fn judge(stack: [Frozen<Layer>], broken: [List<Need>]) -> Verdict {
   :repairable(repair.working_order(stack) else return :impossible)
 }
 
+// Returns the first of the obstacles that apply, for a lane that has no working order.
+pub fn Survey.obstacle(self) -> Obstacle {
+  if @missing.any(reason => not reason.is_gone()) { return :missing_copy }
+  if @missing.is_empty() { :circle } else { :no_deletion }
+}
+
 pub fn Survey.name(self, at: Size) -> Str { @stack[at].name }
 
 // Returns the names of the layers at these positions.
 pub fn Survey.names(self, order: [Size]) -> List<Text> { order.map(at => @stack[at].name) }
 
-// Returns the names of the layers whose applications are broken, from the top.
+// Returns the names of the layers that have an unmet need, from the top.
 pub fn Survey.broken_apps(self) -> List<Text> {
   var names = List<Text>()
   for at, needs in @broken {

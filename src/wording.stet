@@ -4,7 +4,6 @@ import ./library { Library }
 import ./paths { PathTable, Place }
 import ./repair
 import ./rules { Reason, Rule }
-import ./stack
 import ./survey { Survey }
 
 // Says what a layer does to a path, or returns none if it has no say.
@@ -26,7 +25,12 @@ fn any_of(shown: Survey, positions: [Size]) -> Text {
 }
 
 pub fn need(known: PathTable, shown: Survey, reason: Reason) -> Text {
-  "{shown.name(reason.owner)} needs {reason.need.version} of {known.spell(reason.need.place.id)}"
+  owner = shown.name(reason.owner)
+  path = known.spell(reason.need.place.id)
+  match reason.need.wanted {
+    :file(version) => "{owner} needs {version} of {path}"
+    :gone => "{owner} needs {path} gone"
+  }
 }
 
 pub fn rule(shown: Survey, derived: Rule) -> Text {
@@ -47,15 +51,21 @@ pub fn why_rule(known: PathTable, shown: Survey, derived: Rule) -> Text {
 }
 
 pub fn why_broken(library: Library, shown: Survey, unmet: Need) -> Text {
-  suppliers = repair.demand_for(shown.stack, unmet).suppliers
-  if suppliers.is_empty() { return why_missing(library, unmet) }
+  demand = repair.demand_for(shown.stack, unmet)
+  if demand.suppliers.is_empty() and unmet.wanted is :file(_) { return why_missing(library, unmet) }
 
-  winner = shown.stack[stack.decider(shown.stack, unmet.place) else panic("a supplier has a say")]
+  winner = shown.stack[demand.spoilers.first() else panic("a spoiler decides the path")]
   spoils = action(library.known, winner.value, unmet.place) else panic("the decider has a say")
-  "{winner.name} {spoils}, and sits above {any_of(shown, suppliers)}."
+  if not demand.suppliers.is_empty() {
+    return "{winner.name} {spoils}, and sits above {any_of(shown, demand.suppliers)}."
+  }
+
+  others = shown.names(demand.spoilers[1..])
+  also = if others.is_empty() { "" } else { " It's also supplied by {others.join(", ")}." }
+  "{winner.name} {spoils}, and no layer in this lane would hide it.{also}"
 }
 
-pub fn why_missing(library: Library, unmet: Need) -> Text {
+fn why_missing(library: Library, unmet: Need) -> Text {
   layers = library.layers.values()
   elsewhere = repair.demand_for(layers, unmet).suppliers.map(at => layers[at].name)
   if elsewhere.is_empty() { return "No layer has that copy." }

@@ -1,4 +1,4 @@
-// Why a circle rules out every order, and why nothing else but a missing copy does.
+// Why a circle rules out every order, and why nothing else but a missing copy or deletion does.
 part of rules
 
 pub proof fn explains_every_order(
@@ -31,7 +31,7 @@ pub proof fn explains_every_order(
       }
     }
   } else if missing.size > 0 {
-    // No order can supply a missing copy.
+    // No order can supply a missing copy or deletion.
     prove every order: List<Size> {
       if has_each_layer(order, stack.size) { not works(arranged(stack, order)) }
     }
@@ -97,12 +97,12 @@ proof fn kept_rules_make_it_work(rules: [Rule], stack: [Frozen<Layer>], order: [
 
 // The highest layer that has a say can't be a spoiler, since a supplier would be above it.
 proof fn kept_rules_meet_need(rules: [Rule], stack: [Frozen<Layer>], order: [Size], need: Need) {
-  require is_supplied(stack, need) and is_protected(rules, stack, need)
+  require not is_missing(stack, need) and is_protected(rules, stack, need)
   require has_each_layer(order, stack.size) and every rule in rules { rule.is_kept_in(order) }
 
   claim is_met(arranged(stack, order), need)
 
-  if order.find_where(layer => stack[layer].supplies(need)) is some(top) {
+  if order.find_where(layer => stack[layer].grants(need)) is some(top) {
     prove every above in 0..top { not stack[order[above]].spoils(need) }
   }
 }

@@ -1,0 +1,125 @@
+// Lanes that keep a deleted path gone, as the technician sees them.
+import io
+import system { FakeDisk }
+import ./desk { Desk }
+
+with Fs, Disk, FileInfo, FileControl = FakeDisk.new()
+
+// In a list, `;` separates lines.
+table Example | list: Str {
+  win         | `file 11 IE\ie.dll; file 1 Windows\net.dll`
+  lang        | `file 3 Windows\net.dll; need 3 Windows\net.dll`
+  hard        | "delete IE; gone IE"
+  audit       | "gone ie/IE.DLL"
+  crm         | `file 9 CRM\crm.exe`
+  old_app     | `need 1 Windows\net.dll`
+  viewer      | `file 12 IE\ie.dll; need 12 IE\ie.dll`
+  skin        | `folder IE\Skins`
+  redo        | `delete IE; file 1 IE\readme.txt; gone IE`
+}
+
+// `old` is a reserved word, so its case has a longer name.
+fn Example.layer(self) -> (Text, Text) { (@name.trim_suffix("_app"), @list.replace(";", "\n")) }
+
+fn open_lane(layers: [Example]) -> Desk { desk.open_lane(layers.map(example => example.layer())) }
+
+fn Desk.lane(self) -> List<Text> { @box_lines("▸ Sales") }
+
+fn Desk.tab(edit self, key: Str) -> List<Text> {
+  @press(key)
+  @panel_lines().map(line => Text(line.trim()))
+}
+
+fn Desk.exported(edit self) -> Text {
+  @press("e")
+  io.read_text("site/exports/Sales.txt")
+}
+
+fn Desk.expect_no_repair(edit self, why: Str) {
+  (layers, saved) = (@layers(), io.read("site/lanes.json"))
+  @press("r")
+  expect @shows("No order works: {why}.")
+  expect @layers() == layers and io.read("site/lanes.json") == saved
+}
+
+test "an application that needs a file that's needed gone makes a circle" {
+  var seat = open_lane([:viewer, :hard, :win])
+  expect seat.lane() == ["1 broken, in a circle", "✓ viewer", "✗ hard", "win"]
+  seat.expect_no_repair("the needs go in a circle")
+  expect seat.tab("3").filter(line => line.starts_with("↻"))
+    == ["↻ hard must sit above viewer", "↻ viewer must sit above hard"]
+}
+
+test "no order works if nothing would hide a path that's needed gone" {
+  var seat = open_lane([:audit, :win])
+  expect seat.verdict() == "1 broken, no deletion"
+  seat.expect_no_repair("none of these layers hides a path that's needed gone")
+  expect seat.shows("[2 Broken (1)]") and seat.shows(`✗ audit needs ie\IE.DLL gone`)
+  expect seat.tab("3")[0]
+    == "Keeping these isn't enough: none of the layers hides a path that's needed gone."
+  expect seat.exported() == """
+    Sales: no order meets every need.
+
+    These paths have no deletion:
+    - audit needs ie\\IE.DLL gone
+      win has 11, and no layer in this lane would hide it.
+
+    """
+}
+
+test "a path is gone if no layer supplies it, or another layer hides it" {
+  expect open_lane([:audit, :crm]).lane() == ["Works", "✓ audit", "crm"]
+  expect open_lane([:audit, :hard, :win]).verdict() == "Works"
+
+  hider: Text = each(`delete IE\ie.dll`, "file 1 IE", "delete IE\nfolder IE")
+  seat = desk.open_lane([Example.audit.layer(), ("hider", hider), Example.win.layer()])
+  expect seat.verdict() == "Works"
+}
+
+test "a missing copy heads the lane before a missing deletion, and both are exported" {
+  var seat = open_lane([:audit, :old_app, :viewer])
+  expect seat.verdict() == "2 broken, copy missing"
+  expect seat.exported() == """
+    Sales: no order meets every need.
+
+    These copies are missing:
+    - old needs 1 of Windows\\net.dll
+      No layer has that copy.
+
+    These paths have no deletion:
+    - audit needs ie\\IE.DLL gone
+      viewer has 12, and no layer in this lane would hide it.
+
+    """
+}
+
+test "a missing deletion heads the lane before a circle, and both are exported" {
+  var seat = open_lane([:audit, :win, :old_app, :lang])
+  expect seat.verdict() == "2 broken, no deletion"
+  expect seat.exported().lines().filter(line => line.starts_with("- "))
+    == ["- lang must sit above win", "- win must sit above lang", `- audit needs ie\IE.DLL gone`]
+}
+
+test "a folder inside a path that's needed gone brings it back, until that's repaired" {
+  var seat = open_lane([:skin, :hard, :win])
+  expect seat.verdict() == "1 broken, can repair" and seat.shows("IE ✗ hard")
+  expect seat.tab("2") == ["✗ hard needs IE gone", "skin has a folder there, and sits above hard."]
+  seat.press("\t\r")
+  expect seat.box_lines("Who decides this path").last() == "✗ hard needs it gone"
+  seat.press("\rr")
+  expect seat.layers() == "hard skin win" and seat.shows("Repaired. Mends hard.")
+}
+
+test "a layer's own file stays in a folder that it deletes, so another has to hide it" {
+  var seat = open_lane([:redo, :win])
+  expect seat.verdict() == "1 broken, no deletion"
+  expect seat.tab("2") == [
+    "✗ redo needs IE gone",
+    "redo has a folder there, and no layer in this lane would hide it. It's also supplied by win.",
+  ]
+
+  seat = open_lane([:redo, :hard, :win])
+  expect seat.verdict() == "2 broken, can repair"
+  seat.press("r")
+  expect seat.layers() == "hard redo win"
+}
