@@ -1,6 +1,6 @@
 import ./desk { Desk, right }
 import ./samples { Plan, Sample }
-import ./site_model { Ranking, Site }
+import ./site_model { Ranking, Site, Wish }
 
 with Fs, Disk, FileInfo, FileControl = desk.demo_disk()
 
@@ -51,7 +51,8 @@ test "the exported order runs every application, or else no order does" (drawn: 
     expect numbered.size == plans.size and Set.of(numbered.map(line => line[3])).size == plans.size
     expect samples.all_run(numbered.map(line => plans[line[3] - 'a']))
   } else {
-    expect numbered.is_empty() and (text.contains("go in a circle") or text.contains("are missing"))
+    expect numbered.is_empty()
+    expect ["go in a circle", "are missing", "have no deletion"].any(words => text.contains(words))
   }
 }
 
@@ -96,6 +97,13 @@ fn rule_lines(site: Site, heading: Str, listed: [Ranking]) -> List<Text> {
   [Text(""), heading] + lines
 }
 
+fn need_lines(site: Site, heading: Str, unmet: [Wish]) -> List<Text> {
+  if unmet.is_empty() { return [] }
+  lines: List<Text> =
+    unmet.flat_map(wish => ["- {site.need_sentence(wish)}", "  {site.why_broken(wish)}"])
+  [Text(""), heading] + lines
+}
+
 fn expect_working(site: Site, lines: [Text]) {
   names = lines[3..3 + site.lane.size].map(line => Text(line[3..]))
   expect names.sorted() == site.names().sorted()
@@ -123,11 +131,8 @@ fn expect_hopeless(site: Site, lines: [Text]) {
     lines.filter(line => line.contains("must sit above")).map(line => Text(line[2..]))
   var expected: List<Text> = ["Sales: no order meets every need."]
   expected += rule_lines(site, "These rules go in a circle:", site.expect_circle(rule_sentences))
-  if not site.missing().is_empty() { expected += ["", "These copies are missing:"] }
-  for wish in site.missing() {
-    expected += ["- {site.need_sentence(wish)}", "  {site.why_broken(wish)}"]
-  }
-
+  expected += need_lines(site, "These copies are missing:", site.missing())
+  expected += need_lines(site, "These paths have no deletion:", site.undeleted())
   expect lines == expected
 }
 

@@ -163,7 +163,7 @@ fn expected_columns(site: Site, row: Cells, rows: [Cells]) -> List<Text> {
   copies = site.lane.count(member => member.leaves(row.spot) is some(own) and own != "folder")
   hidden = if copies > 1 and result != "removed" and result != "" { " +{copies - 1}" } else { "" }
   var broken =
-    site.broken().filter(wish => row.speaks_for(wish.spot, rows)).map(wish => "✗ {wish.owner}")
+    site.broken().filter(wish => row.speaks_for(wish.spot(), rows)).map(wish => "✗ {wish.owner}")
   broken.dedup()
   ["{decider}{hidden}", result, broken.join(" ")]
 }
@@ -235,9 +235,10 @@ test "each layer's say on a path, and who needs it, agree with the model" (drawn
       expected.push(if site.decider(spot) == member { "▸ {say}, and decides" } else { say })
     }
 
-    for wish in site.wishes().filter(wish => wish.spot == spot) {
+    for wish in site.wishes().filter(wish => wish.spot() == spot) {
       mark = if site.broken().has(wish) { "✗" } else { "✓" }
-      expected.push("{mark} {wish.owner} needs {wish.version.text}")
+      wanted = if wish.want is :file(_, version) { version.text } else { "it gone" }
+      expected.push("{mark} {wish.owner} needs {wanted}")
     }
 
     seat.press("\r")

@@ -109,6 +109,8 @@ test "the rules, their marks and their reasons agree with the model" (drawn: Lis
     expected.push("No order can keep all of the rules marked ↻.")
   } else if not site.missing().is_empty() {
     expected.push("Keeping these isn't enough: a needed copy is in none of the layers.")
+  } else if not site.undeleted().is_empty() {
+    expected.push("Keeping these isn't enough: none of the layers hides a path that's needed gone.")
   } else if site.rankings().is_empty() {
     expected.push("No layer is in another's way, so any order works.")
   }

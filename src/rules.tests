@@ -46,15 +46,16 @@ test "the rules hold just when the applications run, and a circle is real" (draw
   links = circle else return
   expect links.all(link => link.highs.all(high => links.count(other => other.low == high) == 1))
   expect links.all(link => links.any(other => other.highs.has(link.low)))
-  cited = Plan {
-    needs: links.flat_map(link => {
-      plans[link.reason.owner].needs.filter(
-        ((spot, _)) => spot == sample.spot(link.reason.need.place.id)
-      )
-    }),
+  var cited = List<Plan>()
+  for at, plan in plans {
+    wants = links.filter(link => link.reason.owner == at).map(link => sample.want(link.reason.need))
+    expect wants.all(want => plan.wants().has(want))
+    asking = plan.wanting(wants)
+    is_on_circle = links.any(link => link.low == at)
+    cited.push(
+      if is_on_circle { asking } else { Plan { ..asking, files: [], folders: [], deletes: [] } }
+    )
   }
 
-  expect not samples.any_order_runs(links.map(link => Plan { ..plans[link.low], needs: [] }), [
-    cited,
-  ])
+  expect not samples.any_order_runs(cited)
 }

@@ -1,6 +1,7 @@
 // Builds stacks for tests, and has a slow model of a desktop that uses none of the program's code.
 import unicode
 import ./file_list
+import ./layer { Need }
 import ./library { Library }
 import ./paths { PathId, PathTable, Place }
 import ./stack { Stack }
@@ -34,6 +35,13 @@ pub fn Sample.spot(self, id: PathId) -> Spot {
   Spot.all.first_where(spot => spot.path == path) else panic("no spot is at {path}")
 }
 
+// Returns the need as the slow model has it.
+pub fn Sample.want(self, need: Need) -> Want {
+  spot = @spot(need.place.id)
+  :file(text) = need.wanted else return :gone(spot)
+  :file(spot, Version.all.first_where(version => version.text == text) else panic("no such copy"))
+}
+
 // There are few paths and copies, so that generated layers often clash.
 pub table Spot | path: Str {
   a            | "a"
@@ -56,7 +64,25 @@ pub data Plan {
   folders: List<Spot> = [],
   deletes: List<Spot> = [],
   needs: List<(Spot, Version)> = [],
+  gones: List<Spot> = [],
   style: u8 = 0,
+}
+
+// One of a plan's needs, of any kind.
+pub type Want = file(Spot, Version) | gone(Spot)
+
+// They're in the order of their lines.
+pub fn Plan.wants(self) -> List<Want> {
+  @needs.map(((spot, version)) => Want.file(spot, version)) + @gones.map(spot => Want.gone(spot))
+}
+
+// The same layer, with just these needs.
+pub fn Plan.wanting(self, wants: [Want]) -> Plan {
+  Plan {
+    ..self,
+    needs: @needs.filter(((spot, version)) => wants.has(:file(spot, version))),
+    gones: @gones.filter(spot => wants.has(:gone(spot))),
+  }
 }
 
 pub fn Spot.is_within(self, outer: Spot) -> Bool {
@@ -67,7 +93,12 @@ pub fn Spot.is_within(self, outer: Spot) -> Bool {
 pub fn tidy(drawn: [Plan]) -> List<Plan> {
   var plans = drawn.first_items(5).map(plan => without_clashes(plan))
   all_files = plans.flat_map(plan => plan.files)
-  for edit plan in plans { plan.needs = likely_needs(plan, all_files) }
+  all_deletes = plans.flat_map(plan => plan.deletes)
+  for edit plan in plans {
+    plan.needs = likely_needs(plan, all_files)
+    plan.gones = likely_gones(plan, all_deletes)
+  }
+
   plans
 }
 
@@ -109,6 +140,18 @@ fn likely_needs(plan: Plan, all_files: [(Spot, Version)]) -> List<(Spot, Version
   needs
 }
 
+// Most layers need nothing gone, and most of the others name a path that some layer deletes.
+fn likely_gones(plan: Plan, all_deletes: [Spot]) -> List<Spot> {
+  if plan.gones.size % 3 != 1 { return [] }
+
+  gones = plan.gones.first_items(2).filter_map(spot => {
+    if (Int(spot) + plan.style) % 4 == 3 { return spot }
+    all_deletes.get(Int(spot) % max(all_deletes.size, 1))
+  })
+
+  Set.of(gones).keys()
+}
+
 fn spelled(spot: Spot, style: Int) -> Text {
   match style % 7 {
     0 => spot.path
@@ -129,6 +172,7 @@ pub fn Plan.lines(self) -> List<Line> {
     + @folders.map(spot => (Text("folder"), spot))
   deleted = @deletes.map(spot => (Text("delete"), spot))
   needed = @needs.map(((spot, version)) => ("need {version.text}", spot))
+    + @gones.map(spot => (Text("gone"), spot))
   parts = if @style % 8 < 4 { supplied + deleted + needed } else { needed + deleted + supplied }
   List.filled_by(parts.size, at => {
     (start, spot) = parts[at]
@@ -160,10 +204,22 @@ fn make_folders(edit disk: Map<Spot, Text>, innermost: Spot) {
   }
 }
 
-// Whether every application finds its copies once the layers are installed.
-pub fn all_run(plans: [Plan]) -> Bool {
+// The needs of the layer at this position that aren't met once the layers are installed.
+pub fn unmet(plans: [Plan], owner: Size) -> List<Want> {
   disk = install(plans)
-  plans.all(plan => plan.needs.all(((spot, version)) => disk.get(spot) == version.text))
+  plans[owner].wants().filter(want => match want {
+    :file(spot, version) => disk.get(spot) != version.text
+    :gone(spot) => disk.any((had, _) => had.is_within(spot))
+  })
+}
+
+// Whether every layer's needs are met.
+pub fn all_run(plans: [Plan]) -> Bool {
+  for owner, plan in plans {
+    if not plan.wants().is_empty() and not unmet(plans, owner).is_empty() { return false }
+  }
+
+  true
 }
 
 // Tries every order of `left` below `placed`.

@@ -2,7 +2,7 @@
 // samples.tests, and uses none of the program's code.
 import io
 import json
-import ./samples { Plan, Spot, Version, install }
+import ./samples { Plan, Spot, Want, install }
 
 // They're out of order, so that a layer's position can't pass for its place among the names.
 const layer_names: List<Text> = ["crm", "av", "phone", "base", "excel"]
@@ -12,7 +12,13 @@ pub data Member { name: Text, plan: Plan }
 // `lane` is the layers of the site's one team, from the top. `spare` is those that it leaves out.
 pub data Site { lane: List<Member>, spare: List<Member> }
 
-pub data Wish { owner: Text, spot: Spot, version: Version }
+pub data Wish { owner: Text, want: Want }
+
+pub fn Wish.spot(self) -> Spot {
+  match @want {
+    :file(spot, _) | :gone(spot) => spot
+  }
+}
 
 pub fn Site.new(drawn: [Plan], has_spare: Bool = false) -> Site {
   plans = samples.tidy(drawn)
@@ -64,13 +70,16 @@ pub fn Site.gets(self, spot: Spot) -> Text? { install(@plans()).get(spot) }
 
 // Every need in the lane, from the top.
 pub fn Site.wishes(self) -> List<Wish> {
-  @lane.flat_map(member => {
-    member.plan.needs.map(((spot, version)) => Wish { owner: member.name, spot, version })
-  })
+  @lane.flat_map(member => member.plan.wants().map(want => Wish { owner: member.name, want }))
 }
 
 pub fn Site.broken(self) -> List<Wish> {
-  @wishes().filter(wish => @gets(wish.spot) != wish.version.text)
+  var broken = List<Wish>()
+  for at, member in @lane {
+    broken += samples.unmet(@plans(), at).map(want => Wish { owner: member.name, want })
+  }
+
+  broken
 }
 
 pub fn Site.path(self, spot: Spot) -> Text {
@@ -94,25 +103,49 @@ pub fn Site.action(self, member: Member, spot: Spot) -> Text {
   "deletes it"
 }
 
-fn Wish.is_granted_by(self, member: Member) -> Bool { member.leaves(@spot) == @version.text }
+fn Wish.is_granted_by(self, member: Member) -> Bool {
+  match @want {
+    :file(spot, version) => member.leaves(spot) == version.text
+    :gone(spot) => member.has_say(spot) and member.leaves(spot) is none
+  }
+}
 
-// The names of the layers that have the copy, sorted.
+// The names of the layers that have the copy, or would hide the path, sorted.
 fn Wish.suppliers(self, members: [Member]) -> List<Text> {
   members.filter(member => @is_granted_by(member)).map(member => member.name).sorted()
 }
 
 pub fn Site.missing(self) -> List<Wish> {
-  @wishes().filter(wish => wish.suppliers(@lane).is_empty())
+  @wishes().filter(wish => wish.want is :file(_, _) and wish.suppliers(@lane).is_empty())
+}
+
+// The names of the layers that supply the path, from the top.
+fn Site.holders(self, spot: Spot) -> List<Text> {
+  @lane.filter(member => member.leaves(spot) is not none).map(member => member.name)
+}
+
+pub fn Site.undeleted(self) -> List<Wish> {
+  @wishes().filter(wish => {
+    wish.want is :gone(spot) and not @holders(spot).is_empty() and wish.suppliers(@lane).is_empty()
+  })
 }
 
 pub fn Site.need_sentence(self, wish: Wish) -> Text {
-  "{wish.owner} needs {wish.version.text} of {@path(wish.spot)}"
+  match wish.want {
+    :file(spot, version) => "{wish.owner} needs {version.text} of {@path(spot)}"
+    :gone(spot) => "{wish.owner} needs {@path(spot)} gone"
+  }
 }
 
 pub fn Site.why_broken(self, wish: Wish) -> Text {
   suppliers = wish.suppliers(@lane).join(" or ")
-  if not suppliers.is_empty() and @decider(wish.spot) is some(winner) {
-    return "{winner.name} {@action(winner, wish.spot)}, and sits above {suppliers}."
+  if not @missing().has(wish) and @decider(wish.spot()) is some(winner) {
+    says = "{winner.name} {@action(winner, wish.spot())}"
+    if not suppliers.is_empty() { return "{says}, and sits above {suppliers}." }
+
+    others = @holders(wish.spot()).filter(name => name != winner.name).join(", ")
+    if others.is_empty() { return "{says}, and no layer in this lane would hide it." }
+    return "{says}, and no layer in this lane would hide it. It's also supplied by {others}."
   }
 
   elsewhere = wish.suppliers(@spare).join(" or ")
@@ -127,7 +160,7 @@ pub data Ranking { highs: List<Text>, low: Member, wishes: List<Wish> }
 pub fn Site.rankings(self) -> List<Ranking> {
   var rankings = List<Ranking>()
   for low in @lane.sorted_by(member => member.name) {
-    spoiled = @wishes().filter(wish => low.has_say(wish.spot) and not wish.is_granted_by(low))
+    spoiled = @wishes().filter(wish => low.has_say(wish.spot()) and not wish.is_granted_by(low))
     for highs in Set.of(spoiled.map(wish => wish.suppliers(@lane))).keys().sorted() {
       wishes = spoiled.filter(wish => wish.suppliers(@lane) == highs)
       if not highs.is_empty() { rankings.push(Ranking { highs, low, wishes }) }
@@ -147,13 +180,14 @@ pub fn Site.why_ranked(self, ranking: Ranking) -> Text {
     else => " The same goes for {ranking.wishes.size - 1} other needs."
   }
 
-  "{@need_sentence(wish)}, and {ranking.low.name} {@action(ranking.low, wish.spot)}.{more}"
+  "{@need_sentence(wish)}, and {ranking.low.name} {@action(ranking.low, wish.spot())}.{more}"
 }
 
 // Whether the lane has an order that meets these needs, whatever becomes of the others.
 pub fn Site.can_meet(self, wishes: [Wish]) -> Bool {
-  asking = Plan { needs: wishes.map(wish => (wish.spot, wish.version)) }
-  samples.any_order_runs(@plans().map(plan => Plan { ..plan, needs: [] }), [asking])
+  samples.any_order_runs(@lane.map(member => {
+    member.plan.wanting(wishes.filter(wish => wish.owner == member.name).map(wish => wish.want))
+  }))
 }
 
 // The rules that are come to from `start`, by following the layers that must sit above.
@@ -167,14 +201,15 @@ fn reached_from(start: Ranking, rules: [Ranking]) -> List<Ranking> {
 }
 
 // Finds the rules with these sentences, and expects each to lead round to them all, and the needs
-// that they cite to rule out every order. If there are none, only a missing copy may do that.
+// that they cite to rule out every order. If there are none, only a missing copy or deletion
+// may do that.
 pub fn Site.expect_circle(self, sentences: [Text]) -> List<Ranking> {
   circle = sentences.filter_map(text => @rankings().first_where(rule => rule.sentence() == text))
   expect circle.size == sentences.size
   expect circle.all(link => reached_from(link, circle) == circle)
   expect Set.of(circle.map(link => link.low.name)).size == circle.size
   if circle.is_empty() {
-    expect @can_meet(@wishes().filter(wish => not @missing().has(wish)))
+    expect @can_meet(@wishes().filter(wish => not (@missing() + @undeleted()).has(wish)))
   } else {
     expect not @can_meet(circle.map(link => link.wishes[0]))
   }

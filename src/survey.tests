@@ -16,14 +16,14 @@ test "nothing is promised of a lane whose lists aren't all loaded" {
   expect survey_of(["gone", "a"]).verdict == :unknown(["gone"])
 }
 
-test "the broken applications are those that wouldn't find their copies" (drawn: List<Plan>) {
+test "the broken layers are those with a need that installing them wouldn't meet" (
+  drawn: List<Plan>,
+) {
   plans = samples.tidy(drawn)
   library = Sample(plans.map(plan => plan.list())).library()
   names = library.layers.keys()
-  disk = samples.install(plans)
   broken = Survey(library, names).broken_apps()
-  for at, plan in plans {
-    expect broken.has(names[at])
-      == plan.needs.any(((spot, version)) => disk.get(spot) != version.text)
+  for at, name in names {
+    expect broken.has(name) == not samples.unmet(plans, at).is_empty()
   }
 }

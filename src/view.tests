@@ -208,14 +208,18 @@ fn expected_lane(site: Site) -> List<Text> {
     "Works"
   } else if site.can_meet(site.wishes()) {
     "{broken.size} broken, can repair"
+  } else if not site.missing().is_empty() {
+    "{broken.size} broken, copy missing"
+  } else if not site.undeleted().is_empty() {
+    "{broken.size} broken, no deletion"
   } else {
-    "{broken.size} broken, {if site.missing().is_empty() { "in a circle" } else { "copy missing" }}"
+    "{broken.size} broken, in a circle"
   }
 
   [verdict] + site.lane.map(member => {
     mark = if broken.has(member.name) {
       "✗ "
-    } else if member.plan.needs.is_empty() {
+    } else if member.plan.wants().is_empty() {
       ""
     } else {
       "✓ "
