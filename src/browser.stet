@@ -46,7 +46,8 @@ fn breaks_by_row(known: PathTable, listed: Set<PathId>, shown: Survey) -> Map<Pa
 
   for owner, needs in shown.broken {
     for need in needs {
-      owners.get_or_insert(nearest_row(known, listed, need.place.id), []).push_unique(owner)
+      :path(asked) = need else continue
+      owners.get_or_insert(nearest_row(known, listed, asked.place.id), []).push_unique(owner)
     }
   }
 

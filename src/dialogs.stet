@@ -116,6 +116,7 @@ const help_text = """
     folder Users\\Public\\Desktop                  supplies a folder
     delete Program Files\\Internet Explorer       hides it in lower layers
     gone Program Files\\Internet Explorer         needs nothing there
+    pin top, or pin bottom                       needs to sit at that end
   """
 
 fn help(edit app: App) {

@@ -113,7 +113,7 @@ fn need_list(library: Library, heading: Str, shown: Survey, unmet: [Reason]) -> 
   var text = "\n{heading}\n"
   for reason in unmet {
     text.add("- {wording.need(library.known, shown, reason)}\n")
-    text.add("  {wording.why_broken(library, shown, reason.need)}\n")
+    text.add("  {wording.why_broken(library, shown, reason)}\n")
   }
 
   text

@@ -5,12 +5,14 @@
 //     delete PATH
 //     need COPY PATH
 //     gone PATH
+//     pin top
+//     pin bottom
 import unicode
-import ./layer { Layer, Mark, Need, Supply }
+import ./layer { Layer, Mark, Need, PathNeed, Pin, Supply }
 import ./paths { PathId, PathTable, Place }
 
 pub table Problem   | message: Str {
-  unknown_word      | "a line has to begin with file, folder, delete, need or gone"
+  unknown_word      | "a line has to begin with file, folder, delete, need, gone or pin"
   control_character | "the line has a control character"
   remark            | "a comment needs a line to itself"
   no_copy           | "expected a copy and then a path"
@@ -20,12 +22,14 @@ pub table Problem   | message: Str {
   two_copies        | "the layer already supplies another copy of this file"
   file_and_folder   | "the layer would have a file and a folder with the same path"
   two_needs         | "the layer already needs another copy of this file"
+  bad_pin           | "expected just top or bottom after pin"
+  two_pins          | "the layer can't be pinned to both the top and the bottom"
 }
 
 pub data BadLine { number: Int, problem: Problem }
 
 // A list has at most one need on each subject.
-type Subject = file(PathId) | gone(PathId)
+type Subject = file(PathId) | gone(PathId) | pin
 
 type Draft { marks: Map<PathId, Mark> = Map(), needs: Map<Subject, Need> = Map() }
 
@@ -61,12 +65,16 @@ fn Draft.add_line(edit self, line: Str, edit known: PathTable) {
     "delete" => @delete(parse_path(rest, edit known))
     "need" => {
       (version, place) = parse_copy(rest, edit known)
-      need = Need { place, wanted: :file(version) }
+      need = Need.path(PathNeed { place, wanted: :file(version) })
       if @needs.get_or_insert(:file(place.id), need) != need { fail Problem.two_needs }
     }
     "gone" => {
       place = parse_path(rest, edit known)
-      @needs[:gone(place.id)] = Need { place, wanted: :gone }
+      @needs[:gone(place.id)] = :path(PathNeed { place, wanted: :gone })
+    }
+    "pin" => {
+      need = Need.pin(Pin.from_name(rest) else fail Problem.bad_pin)
+      if @needs.get_or_insert(:pin, need) != need { fail Problem.two_pins }
     }
     else => fail Problem.unknown_word
   }

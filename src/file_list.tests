@@ -16,6 +16,10 @@ fn problem_in(list: Str) -> BadLine? {
   none
 }
 
+fn wanted_by(parsed: Layer) -> List<layer.Wanted> {
+  parsed.needs.filter_map(need => if need is :path(asked) { asked.wanted } else { none })
+}
+
 test "a file brings its folders, and its path may have spaces" {
   list = "\u{feff}# A comment\r\n\r\n  file\t1.0   Program Files\\Dialer #2\\dial.exe  \r\n"
   expect effect_on(list, "program files/dialer #2/dial.exe") == "file 1.0"
@@ -43,20 +47,34 @@ test "a need supplies nothing, and a repeated line counts once" {
   expect effect_on("need 1 a", "a") == "no say"
   var known = PathTable.new()
   parsed = parse("test", "need 1 a\nneed 1 A\nfile 2 b\nfile 2 b", edit known)
-  expect parsed.needs.map(need => need.wanted) == [:file("1")] and parsed.marks.size == 1
+  expect wanted_by(parsed) == [:file("1")] and parsed.marks.size == 1
 }
 
 test "a gone line deletes nothing, counts once, and doesn't clash with a needed copy" {
   expect effect_on("gone a", each("a", "a/b")) == "no say"
   var known = PathTable.new()
   parsed = parse("test", "gone a\nneed 1 a\ngone C:/A.", edit known)
-  expect parsed.needs.map(need => need.wanted) == [:gone, :file("1")]
+  expect wanted_by(parsed) == [:gone, :file("1")]
 }
 
 test "a gone path is refused just as a deleted one is" (path: Text) {
   if not path.contains("\n") {
     expect problem_in("gone {path}") == problem_in("delete {path}")
   }
+}
+
+test "a pin is followed by just top or bottom" {
+  expect problem_in(each("pin", "pin middle", "pin Top", "pin top now", "pin top bottom"))
+    == BadLine { number: 1, problem: :bad_pin }
+  expect problem_in("pin top # first") == BadLine { number: 1, problem: :remark }
+}
+
+test "a list can repeat its pin, but can't have both" {
+  expect problem_in(each("pin top\npin bottom", "pin bottom\npin top"))
+    == BadLine { number: 2, problem: :two_pins }
+  pin = each(Pin.all)
+  var known = PathTable.new()
+  expect parse("test", "pin {pin.name}\n pin\t {pin.name} \r\n", edit known).needs == [:pin(pin)]
 }
 
 test "a mistake is reported with its line" {

@@ -2,7 +2,7 @@
 import extra/term_ui as ui
 import extra/tui { Style }
 import ./app { App }
-import ./layer { Need }
+import ./layer { PathNeed }
 import ./paths { PathTable, Place }
 import ./stack
 import ./styles
@@ -101,22 +101,22 @@ pub fn details(known: PathTable, shown: Survey, place: Place) {
     }
   }
 
-  for owner in shown.stack {
-    for need in owner.needs.filter(candidate => candidate.place.id == place.id) {
-      need_line(shown, owner.name, need)
+  for owner, source in shown.stack {
+    for need in source.needs {
+      if need is :path(asked) and asked.place.id == place.id { need_line(shown, owner, asked) }
     }
   }
 }
 
-fn need_line(shown: Survey, owner: Str, need: Need) {
+fn need_line(shown: Survey, owner: Size, need: PathNeed) {
   (mark, style) = if shown.verdict is :unknown(_) {
     ("?", styles.muted)
-  } else if stack.meets(shown.stack, need) {
+  } else if stack.meets(shown.stack, owner, :path(need)) {
     ("✓", styles.good)
   } else {
     ("✗", styles.bad)
   }
 
   wanted = if need.wanted is :file(version) { version[..] } else { "it gone" }
-  ui.text("{mark} {owner} needs {wanted}", style: style)
+  ui.text("{mark} {shown.name(owner)} needs {wanted}", style: style)
 }

@@ -1,4 +1,4 @@
-// Lanes that keep a deleted path gone, as the technician sees them.
+// Lanes that pin layers or keep a deleted path gone, as the technician sees them.
 import io
 import system { FakeDisk }
 import ./desk { Desk }
@@ -7,11 +7,13 @@ with Fs, Disk, FileInfo, FileControl = FakeDisk.new()
 
 // In a list, `;` separates lines.
 table Example | list: Str {
-  win         | `file 11 IE\ie.dll; file 1 Windows\net.dll`
-  lang        | `file 3 Windows\net.dll; need 3 Windows\net.dll`
+  win         | `pin bottom; file 11 IE\ie.dll; file 1 Windows\net.dll`
+  lang        | `pin bottom; file 3 Windows\net.dll; need 3 Windows\net.dll`
+  agent       | `pin top; file 1 Agent\a.exe`
   hard        | "delete IE; gone IE"
   audit       | "gone ie/IE.DLL"
   crm         | `file 9 CRM\crm.exe`
+  patch       | `file 2 Windows\net.dll`
   old_app     | `need 1 Windows\net.dll`
   viewer      | `file 12 IE\ie.dll; need 12 IE\ie.dll`
   skin        | `folder IE\Skins`
@@ -42,9 +44,99 @@ fn Desk.expect_no_repair(edit self, why: Str) {
   expect @layers() == layers and io.read("site/lanes.json") == saved
 }
 
+test "a patch isn't buried below a layer that's pinned to the bottom" {
+  var seat = open_lane([:old_app, :patch, :win])
+  expect seat.verdict() == "1 broken, in a circle"
+  seat.expect_no_repair("the needs go in a circle")
+  expect seat.shows("[3 Rules (3)]")
+  expect seat.tab("3").filter(line => line.contains("must sit above"))
+    == ["↻ win must sit above patch", "↻ patch must sit above win", "✓ old must sit above win"]
+  expect seat.exported() == """
+    Sales: no order meets every need.
+
+    These rules go in a circle:
+    - win must sit above patch
+      old needs 1 of Windows\\net.dll, and patch has 2.
+    - patch must sit above win
+      win is pinned to the bottom, and patch isn't.
+
+    """
+
+  io.save("site/win.layer", Example.win.layer().1.replace("pin bottom", ""))
+  seat.press("l")
+  expect seat.verdict() == "1 broken, can repair"
+  seat.press("r")
+  expect seat.layers() == "old win patch"
+}
+
+test "an unmet pin is one broken need, and is the reason of each rule that it gives" {
+  var seat = open_lane([:crm, :win, :agent, :hard])
+  expect seat.verdict() == "3 broken, can repair"
+  expect seat.tab("2") == [
+    "✗ win is pinned to the bottom",
+    "It sits above agent, hard.",
+    "✗ agent is pinned to the top",
+    "It sits below crm, win.",
+    "✗ hard needs IE gone",
+    "win has a folder there, and sits above hard.",
+  ]
+
+  expect seat.tab("3") == [
+    "✗ agent must sit above crm",
+    "agent is pinned to the top, and crm isn't.",
+    "✓ agent must sit above hard",
+    "agent is pinned to the top, and hard isn't.",
+    "✗ agent must sit above win",
+    "win is pinned to the bottom, and agent isn't. The same goes for 1 other need.",
+    "✓ crm must sit above win",
+    "win is pinned to the bottom, and crm isn't.",
+    "✗ hard must sit above win",
+    "win is pinned to the bottom, and hard isn't. The same goes for 1 other need.",
+  ]
+}
+
+test "export and repair put pinned layers in their places" {
+  var seat = open_lane([:crm, :win, :agent, :hard])
+  expect seat.exported().contains("top:\n1. agent\n2. crm\n3. hard\n4. win\n\n")
+  seat.press("r")
+  expect seat.layers() == "agent crm hard win" and seat.shows("Repaired. Mends win, agent, hard.")
+  seat.press("r")
+  expect seat.layers() == "agent crm hard win" and seat.shows("This order already works")
+}
+
+test "a pin is the reason even if a higher layer's need gave the rule first" {
+  var seat = open_lane([:hard, :win])
+  expect seat.tab("3") == [
+    "✓ hard must sit above win",
+    "win is pinned to the bottom, and hard isn't. The same goes for 1 other need.",
+  ]
+}
+
+test "a pin isn't in the tree, and Enter on it does nothing" {
+  var seat = open_lane([:win, :crm])
+  expect seat.verdict() == "1 broken, can repair"
+  expect not seat.panel_lines().any(line => line.contains("✗"))
+  seat.press("{each("2", "3")}\t")
+  before = copy seat.screen
+  seat.press("\r")
+  expect seat.screen == before and seat.app.dialog is none
+}
+
+test "layers with the same pin are ordered by their other needs" {
+  var seat = open_lane([:crm, :win, :lang])
+  expect seat.lane() == ["1 broken, can repair", "crm", "✓ win", "✗ lang"]
+  seat.press("r")
+  expect seat.layers() == "crm lang win"
+}
+
+test "a repeated pin or gone line is one need" {
+  twice = "pin top\ngone IE\npin top\ngone IE"
+  expect desk.open_lane([Example.viewer.layer(), ("twice", twice)]).shows("2 Broken (2)")
+}
+
 test "an application that needs a file that's needed gone makes a circle" {
   var seat = open_lane([:viewer, :hard, :win])
-  expect seat.lane() == ["1 broken, in a circle", "✓ viewer", "✗ hard", "win"]
+  expect seat.lane() == ["1 broken, in a circle", "✓ viewer", "✗ hard", "✓ win"]
   seat.expect_no_repair("the needs go in a circle")
   expect seat.tab("3").filter(line => line.starts_with("↻"))
     == ["↻ hard must sit above viewer", "↻ viewer must sit above hard"]
@@ -95,7 +187,7 @@ test "a missing copy heads the lane before a missing deletion, and both are expo
 
 test "a missing deletion heads the lane before a circle, and both are exported" {
   var seat = open_lane([:audit, :win, :old_app, :lang])
-  expect seat.verdict() == "2 broken, no deletion"
+  expect seat.verdict() == "3 broken, no deletion"
   expect seat.exported().lines().filter(line => line.starts_with("- "))
     == ["- lang must sit above win", "- win must sit above lang", `- audit needs ie\IE.DLL gone`]
 }

@@ -11,7 +11,12 @@ pub data Mark { supply: Supply? = none, is_deleted: Bool = false }
 // What has to be at a path: one exact copy, or no file or folder at all.
 pub type Wanted = file(Text) | gone
 
-pub data Need { place: Place, wanted: Wanted }
+pub data PathNeed { place: Place, wanted: Wanted }
+
+// The end of the lane where a layer has to sit, with only others that have the same pin beyond it.
+pub type Pin = top | bottom
+
+pub type Need = path(PathNeed) | pin(Pin)
 
 pub data Layer { name: Text, marks: Map<PathId, Mark> = Map(), needs: List<Need> = [] }
 
@@ -32,7 +37,7 @@ pub spec fn Layer.deletes(self, id: PathId) -> Bool {
 }
 
 // The layer would make just what's needed of the path: it has that copy, or it hides the path.
-pub spec fn Layer.grants(self, need: Need) -> Bool {
+pub spec fn Layer.grants(self, need: PathNeed) -> Bool {
   match need.wanted {
     :file(needed) => @supply(need.place.id) is some(:file(version)) and version == needed
     :gone => @effect(need.place) is some(:hidden)
@@ -40,7 +45,7 @@ pub spec fn Layer.grants(self, need: Need) -> Bool {
 }
 
 // The layer would make something else of the path than what's needed.
-pub spec fn Layer.spoils(self, need: Need) -> Bool {
+pub spec fn Layer.spoils(self, need: PathNeed) -> Bool {
   @effect(need.place) is not none and not @grants(need)
 }
 
@@ -69,6 +74,8 @@ pub fn Layer.effect(self, place: Place) -> Effect? {
 
   if place.folders.any(id => @hides_contents(id)) { :hidden } else { none }
 }
+
+pub fn Layer.is_pinned(self, pin: Pin) -> Bool { @needs.any(need => need == :pin(pin)) }
 
 pub fn Layer.has(self, id: PathId) -> Bool {
   @marks.get(id) is some(mark) and mark.supply is not none

@@ -27,7 +27,7 @@ test "a list that can't be loaded is reported, and the others still load" {
   expect library.problems == Map.of_pairs([
     ("folder", "it isn't a file"),
     ("two\u{fffd}lines", "its name has a control character"),
-    ("typo", "line 2: a line has to begin with file, folder, delete, need or gone"),
+    ("typo", "line 2: a line has to begin with file, folder, delete, need, gone or pin"),
     ("utf16", "it isn't saved as UTF-8"),
   ])
 }

@@ -2,7 +2,7 @@
 import extra/term_ui as ui
 import extra/tui { Style }
 import ./app { App }
-import ./paths { PathId }
+import ./layer { Need }
 import ./rules { Reason, Rule }
 import ./styles
 import ./survey { Survey }
@@ -17,11 +17,11 @@ pub fn show_broken(edit app: App, shown: Survey) {
   app.finding = ui.list("rows", count, app.finding, at => {
     reason = shown.broken_need(at)
     ui.text("✗ {wording.need(app.workspace.library.known, shown, reason)}", style: styles.bad)
-    explanation(wording.why_broken(app.workspace.library.value, shown, reason.need))
+    explanation(wording.why_broken(app.workspace.library.value, shown, reason))
   })
 
   if count > 0 {
-    details_on_enter(edit app, shown.broken_need(app.finding).need.place.id)
+    details_on_enter(edit app, shown.broken_need(app.finding).need)
   }
 }
 
@@ -70,7 +70,7 @@ pub fn show_rules(edit app: App, shown: Survey) {
     explanation(wording.why_rule(app.workspace.library.known, shown, rule))
   })
 
-  if listed.get(app.finding) is some(rule) { details_on_enter(edit app, rule.reason.need.place.id) }
+  if listed.get(app.finding) is some(rule) { details_on_enter(edit app, rule.reason.need) }
 }
 
 // Stands in for both lists while some of the lane's file lists aren't loaded.
@@ -86,6 +86,8 @@ fn explanation(text: Str) {
   ui.column(padding: (2, 0), () => ui.text(text, style: styles.muted))
 }
 
-fn details_on_enter(edit app: App, id: PathId) {
-  if ui.is_pressed(:enter, help: "details") { app.open(:details(id)) }
+// A pin has no path, so it has no details.
+fn details_on_enter(edit app: App, need: Need) {
+  :path(asked) = need else return
+  if ui.is_pressed(:enter, help: "details") { app.open(:details(asked.place.id)) }
 }

@@ -1,10 +1,10 @@
-// Turns the applications' needs into demands on the order, and repairs a stack with them. A layer
+// Turns the layers' needs into demands on the order, and repairs a stack with them. A layer
 // is named by its position in the stack.
 part proofs/repair
 
-import ./layer { Layer, Need }
+import ./layer { Layer, Need, PathNeed, Pin }
 import ./ordering { Demand, has_each_layer, is_in_order, keeps_all }
-import ./stack { Stack, is_met, is_unopposed, works }
+import ./stack { Stack, is_granted, is_met, is_unopposed, unpinned, works }
 
 pub spec fn arranged(stack: [Frozen<Layer>], order: [Size]) -> [Frozen<Layer>] {
   require every at in order { at < stack.size }
@@ -15,6 +15,15 @@ pub spec fn arranged(stack: [Frozen<Layer>], order: [Size]) -> [Frozen<Layer>] {
   order.map(at => stack[at])
 }
 
+// The need is met once the stack is put in this order, wherever that puts its owner.
+pub spec fn is_met_in(stack: [Frozen<Layer>], order: [Size], owner: Int, need: Need) -> Bool {
+  require every at in order { at < stack.size }
+
+  every at in 0..order.size {
+    if order[at] == owner { is_met(arranged(stack, order), at, need) }
+  }
+}
+
 pub spec fn has_working_order(stack: [Frozen<Layer>]) -> Bool {
   any order: List<Size> {
     has_each_layer(order, stack.size) and works(arranged(stack, order))
@@ -22,7 +31,7 @@ pub spec fn has_working_order(stack: [Frozen<Layer>]) -> Bool {
 }
 
 // The suppliers grant the need, and the spoilers would make anything else of its path.
-pub spec fn stands_for(demand: Demand, stack: [Frozen<Layer>], need: Need) -> Bool {
+pub spec fn stands_for(demand: Demand, stack: [Frozen<Layer>], need: PathNeed) -> Bool {
   (every at in demand.suppliers { at < stack.size and stack[at].grants(need) })
     and (every at in demand.spoilers {
       at < stack.size and stack[at].effect(need.place) is not none and not stack[at].grants(need)
@@ -34,7 +43,7 @@ pub spec fn stands_for(demand: Demand, stack: [Frozen<Layer>], need: Need) -> Bo
     }
 }
 
-pub fn demand_for(stack: [Frozen<Layer>], need: Need) -> Demand {
+pub fn demand_for(stack: [Frozen<Layer>], need: PathNeed) -> Demand {
   claim stands_for(result, stack, need)
 
   var suppliers = List<Size>(), spoilers = List<Size>()
@@ -46,24 +55,66 @@ pub fn demand_for(stack: [Frozen<Layer>], need: Need) -> Demand {
   Demand { suppliers, spoilers }
 }
 
-// A path that's needed gone demands nothing unless some layer supplies it.
-pub fn demands_for(stack: [Frozen<Layer>], need: Need) -> List<Demand> {
-  demand = demand_for(stack, need)
-  if need.wanted is :gone and demand.spoilers.is_empty() { [] } else { [demand] }
+// The owner's pin is to be kept with respect to `other`, so one of them has to be above the other.
+pub spec fn ranks(highs: [Size], low: Int, owner: Int, pin: Pin, other: Int) -> Bool {
+  highs.size == 1
+    and if pin is :top {
+      highs[0] == owner and low == other
+    } else {
+      highs[0] == other and low == owner
+    }
 }
 
-// Each need in the stack has a demand, and each demand comes from a need.
-spec fn stand_for(demands: [Demand], stack: [Frozen<Layer>]) -> Bool {
-  (every owner in stack {
-    every need in owner.needs {
-      is_unopposed(stack, need) or any demand in demands { stands_for(demand, stack, need) }
+spec fn stands_for_pin(demand: Demand, owner: Int, pin: Pin, other: Int) -> Bool {
+  demand.spoilers.size == 1 and ranks(demand.suppliers, demand.spoilers[0], owner, pin, other)
+}
+
+// The demand is one that this need makes.
+pub spec fn comes_from(demand: Demand, stack: [Frozen<Layer>], owner: Int, need: Need) -> Bool {
+  match need {
+    :path(asked) => not is_unopposed(stack, asked) and stands_for(demand, stack, asked)
+    :pin(pin) => any other in 0..stack.size {
+      not stack[other].is_pinned(pin) and stands_for_pin(demand, owner, pin, other)
     }
+  }
+}
+
+// All that this need makes are among the demands.
+pub spec fn speak_for(demands: [Demand], stack: [Frozen<Layer>], owner: Int, need: Need) -> Bool {
+  match need {
+    :path(asked) => is_unopposed(stack, asked)
+      or any demand in demands { stands_for(demand, stack, asked) }
+    :pin(pin) => every other in 0..stack.size {
+      stack[other].is_pinned(pin)
+        or any demand in demands { stands_for_pin(demand, owner, pin, other) }
+    }
+  }
+}
+
+pub fn demands_for(stack: [Frozen<Layer>], owner: Size, need: Need) -> List<Demand> {
+  claim speak_for(result, stack, owner, need)
+  claim every demand in result { comes_from(demand, stack, owner, need) }
+
+  match need {
+    :path(asked) => {
+      // A path that's needed gone demands nothing unless some layer supplies it.
+      demand = demand_for(stack, asked)
+      if asked.wanted is :gone and demand.spoilers.is_empty() { [] } else { [demand] }
+    }
+    :pin(:top) => unpinned(stack, :top).map(low => Demand { suppliers: [owner], spoilers: [low] })
+    :pin(:bottom) =>
+      unpinned(stack, :bottom).map(high => Demand { suppliers: [high], spoilers: [owner] })
+  }
+}
+
+// Each need in the stack has its demands, and each demand comes from a need.
+spec fn stand_for(demands: [Demand], stack: [Frozen<Layer>]) -> Bool {
+  (every owner in 0..stack.size {
+    every need in stack[owner].needs { speak_for(demands, stack, owner, need) }
   })
     and every demand in demands {
-      any owner in stack {
-        any need in owner.needs {
-          not is_unopposed(stack, need) and stands_for(demand, stack, need)
-        }
+      any owner in 0..stack.size {
+        any need in stack[owner].needs { comes_from(demand, stack, owner, need) }
       }
     }
 }
@@ -72,7 +123,12 @@ spec fn stand_for(demands: [Demand], stack: [Frozen<Layer>]) -> Bool {
 fn distinct_demands(stack: [Frozen<Layer>]) -> List<Demand> {
   claim stand_for(result, stack)
 
-  Set.of(stack.flat_map(owner => owner.needs.flat_map(need => demands_for(stack, need)))).keys()
+  var demands = Set<Demand>()
+  for owner, source in stack {
+    for need in source.needs { demands.extend(demands_for(stack, owner, need)) }
+  }
+
+  demands.keys()
 }
 
 // Returns the positions of the layers in an order that works, or none if there isn't one.

@@ -2,22 +2,23 @@
 // named by its position in the stack.
 part proofs/rules
 
-import ./layer { Layer, Need }
+import ./layer { Layer, Need, PathNeed, Pin }
 import ./ordering { Demand, has_each_layer }
-import ./repair { arranged, has_working_order }
-import ./stack { is_met, is_unopposed, works }
+import ./repair { arranged, has_working_order, is_met_in, ranks }
+import ./stack { is_granted, is_unopposed, works }
 
 // A need, and the layer that has it.
 pub data Reason { owner: Size, need: Need }
 
-// One of `highs` must sit above `low`. `reason` is the first of the needs that say so.
+// One of `highs` must sit above `low`. Of the needs that say so, `reason` is the first pin, or else
+// the first of all.
 pub data Rule { highs: List<Size>, low: Size, reason: Reason, need_count: Int }
   where not highs.is_empty()
 
 // `missing` has the needs that lack a copy or a deletion, which no order can help.
 pub data Derived { rules: List<Rule>, missing: List<Reason> }
 
-pub fn Reason.is_gone(self) -> Bool { @need.wanted is :gone }
+pub fn Reason.is_gone(self) -> Bool { @need is :path(asked) and asked.wanted is :gone }
 
 pub fn Rule.is_kept(self) -> Bool { @highs.any(high => high < @low) }
 
@@ -27,11 +28,13 @@ pub spec fn Reason.is_in(self, stack: [Frozen<Layer>]) -> Bool {
 
 // No layer has the needed copy, or some layer supplies a path that's needed gone and none hides it.
 pub spec fn is_missing(stack: [Frozen<Layer>], need: Need) -> Bool {
-  not is_unopposed(stack, need) and every at in 0..stack.size { not stack[at].grants(need) }
+  need is :path(asked)
+    and not is_unopposed(stack, asked)
+    and every at in 0..stack.size { not stack[at].grants(asked) }
 }
 
 // These are all of the layers that grant the need, and no others.
-pub spec fn are_suppliers(highs: [Size], stack: [Frozen<Layer>], need: Need) -> Bool {
+pub spec fn are_suppliers(highs: [Size], stack: [Frozen<Layer>], need: PathNeed) -> Bool {
   (every high in highs { high < stack.size and stack[high].grants(need) })
     and every at in 0..stack.size {
       if stack[at].grants(need) { highs.has(at) }
@@ -40,17 +43,27 @@ pub spec fn are_suppliers(highs: [Size], stack: [Frozen<Layer>], need: Need) -> 
 
 // The rule follows from the need that it cites, which is one that the stack has.
 pub spec fn Rule.is_real(self, stack: [Frozen<Layer>]) -> Bool {
-  @reason.is_in(stack)
-    and are_suppliers(@highs, stack, @reason.need)
-    and @low < stack.size
-    and stack[@low].spoils(@reason.need)
+  @reason.is_in(stack) and @low < stack.size and match @reason.need {
+    :path(asked) => are_suppliers(@highs, stack, asked) and stack[@low].spoils(asked)
+    :pin(pin) => any other in 0..stack.size {
+      not stack[other].is_pinned(pin) and ranks(@highs, @low, @reason.owner, pin, other)
+    }
+  }
 }
 
-// A rule holds down each layer that would spoil this need.
-pub spec fn is_protected(rules: [Rule], stack: [Frozen<Layer>], need: Need) -> Bool {
-  every low in 0..stack.size {
-    if stack[low].spoils(need) {
-      any rule in rules { rule.low == low and are_suppliers(rule.highs, stack, need) }
+// A rule holds down each layer that would spoil a path. A pin has a rule for each layer without
+// that pin, and the rule cites a pin.
+pub spec fn is_protected(rules: [Rule], stack: [Frozen<Layer>], owner: Int, need: Need) -> Bool {
+  every other in 0..stack.size {
+    match need {
+      :path(asked) => if stack[other].spoils(asked) {
+        any rule in rules {
+          rule.low == other and are_suppliers(rule.highs, stack, asked)
+        }
+      }
+      :pin(pin) => stack[other].is_pinned(pin) or any rule in rules {
+        ranks(rule.highs, rule.low, owner, pin, other) and rule.reason.need is :pin(_)
+      }
     }
   }
 }
@@ -59,7 +72,7 @@ pub spec fn is_protected(rules: [Rule], stack: [Frozen<Layer>], need: Need) -> B
 pub spec fn are_rules_of(rules: [Rule], stack: [Frozen<Layer>]) -> Bool {
   (every rule in rules { rule.is_real(stack) }) and every owner in 0..stack.size {
     every need in stack[owner].needs {
-      if not is_missing(stack, need) { is_protected(rules, stack, need) }
+      if not is_missing(stack, need) { is_protected(rules, stack, owner, need) }
     }
   }
 }
@@ -112,11 +125,7 @@ spec fn Draft.is_real(self, stack: [Frozen<Layer>]) -> Bool {
 
 spec fn Draft.covers(self, stack: [Frozen<Layer>], owner: Size, need: Need) -> Bool {
   if is_missing(stack, need) { return @missing.has(Reason { owner, need }) }
-  every low in 0..stack.size {
-    if stack[low].spoils(need) {
-      any key, _ in @rules { key.1 == low and are_suppliers(key.0, stack, need) }
-    }
-  }
+  is_protected(@rules.values(), stack, owner, need)
 }
 
 fn Draft.add(edit self, stack: [Frozen<Layer>], owner: Size, need: Need) {
@@ -127,7 +136,7 @@ fn Draft.add(edit self, stack: [Frozen<Layer>], owner: Size, need: Need) {
   claim every reason in old @missing { @missing.has(reason) }
 
   reason = Reason { owner, need }
-  for demand in repair.demands_for(stack, need) { @add_demand(demand, reason) }
+  for demand in repair.demands_for(stack, owner, need) { @add_demand(demand, reason) }
 }
 
 fn Draft.add_demand(edit self, demand: Demand, reason: Reason) {
@@ -142,6 +151,7 @@ fn Draft.add_demand(edit self, demand: Demand, reason: Reason) {
     })
 
     rule.need_count += 1
+    if reason.need is :pin(_) and rule.reason.need is not :pin(_) { rule.reason = reason }
   }
 }
 
@@ -196,7 +206,9 @@ pub spec fn can_all_be_kept(rules: [Rule], layer_count: Int) -> Bool {
 pub spec fn rules_out_every_order(circle: [Rule], stack: [Frozen<Layer>]) -> Bool {
   every order: List<Size> {
     if has_each_layer(order, stack.size) {
-      any rule in circle { not is_met(arranged(stack, order), rule.reason.need) }
+      any rule in circle {
+        not is_met_in(stack, order, rule.reason.owner, rule.reason.need)
+      }
     }
   }
 }

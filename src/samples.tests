@@ -37,8 +37,9 @@ pub fn Sample.spot(self, id: PathId) -> Spot {
 
 // Returns the need as the slow model has it.
 pub fn Sample.want(self, need: Need) -> Want {
-  spot = @spot(need.place.id)
-  :file(text) = need.wanted else return :gone(spot)
+  :path(asked) = need else panic("no pins are drawn")
+  spot = @spot(asked.place.id)
+  :file(text) = asked.wanted else return :gone(spot)
   :file(spot, Version.all.first_where(version => version.text == text) else panic("no such copy"))
 }
 

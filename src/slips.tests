@@ -4,6 +4,7 @@ import system { FakeDisk }
 import ./desk { Desk, down, open_lane, right }
 import ./file_list
 import ./lanes { Lane }
+import ./layer { PathNeed }
 import ./paths { PathTable }
 
 with Fs, Disk, FileInfo, FileControl = FakeDisk.new()
@@ -188,12 +189,12 @@ test "a line with no slip is read as it was meant" (entry: Entry) {
   var known = PathTable.new()
   parsed = file_list.parse("patch", entry.list(entry.parts(entry.path())), edit known)
   id = known.nodes.size - 1
+  place = known.place(id)
   expect known.spell(id) == "{entry.start.spelled}{entry.names()}"
   expect match entry.word {
     :file => parsed.marks[id].supply == :file(entry.version.text)
-    :need =>
-      parsed.needs.map(need => (need.place.id, need.wanted)) == [(id, :file(entry.version.text))]
-    :gone => parsed.needs.map(need => (need.place.id, need.wanted)) == [(id, :gone)]
+    :need => parsed.needs == [:path(PathNeed { place, wanted: :file(entry.version.text) })]
+    :gone => parsed.needs == [:path(PathNeed { place, wanted: :gone })]
     :folder => parsed.has_folder(id)
     :delete => parsed.marks[id].is_deleted
   }

@@ -1,5 +1,5 @@
 // Decides each path in a stack of layers. Here and everywhere else, the top layer comes first.
-import ./layer { Layer, Need }
+import ./layer { Layer, Need, PathNeed, Pin }
 import ./paths { Place }
 
 pub type Stack = List<Frozen<Layer>>
@@ -26,29 +26,57 @@ pub fn outcome(stack: [Frozen<Layer>], place: Place) -> layer.Effect? {
 }
 
 // The path is needed gone, and no layer supplies it.
-pub spec fn is_unopposed(stack: [Frozen<Layer>], need: Need) -> Bool {
+pub spec fn is_unopposed(stack: [Frozen<Layer>], need: PathNeed) -> Bool {
   need.wanted is :gone and every at in 0..stack.size { stack[at].supply(need.place.id) is none }
 }
 
 // Some layer supplies the exact copy that's needed, or hides the path that's needed gone, and none
 // above it has a say on that path. Or else there's nothing to hide.
-pub spec fn is_met(stack: [Frozen<Layer>], need: Need) -> Bool {
+pub spec fn is_granted(stack: [Frozen<Layer>], need: PathNeed) -> Bool {
   is_unopposed(stack, need) or any at in 0..stack.size {
     stack[at].grants(need) and every above in 0..at { stack[above].effect(need.place) is none }
   }
 }
 
-pub spec fn works(stack: [Frozen<Layer>]) -> Bool {
-  every owner in stack {
-    every need in owner.needs { is_met(stack, need) }
+// All of the layers between this one and that end of the stack are pinned there.
+pub spec fn is_in_place(stack: [Frozen<Layer>], owner: Int, pin: Pin) -> Bool {
+  every other in 0..stack.size {
+    stack[other].is_pinned(pin) or if pin is :top { owner <= other } else { other <= owner }
   }
 }
 
-// Returns whether the desktop ends up with just what's needed at the path.
-pub fn meets(stack: [Frozen<Layer>], need: Need) -> Bool {
-  claim result == is_met(stack, need)
+// `owner` is the position of the layer that has the need.
+pub spec fn is_met(stack: [Frozen<Layer>], owner: Int, need: Need) -> Bool {
+  match need {
+    :path(path_need) => is_granted(stack, path_need)
+    :pin(pin) => is_in_place(stack, owner, pin)
+  }
+}
 
-  need.wanted.accepts(outcome(stack, need.place) else :hidden)
+pub spec fn works(stack: [Frozen<Layer>]) -> Bool {
+  every owner in 0..stack.size {
+    every need in stack[owner].needs { is_met(stack, owner, need) }
+  }
+}
+
+pub fn meets(stack: [Frozen<Layer>], owner: Size, need: Need) -> Bool {
+  claim result == is_met(stack, owner, need)
+
+  match need {
+    :path(asked) => asked.wanted.accepts(outcome(stack, asked.place) else :hidden)
+    :pin(pin) => on_wrong_side(stack, owner, pin).is_empty()
+  }
+}
+
+// Returns the positions of the layers that keep this one from its end of the stack.
+pub fn on_wrong_side(stack: [Frozen<Layer>], owner: Size, pin: Pin) -> List<Size> {
+  unpinned(stack, pin).filter(other => if pin is :top { other < owner } else { other > owner })
+}
+
+// Returns the positions of the layers that don't have this pin.
+pub fn unpinned(stack: [Frozen<Layer>], pin: Pin) -> List<Size> {
+  positions: List<Size> = List.filled_by(stack.size, at => at)
+  positions.filter(at => not stack[at].is_pinned(pin))
 }
 
 // **Deleting hides only what's lower.** A layer's file reaches the desktop whatever that layer and

@@ -32,7 +32,7 @@ pub type Survey {
 }
   // **A need is listed as broken exactly when it isn't met.**
   claim @broken.size == @stack.size
-    and every at in 0..@stack.size { lists_unmet(@broken[at], @stack, @stack[at]) }
+    and every at in 0..@stack.size { lists_unmet(@broken[at], @stack, at) }
 
   claim is_right(@verdict, @stack)
   claim are_rules_of(@rules, @stack) and are_missing_from(@missing, @stack)
@@ -76,7 +76,7 @@ pub fn Survey.new(library: Library, names: [Text]) -> Survey {
   claim result.is_of(library, names)
 
   stack = stack_of(library, names)
-  broken = stack.map(owner => unmet_needs(stack, owner))
+  broken = List.filled_by(stack.size, owner => unmet_needs(stack, owner))
   unloaded = names.filter(name => not library.layers.has(name))
   verdict = if unloaded.is_empty() { judge(stack, broken) } else { :unknown(unloaded) }
   derived = rules.derive(stack)
@@ -101,15 +101,18 @@ fn by_name(listed: [Rule], names: [Text]) -> List<Rule> {
   listed.sorted_by(rule => (names[rule.low], rule.highs.map(high => names[high]).sorted()))
 }
 
-spec fn lists_unmet(listed: [Need], stack: [Frozen<Layer>], owner: Layer) -> Bool {
-  (every need in listed { owner.needs.has(need) and not is_met(stack, need) })
-    and every need in owner.needs { listed.has(need) or is_met(stack, need) }
+spec fn lists_unmet(listed: [Need], stack: [Frozen<Layer>], owner: Int) -> Bool {
+  0 <= owner < stack.size
+    and (every need in listed {
+      stack[owner].needs.has(need) and not is_met(stack, owner, need)
+    })
+    and every need in stack[owner].needs { listed.has(need) or is_met(stack, owner, need) }
 }
 
-fn unmet_needs(layers: [Frozen<Layer>], owner: Layer) -> List<Need> {
+fn unmet_needs(layers: [Frozen<Layer>], owner: Size) -> List<Need> {
   claim lists_unmet(result, layers, owner)
 
-  owner.needs.filter(need => not stack.meets(layers, need))
+  layers[owner].needs.filter(need => not stack.meets(layers, owner, need))
 }
 
 spec fn is_right(verdict: Verdict, stack: [Frozen<Layer>]) -> Bool {
@@ -124,7 +127,7 @@ spec fn is_right(verdict: Verdict, stack: [Frozen<Layer>]) -> Bool {
 
 fn judge(stack: [Frozen<Layer>], broken: [List<Need>]) -> Verdict {
   proved require broken.size == stack.size
-    and every at in 0..stack.size { lists_unmet(broken[at], stack, stack[at]) }
+    and every at in 0..stack.size { lists_unmet(broken[at], stack, at) }
 
   claim is_right(result, stack) and result is not :unknown(_)
 

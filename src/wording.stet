@@ -1,9 +1,10 @@
 // The sentences that explain a lane, for the screen and for exports.
-import ./layer { Layer, Need }
+import ./layer { Layer, PathNeed }
 import ./library { Library }
 import ./paths { PathTable, Place }
 import ./repair
 import ./rules { Reason, Rule }
+import ./stack
 import ./survey { Survey }
 
 // Says what a layer does to a path, or returns none if it has no say.
@@ -26,10 +27,11 @@ fn any_of(shown: Survey, positions: [Size]) -> Text {
 
 pub fn need(known: PathTable, shown: Survey, reason: Reason) -> Text {
   owner = shown.name(reason.owner)
-  path = known.spell(reason.need.place.id)
-  match reason.need.wanted {
-    :file(version) => "{owner} needs {version} of {path}"
-    :gone => "{owner} needs {path} gone"
+  match reason.need {
+    :path(PathNeed { place, wanted: :file(version) }) =>
+      "{owner} needs {version} of {known.spell(place.id)}"
+    :path(PathNeed { place, wanted: :gone }) => "{owner} needs {known.spell(place.id)} gone"
+    :pin(pin) => "{owner} is pinned to the {pin.name}"
   }
 }
 
@@ -38,8 +40,16 @@ pub fn rule(shown: Survey, derived: Rule) -> Text {
 }
 
 pub fn why_rule(known: PathTable, shown: Survey, derived: Rule) -> Text {
-  spoiler = shown.stack[derived.low]
-  spoils = action(known, spoiler.value, derived.reason.need.place) else panic("a spoiler has a say")
+  clash = match derived.reason.need {
+    :path(asked) => {
+      spoiler = shown.stack[derived.low]
+      spoils = action(known, spoiler.value, asked.place) else panic("a spoiler has a say")
+      "{spoiler.name} {spoils}"
+    }
+    :pin(:top) => "{shown.name(derived.low)} isn't"
+    :pin(:bottom) => "{any_of(shown, derived.highs)} isn't"
+  }
+
   others = derived.need_count - 1
   more = if others == 0 {
     ""
@@ -47,10 +57,20 @@ pub fn why_rule(known: PathTable, shown: Survey, derived: Rule) -> Text {
     " The same goes for {others.with_noun("other need", "other needs")}."
   }
 
-  "{need(known, shown, derived.reason)}, and {spoiler.name} {spoils}.{more}"
+  "{need(known, shown, derived.reason)}, and {clash}.{more}"
 }
 
-pub fn why_broken(library: Library, shown: Survey, unmet: Need) -> Text {
+pub fn why_broken(library: Library, shown: Survey, unmet: Reason) -> Text {
+  match unmet.need {
+    :path(asked) => why_spoiled(library, shown, asked)
+    :pin(pin) => {
+      others = shown.names(stack.on_wrong_side(shown.stack, unmet.owner, pin))
+      "It sits {if pin is :top { "below" } else { "above" }} {others.join(", ")}."
+    }
+  }
+}
+
+fn why_spoiled(library: Library, shown: Survey, unmet: PathNeed) -> Text {
   demand = repair.demand_for(shown.stack, unmet)
   if demand.suppliers.is_empty() and unmet.wanted is :file(_) { return why_missing(library, unmet) }
 
@@ -65,7 +85,7 @@ pub fn why_broken(library: Library, shown: Survey, unmet: Need) -> Text {
   "{winner.name} {spoils}, and no layer in this lane would hide it.{also}"
 }
 
-fn why_missing(library: Library, unmet: Need) -> Text {
+fn why_missing(library: Library, unmet: PathNeed) -> Text {
   layers = library.layers.values()
   elsewhere = repair.demand_for(layers, unmet).suppliers.map(at => layers[at].name)
   if elsewhere.is_empty() { return "No layer has that copy." }

@@ -5,11 +5,16 @@ spec fn are_supplied(demands: [Demand]) -> Bool {
   every demand in demands { demand.suppliers.size > 0 }
 }
 
-proof fn kept_demand_meets_need(demand: Demand, stack: [Frozen<Layer>], need: Need, order: [Size]) {
+proof fn kept_demand_meets_need(
+  demand: Demand,
+  stack: [Frozen<Layer>],
+  need: PathNeed,
+  order: [Size],
+) {
   require stands_for(demand, stack, need) and has_each_layer(order, stack.size)
   require demand.suppliers.size > 0 and demand.is_kept(order)
 
-  claim is_met(arranged(stack, order), need)
+  claim is_granted(arranged(stack, order), need)
 
   // The highest supplier is the one that wins.
   prove order.has(demand.suppliers[0])
@@ -23,27 +28,6 @@ proof fn works_if_demands_are_kept(demands: [Demand], stack: [Frozen<Layer>], or
   require stand_for(demands, stack) and has_each_layer(order, stack.size)
 
   claim works(arranged(stack, order)) == (are_supplied(demands) and keeps_all(demands, order))
-
-  spec moved = arranged(stack, order)
-  if are_supplied(demands) and keeps_all(demands, order) {
-    prove every owner in stack {
-      every need in owner.needs { is_met(moved, need) }
-    } by {
-      prove every demand in demands {
-        if stands_for(demand, stack, need) { is_met(moved, need) }
-      } by {
-        kept_demand_meets_need(demand, stack, need, order)
-      }
-    }
-  }
-
-  if works(moved) {
-    prove every at in 0..stack.size {
-      every need in stack[at].needs { is_met(moved, need) }
-    }
-
-    prove every demand in demands { demand.suppliers.size > 0 and demand.is_kept(order) }
-  }
 }
 
 proof fn working_stack_is_in_order(demands: [Demand], stack: [Frozen<Layer>]) {

@@ -23,7 +23,7 @@ pub proof fn explains_every_order(
       if has_each_layer(order, stack.size) { not works(arranged(stack, order)) }
     } by {
       prove every link in links {
-        if not is_met(arranged(stack, order), link.reason.need) {
+        if not is_met_in(stack, order, link.reason.owner, link.reason.need) {
           not works(arranged(stack, order))
         }
       } by {
@@ -48,7 +48,7 @@ pub proof fn explains_every_order(
 
 proof fn unmet_need_breaks_order(reason: Reason, stack: [Frozen<Layer>], order: [Size]) {
   require reason.is_in(stack) and has_each_layer(order, stack.size)
-  require not is_met(arranged(stack, order), reason.need)
+  require not is_met_in(stack, order, reason.owner, reason.need)
 
   claim not works(arranged(stack, order))
 }
@@ -60,7 +60,9 @@ proof fn circle_rules_out_every_order(circle: [Rule], stack: [Frozen<Layer>]) {
 
   prove every order: List<Size> {
     if has_each_layer(order, stack.size) {
-      any rule in circle { not is_met(arranged(stack, order), rule.reason.need) }
+      any rule in circle {
+        not is_met_in(stack, order, rule.reason.owner, rule.reason.need)
+      }
     }
   } by {
     circle_breaks_order(circle, stack, order)
@@ -72,12 +74,14 @@ proof fn circle_breaks_order(circle: [Rule], stack: [Frozen<Layer>], order: [Siz
   require is_closed(circle) and every rule in circle { rule.is_real(stack) }
   require has_each_layer(order, stack.size)
 
-  claim any rule in circle { not is_met(arranged(stack, order), rule.reason.need) }
+  claim any rule in circle {
+    not is_met_in(stack, order, rule.reason.owner, rule.reason.need)
+  }
 
   if order.find_where(layer => circle.any(rule => rule.low == layer)) is some(top) {
     if circle.first_where(rule => rule.low == order[top]) is some(rule) {
       prove every above in 0..top { not rule.highs.has(order[above]) }
-      prove not is_met(arranged(stack, order), rule.reason.need)
+      prove not is_met_in(stack, order, rule.reason.owner, rule.reason.need)
     }
   }
 }
@@ -89,21 +93,27 @@ proof fn kept_rules_make_it_work(rules: [Rule], stack: [Frozen<Layer>], order: [
   claim works(arranged(stack, order))
 
   prove every owner in 0..stack.size {
-    every need in stack[owner].needs { is_met(arranged(stack, order), need) }
+    every need in stack[owner].needs { is_met_in(stack, order, owner, need) }
   } by {
-    kept_rules_meet_need(rules, stack, order, need)
+    kept_rules_meet_need(rules, stack, order, owner, need)
   }
 }
 
 // The highest layer that has a say can't be a spoiler, since a supplier would be above it.
-proof fn kept_rules_meet_need(rules: [Rule], stack: [Frozen<Layer>], order: [Size], need: Need) {
-  require not is_missing(stack, need) and is_protected(rules, stack, need)
+proof fn kept_rules_meet_need(
+  rules: [Rule],
+  stack: [Frozen<Layer>],
+  order: [Size],
+  owner: Int,
+  need: Need,
+) {
+  require not is_missing(stack, need) and is_protected(rules, stack, owner, need)
   require has_each_layer(order, stack.size) and every rule in rules { rule.is_kept_in(order) }
 
-  claim is_met(arranged(stack, order), need)
+  claim is_met_in(stack, order, owner, need)
 
-  if order.find_where(layer => stack[layer].grants(need)) is some(top) {
-    prove every above in 0..top { not stack[order[above]].spoils(need) }
+  if need is :path(asked) and order.find_where(layer => stack[layer].grants(asked)) is some(top) {
+    prove every above in 0..top { not stack[order[above]].spoils(asked) }
   }
 }
 
