@@ -124,9 +124,23 @@ test "a pin isn't in the tree, and Enter on it does nothing" {
 
 test "layers with the same pin are ordered by their other needs" {
   var seat = open_lane([:crm, :win, :lang])
-  expect seat.lane() == ["1 broken, can repair", "crm", "✓ win", "✗ lang"]
+  expect seat.lane() == ["1 broken, can repair", "crm", "✓ win (bottom)", "✗ lang (bottom)"]
   seat.press("r")
   expect seat.layers() == "crm lang win"
+}
+
+test "a pin shows after its layer's name in every lane, even one that isn't judged" {
+  var seat = open_lane([:agent, :crm, :win])
+  seat.press("cBilling\r")
+  expect seat.shows("│✓ agent (top) ││✓ agent (top) │")
+  io.remove("site/crm.layer")
+  seat.press("l")
+  expect seat.shows("│ win (bottom) ││ win (bottom) │")
+}
+
+test "a long name doesn't push its pin out of the lane" {
+  seat = desk.open_lane([("windows-".repeat(20), "pin bottom")])
+  expect seat.lane()[1].starts_with("✓ windows-") and seat.lane()[1].ends_with("… (bottom)")
 }
 
 test "a repeated pin or gone line is one need" {
@@ -136,7 +150,7 @@ test "a repeated pin or gone line is one need" {
 
 test "an application that needs a file that's needed gone makes a circle" {
   var seat = open_lane([:viewer, :hard, :win])
-  expect seat.lane() == ["1 broken, in a circle", "✓ viewer", "✗ hard", "✓ win"]
+  expect seat.lane() == ["1 broken, in a circle", "✓ viewer", "✗ hard", "✓ win (bottom)"]
   seat.expect_no_repair("the needs go in a circle")
   expect seat.tab("3").filter(line => line.starts_with("↻"))
     == ["↻ hard must sit above viewer", "↻ viewer must sit above hard"]

@@ -67,19 +67,23 @@ fn verdict_label(shown: Survey) {
   ui.label(text, style: Style { ..style, italic: true })
 }
 
+// A name that's too long is cut short, and not its pin.
 fn layer_label(shown: Survey, at: Size) {
-  name = shown.name(at)
-  if shown.verdict is :unknown(unloaded) {
-    return if unloaded.has(name) {
-      ui.label("? {name}", style: styles.bad)
-    } else {
-      ui.label("  {name}")
+  (mark, style) = layer_mark(shown, at)
+  ui.row(gap: 1, () => {
+    ui.label("{mark} {shown.name(at)}", style: style)
+    if shown.stack[at].pin() is some(pin) {
+      suffix = "({pin.name})"
+      ui.label(suffix, style: style, width: :fixed(suffix.size))
     }
+  })
+}
+
+fn layer_mark(shown: Survey, at: Size) -> (Char, Style) {
+  if shown.verdict is :unknown(unloaded) {
+    return if unloaded.has(shown.name(at)) { ('?', styles.bad) } else { (' ', styles.plain) }
   }
 
-  if not shown.broken[at].is_empty() {
-    ui.label("✗ {name}", style: styles.bad)
-  } else {
-    ui.label(if shown.stack[at].needs.is_empty() { "  {name}" } else { "✓ {name}" })
-  }
+  if not shown.broken[at].is_empty() { return ('✗', styles.bad) }
+  (if shown.stack[at].needs.is_empty() { ' ' } else { '✓' }, styles.plain)
 }

@@ -77,6 +77,9 @@ pub fn Layer.effect(self, place: Place) -> Effect? {
 
 pub fn Layer.is_pinned(self, pin: Pin) -> Bool { @needs.any(need => need == :pin(pin)) }
 
+// A list is refused if it has both.
+pub fn Layer.pin(self) -> Pin? { Pin.all.first_where(pin => @is_pinned(pin)) }
+
 pub fn Layer.has(self, id: PathId) -> Bool {
   @marks.get(id) is some(mark) and mark.supply is not none
 }
