@@ -161,15 +161,26 @@ pub fn App.addable_layers(self) -> List<Text> {
   names.filter(name => not current.layers.has(name) and text_search.contains(name, @typed))
 }
 
-// Puts the chosen layer on top. The dialog stays open, since a lane usually needs several.
+// Returns the position in the selected lane that the chosen layer would be given.
+pub fn App.entry_point(self) -> Size {
+  current = @survey() else return 0
+  name = copy @addable_layers().get(@choice) else ""
+  stack.entry_point(current.stack, @workspace.library.layers.get(name)?.pin())
+}
+
+// The dialog stays open, since a lane usually needs several layers.
 pub fn App.add_chosen_layer(edit self) {
   name = copy @addable_layers().get(@choice) else return
   if @workspace.library.problems.get(name) is some(problem) {
     return @warn("Can't add {name}: {problem}.")
   }
 
-  if @set_layers([name] + (@lane() else return).layers, "Added {name} on top.") {
-    @layer = 0
+  var layers = copy (@lane() else return).layers
+  at = @entry_point()
+  summary = if at == 0 { "Added {name} on top." } else { "Added {name} below {layers[at - 1]}." }
+  layers.insert(at, name)
+  if @set_layers(layers, summary) {
+    @layer = at
     @typed = ""
   }
 }

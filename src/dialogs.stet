@@ -71,7 +71,8 @@ fn add_layer(edit app: App) {
     )
 
     notice_line(app)
-    ui.label("Enter puts it on top, Esc closes", style: styles.muted)
+    action = if app.entry_point() == 0 { "puts it on top" } else { "adds it" }
+    ui.label("Enter {action}, Esc closes", style: styles.muted)
     close_on_escape(edit app)
   })
 }

@@ -1,7 +1,7 @@
 // Lanes that pin layers or keep a deleted path gone, as the technician sees them.
 import io
 import system { FakeDisk }
-import ./desk { Desk }
+import ./desk { Desk, escape }
 
 with Fs, Disk, FileInfo, FileControl = FakeDisk.new()
 
@@ -24,6 +24,16 @@ table Example | list: Str {
 fn Example.layer(self) -> (Text, Text) { (@name.trim_suffix("_app"), @list.replace(";", "\n")) }
 
 fn open_lane(layers: [Example]) -> Desk { desk.open_lane(layers.map(example => example.layer())) }
+
+// Opens the lane, with the other lists in the folder too.
+fn open_site(layers: [Example]) -> Desk {
+  io.make_folders("site")
+  for (name, list) in Example.all.map(example => example.layer()) {
+    io.save("site/{name}.layer", list)
+  }
+
+  open_lane(layers)
+}
 
 fn Desk.lane(self) -> List<Text> { @box_lines("▸ Sales") }
 
@@ -141,6 +151,42 @@ test "a pin shows after its layer's name in every lane, even one that isn't judg
 test "a long name doesn't push its pin out of the lane" {
   seat = desk.open_lane([("windows-".repeat(20), "pin bottom")])
   expect seat.lane()[1].starts_with("✓ windows-") and seat.lane()[1].ends_with("… (bottom)")
+}
+
+test "layers are added where their pins belong, and can then be moved anywhere" {
+  var seat = open_site([])
+  seat.press("nBilling\rawin\r")
+  expect seat.shows("Added win on top.")
+  seat.press("agent")
+  expect seat.shows("Enter puts it on top")
+  seat.press("\r")
+  expect seat.shows("Added agent on top.")
+  seat.press("crm\r")
+  expect seat.shows("Added crm below agent.") and not seat.shows("on top")
+  seat.press("lang\r{escape}")
+  expect seat.layers() == "agent crm lang win" and seat.verdict() == "Works"
+  expect seat.highlighted == "✓ lang (bottom)"
+
+  seat.press("{desk.up}+")
+  expect seat.layers() == "crm agent lang win" and seat.shows("Moved crm up. Breaks agent.")
+  expect seat.verdict() == "1 broken, can repair"
+  seat.press("u")
+  expect seat.layers() == "agent crm lang win" and seat.verdict() == "Works"
+}
+
+test "only the pinned layers that head or end a lane are passed by a new one" {
+  var seat = open_site([:win, :agent, :crm])
+  seat.press("apatch\r")
+  expect seat.layers() == "patch win agent crm" and seat.shows("Added patch on top.")
+  seat.press("lang\r")
+  expect seat.layers() == "patch win agent crm lang" and seat.shows("Added lang below crm.")
+}
+
+test "a layer whose list isn't loaded counts as unpinned" {
+  var seat = open_site([:agent, :win])
+  for name in ["agent", "win"] { io.save("site/{name}.layer", "pin top\npin bottom") }
+  seat.press("lacrm\rlang\r")
+  expect seat.layers() == "crm agent win lang"
 }
 
 test "a repeated pin or gone line is one need" {

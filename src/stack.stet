@@ -79,6 +79,16 @@ pub fn unpinned(stack: [Frozen<Layer>], pin: Pin) -> List<Size> {
   positions.filter(at => not stack[at].is_pinned(pin))
 }
 
+// Returns the position that a new layer with this pin, or with none, is given.
+pub fn entry_point(stack: [Frozen<Layer>], pin: Pin?) -> Size {
+  match pin {
+    some(:top) => 0
+    none => stack.find_where(other => not other.is_pinned(:top)) else stack.size
+    some(:bottom) =>
+      (stack.find_last_where(other => not other.is_pinned(:bottom)) else return 0) + 1
+  }
+}
+
 // **Deleting hides only what's lower.** A layer's file reaches the desktop whatever that layer and
 // those below it delete, so long as no higher layer has a say.
 pub proof fn only_higher_layers_hide(
