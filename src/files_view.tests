@@ -162,8 +162,9 @@ fn expected_columns(site: Site, row: Cells, rows: [Cells]) -> List<Text> {
   (decider, result) = result_at(site, row.spot)
   copies = site.lane.count(member => member.leaves(row.spot) is some(own) and own != "folder")
   hidden = if copies > 1 and result != "removed" and result != "" { " +{copies - 1}" } else { "" }
-  var broken =
-    site.broken().filter(wish => row.speaks_for(wish.spot(), rows)).map(wish => "✗ {wish.owner}")
+  var broken = site.broken()
+    .filter(wish => wish.spot() is some(spot) and row.speaks_for(spot, rows))
+    .map(wish => "✗ {wish.owner}")
   broken.dedup()
   ["{decider}{hidden}", result, broken.join(" ")]
 }

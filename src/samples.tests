@@ -37,7 +37,7 @@ pub fn Sample.spot(self, id: PathId) -> Spot {
 
 // Returns the need as the slow model has it.
 pub fn Sample.want(self, need: Need) -> Want {
-  :path(asked) = need else panic("no pins are drawn")
+  :path(asked) = need else return :pin(if need is :pin(:top) { :top } else { :bottom })
   spot = @spot(asked.place.id)
   :file(text) = asked.wanted else return :gone(spot)
   :file(spot, Version.all.first_where(version => version.text == text) else panic("no such copy"))
@@ -59,6 +59,8 @@ pub table Version | text: Str {
   upper_v1        | "V1"
 }
 
+pub type End = top | bottom
+
 // `style` chooses how each line spells its path, and whether deletions come before files.
 pub data Plan {
   files: List<(Spot, Version)> = [],
@@ -66,24 +68,26 @@ pub data Plan {
   deletes: List<Spot> = [],
   needs: List<(Spot, Version)> = [],
   gones: List<Spot> = [],
+  pin: End? = none,
+  // The needs that the model doesn't hold it to. A pin that's waived still counts for other layers.
+  waived: List<Want> = [],
   style: u8 = 0,
 }
 
 // One of a plan's needs, of any kind.
-pub type Want = file(Spot, Version) | gone(Spot)
+pub type Want = file(Spot, Version) | gone(Spot) | pin(End)
 
 // They're in the order of their lines.
 pub fn Plan.wants(self) -> List<Want> {
-  @needs.map(((spot, version)) => Want.file(spot, version)) + @gones.map(spot => Want.gone(spot))
+  var wants = @needs.map(((spot, version)) => Want.file(spot, version))
+  wants += @gones.map(spot => Want.gone(spot))
+  if @pin is some(end) { wants.push(:pin(end)) }
+  wants
 }
 
-// The same layer, with just these needs.
+// The same layer, held to just these needs.
 pub fn Plan.wanting(self, wants: [Want]) -> Plan {
-  Plan {
-    ..self,
-    needs: @needs.filter(((spot, version)) => wants.has(:file(spot, version))),
-    gones: @gones.filter(spot => wants.has(:gone(spot))),
-  }
+  Plan { ..self, waived: @wants().filter(want => not wants.has(want)) }
 }
 
 pub fn Spot.is_within(self, outer: Spot) -> Bool {
@@ -95,9 +99,13 @@ pub fn tidy(drawn: [Plan]) -> List<Plan> {
   var plans = drawn.first_items(5).map(plan => without_clashes(plan))
   all_files = plans.flat_map(plan => plan.files)
   all_deletes = plans.flat_map(plan => plan.deletes)
+
+  // Pins decide much of an order, and a gone path can rule all out, so many sites go without.
+  mix = plans.sum(plan => Int(plan.style) + plan.files.size)
   for edit plan in plans {
     plan.needs = likely_needs(plan, all_files)
-    plan.gones = likely_gones(plan, all_deletes)
+    plan.gones = if mix % 5 < 3 { likely_gones(plan, all_deletes) } else { [] }
+    if mix % 2 == 0 { plan.pin = none }
   }
 
   plans
@@ -115,6 +123,7 @@ fn without_clashes(plan: Plan) -> Plan {
   Plan {
     ..plan,
     files,
+    waived: [],
     folders: folders.first_items(plan.folders.size % 3),
     deletes: plan.deletes.first_items(plan.deletes.size % 3),
   }
@@ -181,7 +190,11 @@ pub fn Plan.lines(self) -> List<Line> {
   })
 }
 
-pub fn Plan.list(self) -> Text { @lines().map(line => "{line.start} {line.path}").join("\n") }
+pub fn Plan.list(self) -> Text {
+  var lines = @lines().map(line => "{line.start} {line.path}")
+  if @pin is some(end) { lines.push("pin {end.name}") }
+  lines.join("\n")
+}
 
 // Installs the layers on an empty disk, from the bottom up. Returns each path's copy, or "folder".
 pub fn install(plans: [Plan]) -> Map<Spot, Text> {
@@ -205,19 +218,29 @@ fn make_folders(edit disk: Map<Spot, Text>, innermost: Spot) {
   }
 }
 
+// The positions of the layers between this one and that end of the lane that aren't pinned there.
+pub fn in_the_way(plans: [Plan], owner: Size, end: End) -> List<Size> {
+  var found = List<Size>()
+  for at, plan in plans {
+    if plan.pin != end and (at < owner) == (end is :top) { found.push(at) }
+  }
+
+  found
+}
+
 // The needs of the layer at this position that aren't met once the layers are installed.
 pub fn unmet(plans: [Plan], owner: Size) -> List<Want> {
-  disk = install(plans)
   plans[owner].wants().filter(want => match want {
-    :file(spot, version) => disk.get(spot) != version.text
-    :gone(spot) => disk.any((had, _) => had.is_within(spot))
+    :file(spot, version) => install(plans).get(spot) != version.text
+    :gone(spot) => install(plans).any((had, _) => had.is_within(spot))
+    :pin(end) => not in_the_way(plans, owner, end).is_empty()
   })
 }
 
-// Whether every layer's needs are met.
+// Whether every layer's needs are met, apart from those that it waives.
 pub fn all_run(plans: [Plan]) -> Bool {
   for owner, plan in plans {
-    if not plan.wants().is_empty() and not unmet(plans, owner).is_empty() { return false }
+    if not unmet(plans, owner).all(want => plan.waived.has(want)) { return false }
   }
 
   true

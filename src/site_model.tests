@@ -14,9 +14,11 @@ pub data Site { lane: List<Member>, spare: List<Member> }
 
 pub data Wish { owner: Text, want: Want }
 
-pub fn Wish.spot(self) -> Spot {
+// A pin has none.
+pub fn Wish.spot(self) -> Spot? {
   match @want {
     :file(spot, _) | :gone(spot) => spot
+    :pin(_) => none
   }
 }
 
@@ -107,6 +109,7 @@ fn Wish.is_granted_by(self, member: Member) -> Bool {
   match @want {
     :file(spot, version) => member.leaves(spot) == version.text
     :gone(spot) => member.has_say(spot) and member.leaves(spot) is none
+    :pin(_) => false
   }
 }
 
@@ -134,16 +137,24 @@ pub fn Site.need_sentence(self, wish: Wish) -> Text {
   match wish.want {
     :file(spot, version) => "{wish.owner} needs {version.text} of {@path(spot)}"
     :gone(spot) => "{wish.owner} needs {@path(spot)} gone"
+    :pin(end) => "{wish.owner} is pinned to the {end.name}"
   }
 }
 
 pub fn Site.why_broken(self, wish: Wish) -> Text {
+  if wish.want is :pin(end) {
+    owner = @names().find(wish.owner) else panic("it's in the lane")
+    others = samples.in_the_way(@plans(), owner, end).map(at => @lane[at].name).join(", ")
+    return if end is :top { "It sits below {others}." } else { "It sits above {others}." }
+  }
+
+  spot = wish.spot() else panic("only a pin has none")
   suppliers = wish.suppliers(@lane).join(" or ")
-  if not @missing().has(wish) and @decider(wish.spot()) is some(winner) {
-    says = "{winner.name} {@action(winner, wish.spot())}"
+  if not @missing().has(wish) and @decider(spot) is some(winner) {
+    says = "{winner.name} {@action(winner, spot)}"
     if not suppliers.is_empty() { return "{says}, and sits above {suppliers}." }
 
-    others = @holders(wish.spot()).filter(name => name != winner.name).join(", ")
+    others = @holders(spot).filter(name => name != winner.name).join(", ")
     if others.is_empty() { return "{says}, and no layer in this lane would hide it." }
     return "{says}, and no layer in this lane would hide it. It's also supplied by {others}."
   }
@@ -153,17 +164,37 @@ pub fn Site.why_broken(self, wish: Wish) -> Text {
   "No layer in this lane has that copy, but {elsewhere} has it."
 }
 
-// `wishes` are all of those that call for the rule.
+// `wishes` are all of those that call for the rule, with the pins first.
 pub data Ranking { highs: List<Text>, low: Member, wishes: List<Wish> }
+
+// For each rule that this need gives `low`, the layers of which one must sit above it.
+fn Site.above(self, low: Member, wish: Wish) -> List<List<Text>> {
+  match wish.want {
+    :pin(:top) => if low.plan.pin == :top { [] } else { [[wish.owner]] }
+    :pin(:bottom) if low.name != wish.owner => []
+    :pin(:bottom) => @lane.filter(high => high.plan.pin != :bottom).map(high => [high.name])
+    :file(spot, _) | :gone(spot) => {
+      highs = wish.suppliers(@lane)
+      if low.has_say(spot) and not wish.is_granted_by(low) and not highs.is_empty() {
+        [highs]
+      } else {
+        []
+      }
+    }
+  }
+}
 
 // The rules, by the name of the lower layer and then those of the higher ones.
 pub fn Site.rankings(self) -> List<Ranking> {
   var rankings = List<Ranking>()
   for low in @lane.sorted_by(member => member.name) {
-    spoiled = @wishes().filter(wish => low.has_say(wish.spot()) and not wish.is_granted_by(low))
-    for highs in Set.of(spoiled.map(wish => wish.suppliers(@lane))).keys().sorted() {
-      wishes = spoiled.filter(wish => wish.suppliers(@lane) == highs)
-      if not highs.is_empty() { rankings.push(Ranking { highs, low, wishes }) }
+    for highs in Set.of(@wishes().flat_map(wish => @above(low, wish))).keys().sorted() {
+      wishes = @wishes().filter(wish => @above(low, wish).has(highs))
+      rankings.push(Ranking {
+        highs,
+        low,
+        wishes: wishes.sorted_by(wish => wish.want is not :pin(_)),
+      })
     }
   }
 
@@ -180,7 +211,13 @@ pub fn Site.why_ranked(self, ranking: Ranking) -> Text {
     else => " The same goes for {ranking.wishes.size - 1} other needs."
   }
 
-  "{@need_sentence(wish)}, and {ranking.low.name} {@action(ranking.low, wish.spot())}.{more}"
+  clash = match wish.want {
+    :file(spot, _) | :gone(spot) => "{ranking.low.name} {@action(ranking.low, spot)}"
+    :pin(_) =>
+      "{if wish.owner == ranking.low.name { ranking.highs[0] } else { ranking.low.name }} isn't"
+  }
+
+  "{@need_sentence(wish)}, and {clash}.{more}"
 }
 
 // Whether the lane has an order that meets these needs, whatever becomes of the others.

@@ -225,7 +225,11 @@ fn expected_lane(site: Site) -> List<Text> {
       "✓ "
     }
 
-    "{mark}{member.name}"
+    if member.plan.pin is some(end) {
+      "{mark}{member.name} ({end.name})"
+    } else {
+      "{mark}{member.name}"
+    }
   })
 }
 
@@ -243,6 +247,36 @@ test "a lane's verdict and marks agree with the model, before r and after" (draw
   expect repaired.names() == saved and seat.box_lines("▸ Sales") == expected_lane(repaired)
   expect repaired.broken().is_empty() == site.can_meet(site.wishes())
   if site.broken().is_empty() or not repaired.broken().is_empty() { expect saved == site.names() }
+}
+
+test "a new layer's place, and what's said of it, agree with the model" (drawn: List<Plan>) {
+  run_as_written()
+  set_time_limit(120s)
+  site = Site(drawn, has_spare: true)
+  [added] = site.spare else return
+  site.write()
+  var seat = Desk((120, 40))
+  seat.press("a")
+  is_promised_top = seat.shows("on top")
+  seat.press("\r")
+
+  // It starts at its end of the lane, and passes the layers that have a better right to that end.
+  var lane = copy site.lane, at = if added.plan.pin == :bottom { lane.size } else { 0 }
+  while added.plan.pin == :bottom and lane.get(at - 1)?.plan.pin == :bottom { at -= 1 }
+  while added.plan.pin is none and lane.get(at)?.plan.pin == :top { at += 1 }
+  lane.insert(at, added)
+  grown = Site { lane, spare: [] }
+  expect lanes.load("site")[0].layers == grown.names() and seat.app.layer == at
+  expect seat.shows("Added {added.name} on top.") == (at == 0) and is_promised_top == (at == 0)
+
+  was_broken = site.broken().map(wish => wish.owner)
+  is_broken = grown.broken().map(wish => wish.owner)
+  breaks = grown.names().filter(name => is_broken.has(name) and not was_broken.has(name))
+  mends = grown.names().filter(name => was_broken.has(name) and not is_broken.has(name))
+  expect seat.shows(if breaks.is_empty() { ". Breaks" } else { ". Breaks {breaks.join(", ")}." })
+    != breaks.is_empty()
+  expect seat.shows(if mends.is_empty() { "Mends" } else { "Mends {mends.join(", ")}." })
+    != mends.is_empty()
 }
 
 fn expect_unjudged(seat: Desk) {
