@@ -1,5 +1,6 @@
 // Runs the built program on a large site, and prints how long each key takes. It has a base image
 // and an update of 150,000 files each, and 40 applications with 10,000 files and 1,000 needs each.
+// A second run pins the base image and the update, and adds a layer that needs 29,000 folders gone.
 import io
 import json
 import ./driver
@@ -28,6 +29,33 @@ fn app_list(app: Int) -> Text {
 
   own = "app{app} Windows/System32/shared{app}.dll\n"
   "{list}file {own}need {own}file app{app} Windows/System32/shared{app + 1}.dll\n"
+}
+
+fn hardening_list() -> Text {
+  var list = "pin top\ndelete Windows/WinSxS\n"
+  for n in 0..29_000 { list.add("gone Windows/WinSxS/amd64_component_{n}\n") }
+  list
+}
+
+fn run_hardened() {
+  io.save("site/base.layer", "pin bottom\n{system_list("old")}")
+  io.save("site/update.layer", "pin bottom\n{system_list("new")}")
+  io.save("site/hardening.layer", hardening_list())
+  driver.drive((edit session) => {
+    session.press("", "41 broken, can repair")
+    session.press("r", "Repaired.")
+    session.press("ahard\r", "Added hardening on top.")
+    session.press("\x1b", "r repair")
+    session.press("-", "Moved hardening down. Breaks hardening.")
+    session.press("3", "[3 Rules (161)]")
+    session.press("e", "Exported a repaired order")
+  })
+
+  exported = io.read_text("site/exports/Team 0.txt")
+  if not exported.contains("\n1. hardening\n")
+      or not exported.contains("\n42. update\n43. base\n") {
+    panic("a pinned layer is out of place")
+  }
 }
 
 fn main() {
@@ -62,4 +90,6 @@ fn main() {
       panic("app{app} is out of place")
     }
   }
+
+  run_hardened()
 }
