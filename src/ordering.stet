@@ -138,3 +138,11 @@ pub proof fn deadlock_has_no_order(demands: [Demand], layers: [Size], order: [Si
     }
   }
 }
+
+pub proof fn order_has_no_repeats(order: [Size], count: Int) {
+  require has_each_layer(order, count)
+
+  claim order.all_distinct(layer => layer)
+
+  pigeonhole(range_list(0, count), layer => layer, order.map(layer => Int(layer)))
+}

@@ -123,12 +123,26 @@ spec fn stand_for(demands: [Demand], stack: [Frozen<Layer>]) -> Bool {
 fn distinct_demands(stack: [Frozen<Layer>]) -> List<Demand> {
   claim stand_for(result, stack)
 
-  var demands = Set<Demand>()
-  for owner, source in stack {
-    for need in source.needs { demands.extend(demands_for(stack, owner, need)) }
+  by_owner = List.filled_by(stack.size, owner => demands_of(stack, owner))
+  demands = Set.of(by_owner.flat_map(own => own)).keys()
+  prove every owner in 0..stack.size {
+    every demand in by_owner[owner] { demands.has(demand) }
   }
 
-  demands.keys()
+  prove every owner in 0..stack.size {
+    every need in stack[owner].needs { speak_for(by_owner[owner], stack, owner, need) }
+  }
+
+  demands
+}
+
+fn demands_of(stack: [Frozen<Layer>], owner: Size) -> List<Demand> {
+  claim every need in stack[owner].needs { speak_for(result, stack, owner, need) }
+  claim every demand in result {
+    any need in stack[owner].needs { comes_from(demand, stack, owner, need) }
+  }
+
+  stack[owner].needs.flat_map(need => demands_for(stack, owner, need))
 }
 
 // Returns the positions of the layers in an order that works, or none if there isn't one.

@@ -125,26 +125,68 @@ spec fn Draft.is_real(self, stack: [Frozen<Layer>]) -> Bool {
 
 spec fn Draft.covers(self, stack: [Frozen<Layer>], owner: Size, need: Need) -> Bool {
   if is_missing(stack, need) { return @missing.has(Reason { owner, need }) }
-  is_protected(@rules.values(), stack, owner, need)
+  every other in 0..stack.size {
+    match need {
+      :path(asked) => if stack[other].spoils(asked) {
+        any key, _ in @rules { key.1 == other and are_suppliers(key.0, stack, asked) }
+      }
+      :pin(pin) => stack[other].is_pinned(pin) or any key, rule in @rules {
+        ranks(key.0, key.1, owner, pin, other) and rule.reason.need is :pin(_)
+      }
+    }
+  }
+}
+
+// There's a rule for each spoiler of the demand, which cites a pin if this need is one.
+spec fn Draft.holds(self, highs: List<Size>, low: Size, need: Need) -> Bool {
+  @rules.get((highs, low)) is some(rule) and (need is not :pin(_) or rule.reason.need is :pin(_))
+}
+
+// No rule or missing need is dropped, and a rule that cited a pin still does.
+spec fn Draft.extends(self, earlier: Draft) -> Bool {
+  (every key, rule in earlier.rules { @holds(key.0, key.1, rule.reason.need) })
+    and every reason in earlier.missing { @missing.has(reason) }
+}
+
+spec fn Draft.has_demand(self, demand: Demand, reason: Reason) -> Bool {
+  if demand.suppliers.size == 0 { return @missing.has(reason) }
+  every low in demand.spoilers { @holds(demand.suppliers, low, reason.need) }
 }
 
 fn Draft.add(edit self, stack: [Frozen<Layer>], owner: Size, need: Need) {
   proved require @is_real(stack) and Reason { owner, need }.is_in(stack)
 
   claim @is_real(stack) and @covers(stack, owner, need)
-  claim every key, _ in old @rules { @rules.has(key) }
-  claim every reason in old @missing { @missing.has(reason) }
+  claim every done: Size, earlier: Need {
+    if (old self).covers(stack, done, earlier) { @covers(stack, done, earlier) }
+  } by {
+    still_covers(old self, self, stack, done, earlier)
+  }
 
   reason = Reason { owner, need }
-  for demand in repair.demands_for(stack, owner, need) { @add_demand(demand, reason) }
+  demands = repair.demands_for(stack, owner, need)
+  for at, demand in demands {
+    invariant @is_real(stack) and @extends(old self)
+    invariant every done in demands[..at] { @has_demand(done, reason) }
+
+    @add_demand(stack, demand, reason)
+  }
+
+  proof demands_cover_need(self, demands, stack, reason)
 }
 
-fn Draft.add_demand(edit self, demand: Demand, reason: Reason) {
+fn Draft.add_demand(edit self, stack: [Frozen<Layer>], demand: Demand, reason: Reason) {
+  proved require @is_real(stack) and reason.is_in(stack)
+  proved require repair.comes_from(demand, stack, reason.owner, reason.need)
+
+  claim @is_real(stack) and @has_demand(demand, reason)
+  claim @extends(old self)
+
   if demand.suppliers.is_empty() { return @missing.push(reason) }
 
   for at, low in demand.spoilers {
-    invariant every key, _ in old @rules { @rules.has(key) }
-    invariant every done in demand.spoilers[..at] { @rules.has((demand.suppliers, done)) }
+    invariant @is_real(stack) and @extends(old self)
+    invariant every done in demand.spoilers[..at] { @holds(demand.suppliers, done, reason.need) }
 
     edit rule = @rules.get_or_insert_by((demand.suppliers, low), () => {
       Rule { highs: demand.suppliers, low, reason, need_count: 0 }

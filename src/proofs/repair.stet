@@ -24,10 +24,142 @@ proof fn kept_demand_meets_need(
   }
 }
 
+pub proof fn works_if_needs_are_met(stack: [Frozen<Layer>], order: [Size]) {
+  require has_each_layer(order, stack.size)
+
+  claim works(arranged(stack, order)) == every owner in 0..stack.size {
+    every need in stack[owner].needs { is_met_in(stack, order, owner, need) }
+  }
+}
+
+// Wherever the second layer is in this order, the first is above it.
+pub spec fn is_above(order: [Size], high: Int, low: Int) -> Bool {
+  every at in 0..order.size {
+    if order[at] == low {
+      any above in 0..at { order[above] == high }
+    }
+  }
+}
+
+pub spec fn is_nearer_end(order: [Size], owner: Int, pin: Pin, other: Int) -> Bool {
+  if pin is :top { is_above(order, owner, other) } else { is_above(order, other, owner) }
+}
+
+pub proof fn met_pin_is_nearer_end(
+  stack: [Frozen<Layer>],
+  order: [Size],
+  owner: Int,
+  pin: Pin,
+  other: Int,
+) {
+  require has_each_layer(order, stack.size) and 0 <= owner < stack.size and 0 <= other < stack.size
+  require stack[owner].needs.has(:pin(pin)) and not stack[other].is_pinned(pin)
+  require is_met_in(stack, order, owner, :pin(pin))
+
+  claim is_nearer_end(order, owner, pin, other)
+
+  prove owner != other
+  prove order.has(owner) and order.has(other)
+}
+
+pub proof fn nearer_end_meets_pin(stack: [Frozen<Layer>], order: [Size], owner: Int, pin: Pin) {
+  require has_each_layer(order, stack.size)
+  require every other in 0..stack.size {
+    stack[other].is_pinned(pin) or is_nearer_end(order, owner, pin, other)
+  }
+
+  claim is_met_in(stack, order, owner, :pin(pin))
+
+  ordering.order_has_no_repeats(order, stack.size)
+}
+
+proof fn met_need_keeps_demand(
+  demand: Demand,
+  stack: [Frozen<Layer>],
+  order: [Size],
+  owner: Int,
+  need: Need,
+) {
+  require has_each_layer(order, stack.size) and 0 <= owner < stack.size
+  require stack[owner].needs.has(need) and comes_from(demand, stack, owner, need)
+  require is_met_in(stack, order, owner, need)
+
+  claim demand.suppliers.size > 0 and demand.is_kept(order)
+
+  match need {
+    :path(asked) => {
+      prove order.has(owner)
+      prove is_granted(arranged(stack, order), asked)
+      unopposed_in_any_order(stack, order, asked)
+    }
+    :pin(pin) => prove every other in 0..stack.size {
+      stack[other].is_pinned(pin) or is_nearer_end(order, owner, pin, other)
+    } by {
+      if not stack[other].is_pinned(pin) { met_pin_is_nearer_end(stack, order, owner, pin, other) }
+    }
+  }
+}
+
+pub proof fn unopposed_in_any_order(stack: [Frozen<Layer>], order: [Size], need: PathNeed) {
+  require has_each_layer(order, stack.size)
+
+  claim is_unopposed(arranged(stack, order), need) == is_unopposed(stack, need)
+
+  prove every at in 0..stack.size { order.has(at) }
+}
+
+proof fn kept_demands_meet_need(
+  demands: [Demand],
+  stack: [Frozen<Layer>],
+  order: [Size],
+  owner: Int,
+  need: Need,
+) {
+  require has_each_layer(order, stack.size) and speak_for(demands, stack, owner, need)
+  require are_supplied(demands) and keeps_all(demands, order)
+
+  claim is_met_in(stack, order, owner, need)
+
+  match need {
+    :path(asked) => {
+      unopposed_in_any_order(stack, order, asked)
+      prove every demand in demands {
+        if stands_for(demand, stack, asked) { is_granted(arranged(stack, order), asked) }
+      } by {
+        kept_demand_meets_need(demand, stack, asked, order)
+      }
+    }
+    :pin(pin) => nearer_end_meets_pin(stack, order, owner, pin)
+  }
+}
+
 proof fn works_if_demands_are_kept(demands: [Demand], stack: [Frozen<Layer>], order: [Size]) {
   require stand_for(demands, stack) and has_each_layer(order, stack.size)
 
   claim works(arranged(stack, order)) == (are_supplied(demands) and keeps_all(demands, order))
+
+  works_if_needs_are_met(stack, order)
+  if are_supplied(demands) and keeps_all(demands, order) {
+    prove every owner in 0..stack.size {
+      every need in stack[owner].needs { is_met_in(stack, order, owner, need) }
+    } by {
+      kept_demands_meet_need(demands, stack, order, owner, need)
+    }
+  }
+
+  if works(arranged(stack, order)) {
+    prove every demand in demands {
+      every owner in 0..stack.size {
+        every need in stack[owner].needs {
+          if comes_from(demand, stack, owner, need) {
+            demand.suppliers.size > 0 and demand.is_kept(order)
+          }
+        }
+      }
+    } by {
+      met_need_keeps_demand(demand, stack, order, owner, need)
+    }
+  }
 }
 
 proof fn working_stack_is_in_order(demands: [Demand], stack: [Frozen<Layer>]) {

@@ -34,6 +34,9 @@ pub proof fn explains_every_order(
     // No order can supply a missing copy or deletion.
     prove every order: List<Size> {
       if has_each_layer(order, stack.size) { not works(arranged(stack, order)) }
+    } by {
+      missing_need_is_unmet(missing[0], stack, order)
+      unmet_need_breaks_order(missing[0], stack, order)
     }
   } else {
     prove every order: List<Size> {
@@ -44,6 +47,17 @@ pub proof fn explains_every_order(
       kept_rules_make_it_work(rules, stack, order)
     }
   }
+}
+
+proof fn missing_need_is_unmet(reason: Reason, stack: [Frozen<Layer>], order: [Size]) {
+  require reason.is_in(stack) and is_missing(stack, reason.need)
+  require has_each_layer(order, stack.size)
+
+  claim not is_met_in(stack, order, reason.owner, reason.need)
+
+  prove order.has(reason.owner)
+
+  if reason.need is :path(asked) { repair.unopposed_in_any_order(stack, order, asked) }
 }
 
 proof fn unmet_need_breaks_order(reason: Reason, stack: [Frozen<Layer>], order: [Size]) {
@@ -78,10 +92,37 @@ proof fn circle_breaks_order(circle: [Rule], stack: [Frozen<Layer>], order: [Siz
     not is_met_in(stack, order, rule.reason.owner, rule.reason.need)
   }
 
+  prove order.has(circle[0].low)
+
   if order.find_where(layer => circle.any(rule => rule.low == layer)) is some(top) {
     if circle.first_where(rule => rule.low == order[top]) is some(rule) {
       prove every above in 0..top { not rule.highs.has(order[above]) }
-      prove not is_met_in(stack, order, rule.reason.owner, rule.reason.need)
+      broken_rule_leaves_need_unmet(rule, stack, order, top)
+    }
+  }
+}
+
+proof fn broken_rule_leaves_need_unmet(
+  rule: Rule,
+  stack: [Frozen<Layer>],
+  order: [Size],
+  top: Size,
+) {
+  require rule.is_real(stack) and has_each_layer(order, stack.size)
+  require top < order.size and order[top] == rule.low
+  require every above in 0..top { not rule.highs.has(order[above]) }
+
+  claim not is_met_in(stack, order, rule.reason.owner, rule.reason.need)
+
+  owner = rule.reason.owner
+  match rule.reason.need {
+    :path(asked) => {
+      prove order.has(owner)
+      prove not is_granted(arranged(stack, order), asked)
+    }
+    :pin(pin) => if is_met_in(stack, order, owner, :pin(pin)) {
+      other = if pin is :top { rule.low } else { rule.highs[0] }
+      repair.met_pin_is_nearer_end(stack, order, owner, pin, other)
     }
   }
 }
@@ -92,6 +133,7 @@ proof fn kept_rules_make_it_work(rules: [Rule], stack: [Frozen<Layer>], order: [
 
   claim works(arranged(stack, order))
 
+  repair.works_if_needs_are_met(stack, order)
   prove every owner in 0..stack.size {
     every need in stack[owner].needs { is_met_in(stack, order, owner, need) }
   } by {
@@ -112,9 +154,40 @@ proof fn kept_rules_meet_need(
 
   claim is_met_in(stack, order, owner, need)
 
-  if need is :path(asked) and order.find_where(layer => stack[layer].grants(asked)) is some(top) {
-    prove every above in 0..top { not stack[order[above]].spoils(asked) }
+  match need {
+    :path(asked) => if order.find_where(layer => stack[layer].grants(asked)) is some(top) {
+      prove every above in 0..top { not stack[order[above]].spoils(asked) }
+      prove is_granted(arranged(stack, order), asked)
+    } else {
+      prove every at in 0..stack.size { order.has(at) and not stack[at].grants(asked) }
+      repair.unopposed_in_any_order(stack, order, asked)
+    }
+    :pin(pin) => repair.nearer_end_meets_pin(stack, order, owner, pin)
   }
+}
+
+proof fn still_covers(
+  earlier: Draft,
+  draft: Draft,
+  stack: [Frozen<Layer>],
+  owner: Size,
+  need: Need,
+) {
+  require draft.extends(earlier) and earlier.covers(stack, owner, need)
+
+  claim draft.covers(stack, owner, need)
+}
+
+proof fn demands_cover_need(
+  draft: Draft,
+  demands: [Demand],
+  stack: [Frozen<Layer>],
+  reason: Reason,
+) {
+  require repair.speak_for(demands, stack, reason.owner, reason.need)
+  require every demand in demands { draft.has_demand(demand, reason) }
+
+  claim draft.covers(stack, reason.owner, reason.need)
 }
 
 // Each rule but the first holds down a layer that an earlier one puts on top.
