@@ -75,10 +75,22 @@ pub fn Layer.effect(self, place: Place) -> Effect? {
   if place.folders.any(id => @hides_contents(id)) { :hidden } else { none }
 }
 
-pub fn Layer.is_pinned(self, pin: Pin) -> Bool { @needs.any(need => need == :pin(pin)) }
+pub fn Layer.is_pinned(self, pin: Pin) -> Bool {
+  claim result == @needs.has(:pin(pin))
+
+  @needs.any(need => need == :pin(pin))
+}
 
 // A list is refused if it has both.
-pub fn Layer.pin(self) -> Pin? { Pin.all.first_where(pin => @is_pinned(pin)) }
+pub fn Layer.pin(self) -> Pin? {
+  claim if result is some(pin) {
+    @is_pinned(pin)
+  } else {
+    not @is_pinned(:top) and not @is_pinned(:bottom)
+  }
+
+  Pin.all.first_where(pin => @is_pinned(pin))
+}
 
 pub fn Layer.has(self, id: PathId) -> Bool {
   @marks.get(id) is some(mark) and mark.supply is not none

@@ -70,6 +70,13 @@ pub fn meets(stack: [Frozen<Layer>], owner: Size, need: Need) -> Bool {
 
 // Returns the positions of the layers that keep this one from its end of the stack.
 pub fn on_wrong_side(stack: [Frozen<Layer>], owner: Size, pin: Pin) -> List<Size> {
+  claim every other: Size {
+    result.has(other)
+      == (other < stack.size
+        and not stack[other].is_pinned(pin)
+        and if pin is :top { other < owner } else { other > owner })
+  }
+
   unpinned(stack, pin).filter(other => if pin is :top { other < owner } else { other > owner })
 }
 
@@ -79,14 +86,46 @@ pub fn unpinned(stack: [Frozen<Layer>], pin: Pin) -> List<Size> {
   positions.filter(at => not stack[at].is_pinned(pin))
 }
 
+spec fn may_sit_above(high: Pin?, low: Pin?) -> Bool {
+  (low != :top or high == :top) and (high != :bottom or low == :bottom)
+}
+
+// No two layers are the wrong way round for their pins.
+spec fn are_pins_kept(stack: [Frozen<Layer>]) -> Bool {
+  every low in 0..stack.size {
+    every high in 0..low { may_sit_above(stack[high].pin(), stack[low].pin()) }
+  }
+}
+
 // Returns the position that a new layer with this pin, or with none, is given.
 pub fn entry_point(stack: [Frozen<Layer>], pin: Pin?) -> Size {
+  // **A new layer puts no pin out of place,** its own or another's.
+  claim result <= stack.size
+  claim if are_pins_kept(stack) {
+    (every above in 0..result { may_sit_above(stack[above].pin(), pin) })
+      and every below in result..stack.size { may_sit_above(pin, stack[below].pin()) }
+  }
+
   match pin {
     some(:top) => 0
-    none => stack.find_where(other => not other.is_pinned(:top)) else stack.size
-    some(:bottom) =>
-      (stack.find_last_where(other => not other.is_pinned(:bottom)) else return 0) + 1
+    none => stack.find_where(other => other.pin() != :top) else stack.size
+    some(:bottom) => (stack.find_last_where(other => other.pin() != :bottom) else return 0) + 1
   }
+}
+
+// **A stack that works has every pinned layer in its place.**
+pub proof fn working_stack_keeps_pins(stack: [Frozen<Layer>]) {
+  require works(stack)
+
+  claim are_pins_kept(stack)
+}
+
+// **A stack that works has no file or folder at a path that's needed gone.**
+pub proof fn gone_path_stays_gone(stack: [Frozen<Layer>], owner: Size, place: Place) {
+  require works(stack) and owner < stack.size
+  require stack[owner].needs.has(:path(PathNeed { place, wanted: :gone }))
+
+  claim outcome(stack, place) is none | some(:hidden)
 }
 
 // **Deleting hides only what's lower.** A layer's file reaches the desktop whatever that layer and

@@ -135,8 +135,25 @@ fn judge(stack: [Frozen<Layer>], broken: [List<Need>]) -> Verdict {
   :repairable(repair.working_order(stack) else return :impossible)
 }
 
+// Some layer needs a deletion, or else a copy, that no layer has.
+spec fn lacks(stack: [Frozen<Layer>], is_deletion: Bool) -> Bool {
+  any owner in 0..stack.size {
+    any need in stack[owner].needs {
+      rules.is_missing(stack, need)
+        and need is :path(asked)
+        and (asked.wanted is :gone) == is_deletion
+    }
+  }
+}
+
 // Returns the first of the obstacles that apply, for a lane that has no working order.
 pub fn Survey.obstacle(self) -> Obstacle {
+  // **It's one that the lane really has,** and none that comes before it applies.
+  claim (result is :missing_copy) == lacks(@stack, is_deletion: false)
+  claim (result is :no_deletion)
+    == (lacks(@stack, is_deletion: true) and not lacks(@stack, is_deletion: false))
+  claim if @verdict is :impossible and result is :circle { @circle is not none }
+
   if @missing.any(reason => not reason.is_gone()) { return :missing_copy }
   if @missing.is_empty() { :circle } else { :no_deletion }
 }
