@@ -24,7 +24,7 @@ proof fn kept_demand_meets_need(
   }
 }
 
-pub proof fn works_if_needs_are_met(stack: [Frozen<Layer>], order: [Size]) {
+proof fn works_if_needs_are_met(stack: [Frozen<Layer>], order: [Size]) {
   require has_each_layer(order, stack.size)
 
   claim works(arranged(stack, order)) == every owner in 0..stack.size {
@@ -57,9 +57,6 @@ pub proof fn met_pin_is_nearer_end(
   require is_met_in(stack, order, owner, :pin(pin))
 
   claim is_nearer_end(order, owner, pin, other)
-
-  prove owner != other
-  prove order.has(owner) and order.has(other)
 }
 
 pub proof fn nearer_end_meets_pin(stack: [Frozen<Layer>], order: [Size], owner: Int, pin: Pin) {
@@ -86,13 +83,8 @@ proof fn met_need_keeps_demand(
 
   claim demand.suppliers.size > 0 and demand.is_kept(order)
 
-  match need {
-    :path(asked) => {
-      prove order.has(owner)
-      prove is_granted(arranged(stack, order), asked)
-      unopposed_in_any_order(stack, order, asked)
-    }
-    :pin(pin) => prove every other in 0..stack.size {
+  if need is :pin(pin) {
+    prove every other in 0..stack.size {
       stack[other].is_pinned(pin) or is_nearer_end(order, owner, pin, other)
     } by {
       if not stack[other].is_pinned(pin) { met_pin_is_nearer_end(stack, order, owner, pin, other) }
@@ -104,8 +96,6 @@ pub proof fn unopposed_in_any_order(stack: [Frozen<Layer>], order: [Size], need:
   require has_each_layer(order, stack.size)
 
   claim is_unopposed(arranged(stack, order), need) == is_unopposed(stack, need)
-
-  prove every at in 0..stack.size { order.has(at) }
 }
 
 proof fn kept_demands_meet_need(
@@ -122,7 +112,6 @@ proof fn kept_demands_meet_need(
 
   match need {
     :path(asked) => {
-      unopposed_in_any_order(stack, order, asked)
       prove every demand in demands {
         if stands_for(demand, stack, asked) { is_granted(arranged(stack, order), asked) }
       } by {
@@ -138,6 +127,7 @@ proof fn works_if_demands_are_kept(demands: [Demand], stack: [Frozen<Layer>], or
 
   claim works(arranged(stack, order)) == (are_supplied(demands) and keeps_all(demands, order))
 
+  // It's enough to look at one need at a time.
   works_if_needs_are_met(stack, order)
   if are_supplied(demands) and keeps_all(demands, order) {
     prove every owner in 0..stack.size {

@@ -19,24 +19,12 @@ pub proof fn explains_every_order(
 
   if circle is some(links) {
     circle_rules_out_every_order(links, stack)
-    prove every order: List<Size> {
-      if has_each_layer(order, stack.size) { not works(arranged(stack, order)) }
-    } by {
-      prove every link in links {
-        if not is_met_in(stack, order, link.reason.owner, link.reason.need) {
-          not works(arranged(stack, order))
-        }
-      } by {
-        unmet_need_breaks_order(link.reason, stack, order)
-      }
-    }
   } else if missing.size > 0 {
     // No order can supply a missing copy or deletion.
     prove every order: List<Size> {
       if has_each_layer(order, stack.size) { not works(arranged(stack, order)) }
     } by {
       missing_need_is_unmet(missing[0], stack, order)
-      unmet_need_breaks_order(missing[0], stack, order)
     }
   } else {
     prove every order: List<Size> {
@@ -54,17 +42,6 @@ proof fn missing_need_is_unmet(reason: Reason, stack: [Frozen<Layer>], order: [S
   require has_each_layer(order, stack.size)
 
   claim not is_met_in(stack, order, reason.owner, reason.need)
-
-  prove order.has(reason.owner)
-
-  if reason.need is :path(asked) { repair.unopposed_in_any_order(stack, order, asked) }
-}
-
-proof fn unmet_need_breaks_order(reason: Reason, stack: [Frozen<Layer>], order: [Size]) {
-  require reason.is_in(stack) and has_each_layer(order, stack.size)
-  require not is_met_in(stack, order, reason.owner, reason.need)
-
-  claim not works(arranged(stack, order))
 }
 
 proof fn circle_rules_out_every_order(circle: [Rule], stack: [Frozen<Layer>]) {
@@ -96,7 +73,6 @@ proof fn circle_breaks_order(circle: [Rule], stack: [Frozen<Layer>], order: [Siz
 
   if order.find_where(layer => circle.any(rule => rule.low == layer)) is some(top) {
     if circle.first_where(rule => rule.low == order[top]) is some(rule) {
-      prove every above in 0..top { not rule.highs.has(order[above]) }
       broken_rule_leaves_need_unmet(rule, stack, order, top)
     }
   }
@@ -116,10 +92,7 @@ proof fn broken_rule_leaves_need_unmet(
 
   owner = rule.reason.owner
   match rule.reason.need {
-    :path(asked) => {
-      prove order.has(owner)
-      prove not is_granted(arranged(stack, order), asked)
-    }
+    :path(_) => prove order.has(owner)
     :pin(pin) => if is_met_in(stack, order, owner, :pin(pin)) {
       other = if pin is :top { rule.low } else { rule.highs[0] }
       repair.met_pin_is_nearer_end(stack, order, owner, pin, other)
@@ -133,7 +106,6 @@ proof fn kept_rules_make_it_work(rules: [Rule], stack: [Frozen<Layer>], order: [
 
   claim works(arranged(stack, order))
 
-  repair.works_if_needs_are_met(stack, order)
   prove every owner in 0..stack.size {
     every need in stack[owner].needs { is_met_in(stack, order, owner, need) }
   } by {
