@@ -70,12 +70,11 @@ fn verdict_label(shown: Survey) {
 // A name that's too long is cut short, and not its pin.
 fn layer_label(shown: Survey, at: Size) {
   (mark, style) = layer_mark(shown, at)
-  ui.row(gap: 1, () => {
+  suffix = if shown.stack[at].pin() is some(pin) { " ({pin.name})" } else { "" }
+  ui.row(() => {
     ui.label("{mark} {shown.name(at)}", style: style)
-    if shown.stack[at].pin() is some(pin) {
-      suffix = "({pin.name})"
-      ui.label(suffix, style: style, width: :fixed(suffix.size))
-    }
+    ui.label(suffix, style: style, width: :fixed(suffix.size))
+    ui.label("", style: style, width: :fill)  // The highlight has one color across the lane.
   })
 }
 
