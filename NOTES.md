@@ -54,7 +54,7 @@ None.
 - Repair moves a layer down only as far as it has to, and is all or nothing. It may change who wins a
   file that nobody needs, and it never adds a layer.
 - One circle is shown at a time. If several layers could supply a copy or hide a path, it takes in all
-  of them.
+  of them. A need that clashes with a pin head-on is preferred to a longer way round.
 - Exporting a broken lane that can be repaired writes the repaired order, says so, and leaves the
   lane as it is. An export replaces that team's last one, and stays if the team is renamed or deleted.
 - Everything, including an export, goes by the lists as they were last loaded.

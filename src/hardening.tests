@@ -79,6 +79,32 @@ test "a patch isn't buried below a layer that's pinned to the bottom" {
   expect seat.layers() == "old win patch"
 }
 
+test "a circle doesn't detour through a layer that a pin merely ties to it" {
+  driver = "file 1 d.sys"
+  patch = "{Example.patch.list}\nfile 2 d.sys\nneed 2 d.sys"
+  var seat = desk.open_lane([
+    Example.old_app.layer(),
+    ("patch", patch),
+    ("driver", driver),
+    Example.win.layer(),
+  ])
+  expect seat.tab("3").filter(line => line.starts_with("↻"))
+    == ["↻ win must sit above patch", "↻ patch must sit above win"]
+
+  hard = "pin top\ndelete IE"
+  seat = desk.open_lane([
+    ("hard", hard),
+    Example.crm.layer(),
+    Example.viewer.layer(),
+    ("win", "pin bottom\nfile 12 IE/ie.dll"),
+  ])
+  expect seat.tab("3").filter(line => line.starts_with("↻")) == [
+    "↻ viewer or win must sit above hard",
+    "↻ hard must sit above viewer",
+    "↻ hard must sit above win",
+  ]
+}
+
 test "an unmet pin is one broken need, and is the reason of each rule that it gives" {
   var seat = open_lane([:crm, :win, :agent, :hard])
   expect seat.verdict() == "3 broken, can repair"

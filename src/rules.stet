@@ -283,7 +283,7 @@ pub fn find_circle(rules: [Rule], layer_count: Size) -> List<Rule>? {
   }
 
   holding = Map.of(stuck, low => (low, holding_rule(rules, stuck, low)))
-  prove every _, rule in holding { rules.has(rule) }
+  prove every _, rule in holding { rules.has(rule) and stuck.has(rule.low) }
 
   // The fewest layers that any walk reaches are ones that all lead back to each other.
   circles = stuck.map(start => walk(holding, start))
@@ -300,12 +300,24 @@ pub fn find_circle(rules: [Rule], layer_count: Size) -> List<Rule>? {
   shortest
 }
 
-// A rule with one high layer is preferred, since it makes for a plain circle.
+// A pin ties its layer to all the others, so a circle could detour through any of them. A rule that
+// clashes head-on is preferred for that, and then one with one high layer, for a plain circle.
 fn holding_rule(rules: [Rule], stuck: [Size], low: Size) -> Rule {
   claim rules.has(result) and result.low == low
 
-  blocking = rules.filter(rule => rule.low == low and rule.highs.all(high => stuck.has(high)))
-  blocking.min_by(rule => rule.highs.size) else panic("a stuck layer is held by a rule")
+  blocking = rules.filter(rule => rule.low == low and rule.is_blocked_by(stuck))
+  opposing = rules.filter(rule => rule.highs.has(low) and rule.is_blocked_by(stuck))
+  blocking.min_by(rule => (not rule.clashes_over_pin(opposing), rule.highs.size))
+    else panic("a stuck layer is held by a rule")
+}
+
+fn Rule.is_blocked_by(self, stuck: [Size]) -> Bool { @highs.all(high => stuck.has(high)) }
+
+// One of these rules holds down a layer that this one puts on top, and one of the two cites a pin.
+fn Rule.clashes_over_pin(self, opposing: [Rule]) -> Bool {
+  opposing.any(other => {
+    @highs.has(other.low) and (@reason.need is :pin(_) or other.reason.need is :pin(_))
+  })
 }
 
 // The rules of `holding` that are come to from `start`, once each.
