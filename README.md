@@ -2,7 +2,7 @@
 
 A full-screen terminal program for stacking the software layers of virtual desktops. It shows whose
 copy of each file wins and which applications that breaks. It works out which layers must sit above
-which, and exports a working order or the circle of needs that rules one out.
+which, and exports a working order or what rules one out, such as a circle of needs.
 
     stet build
     cp -r demo tmp/site
@@ -19,10 +19,18 @@ The program works in one folder. Put each layer's file list there as `NAME.layer
     need   14.38 Windows\System32\msvcp140.dll
     folder Users\Public\Desktop
     delete Program Files\Internet Explorer
+    gone   Program Files\Internet Explorer
+    pin    top
 
 `file` supplies a copy, and `need` says that this layer's application only runs with that copy. A
 copy is any one word, such as a version or a hash. The path is the rest of the line. `folder` is only
 needed for an empty folder, and `delete` takes a file or a folder.
+
+`gone` and `pin` are needs too, so a lane only works if it meets them:
+- **`gone`** says that the desktop must have no file or folder at the path. It deletes nothing itself.
+  If some layer supplies the path and none would hide it, the lane says "no deletion".
+- **`pin top`** says that the layer must sit above every layer that isn't pinned top, and **`pin
+  bottom`** below every layer that isn't pinned bottom. Layers with the same pin may be in any order.
 
 Some slips would be read as another path, and could make a broken lane look as if it works. A list
 is refused for these, with the line's number and what to change:
@@ -44,7 +52,7 @@ The top of a lane is its highest layer.
 |-|-|
 | `←` `→` `↑` `↓` | Choose a team and a layer. In the tree, move, and close or open a folder |
 | `+` `-`, or Shift with `↑` `↓` | Raise or lower the layer, even while you're in the tree |
-| `a` `x` | Add layers to the lane, or take one out |
+| `a` `x` | Add layers to the lane, or take one out. An unpinned one goes just below the top-pinned ones |
 | `n` `c` `m` `D` | Make, copy, rename or delete a team's lane. Deleting asks first |
 | `r` `e` `u` | Repair the order, export it, undo |
 | `l` | Load the folder again, after adding or editing a list |
@@ -54,7 +62,7 @@ The top of a lane is its highest layer.
 | `?` `q` | Help, quit |
 
 ## What's proved
-These hold for any layers, once their lists have been read.
+These hold for any layers, once their lists have been read. A need is a copy, a pin or a `gone`.
 
 **Who wins a file**
 - The highest layer that has a say on a path decides it. A layer has a say if it supplies or deletes
@@ -64,9 +72,13 @@ These hold for any layers, once their lists have been read.
 **A lane's verdict**
 - What's known of each lane is about that lane as it is now, and the lists as they were last loaded,
   after any change, undo or reload. A lane is judged just when all of its lists are loaded.
-- In a judged lane, a need is listed as broken exactly when the desktop doesn't get that copy. A lane
-  is only judged to work if it does, to be repairable if another order does, and to be hopeless if
-  none does.
+- In a judged lane, a layer's need is listed as broken exactly when it's unmet. A lane is only judged
+  to work if it does, to be repairable if another order does, and to be hopeless if none does.
+- An order that works has every pinned layer in its place, and no file or folder at a path that's
+  needed gone.
+- The reason that's chosen for a hopeless lane is the first that it really has of a missing copy, a
+  missing deletion and a circle.
+- If a lane's pins are in place, they still are with a new layer at the position that's chosen for it.
 
 **Repair and export**
 - Repair only saves the selected lane's own layers, in an order that meets every need. The other
@@ -77,14 +89,18 @@ These hold for any layers, once their lists have been read.
   lane with a list that isn't loaded, and exporting never changes a lane.
 
 **Rules and circles**
-- Each rule follows from a need in the lane, and names all the layers that have that copy. Every
-  layer that would spoil such a copy has a rule. The missing copies are just those that none has.
+- Each rule follows from a need in the lane. One for a copy names all the layers that have it, and
+  one for a `gone` all that would hide the path. If there are any, every layer that would spoil the
+  need has a rule.
+- A pin has a rule for each layer without that pin, and the rule's reason is a pin.
+- The missing copies are just those that no layer has, and the missing deletions just the `gone` paths
+  that some layer supplies and none would hide.
 - A circle is made of those rules, and every order breaks one of the needs that it cites.
 - A circle has no bystanders: from any of its rules, following the layers that must sit above leads
   round to all of the others. It has one rule for each layer in it.
 - In the list of rules, a rule is only marked `↻` if it's in the circle. If no order works, an export
   puts no other rule into words.
-- A judged lane has a circle or a missing copy exactly when no order works.
+- A judged lane has a circle, a missing copy or a missing deletion exactly when no order works.
 
 **Saving**
 - The program only writes by saving the lanes or an export, and only a change or an undo saves lanes.
@@ -97,25 +113,29 @@ The proofs start at the layers that were read, and stop at what's handed to the 
 They don't rule out a panic, and don't say that a save or an export will succeed.
 
 ## What's only tested
-- Reading the lists, refusing the three slips, and matching their paths.
+- Reading the lists, refusing the three slips and bad pins, and matching their paths. That takes in
+  that supplying anything inside a folder supplies the folder.
 - Which key does what, and all else that's drawn: the lanes, the tree, the lists and the boxes. That
   takes in showing no verdict for a lane that isn't judged, and what's said when a save fails.
 - The rest of an export: its file's name, the heading's remark on a repair, and the sentences about
-  rules, circles and missing copies.
+  rules, circles, missing copies and missing deletions.
 - That the screen and the export leave out none of a circle's rules, how many needs a rule counts,
-  and that repair moves a layer no further than it has to.
-- What moving, adding, removing, naming and deleting do to the lanes.
+  which of several circles is shown, and that repair moves a layer no further than it has to.
+- What moving, adding, removing, naming and deleting do to the lanes, including just where `a` puts
+  a layer.
 - That lanes.json reads back as it was saved, and survives a full or failing disk, power cuts and
   several runs at once.
 
 Drawn sites of up to five layers are compared with a slow model that installs the layers on an empty
-disk, in every order. Their lists have files, folders, deletions, several needs and mixed spellings.
-The comparison takes in each lane's verdict and marks, every cell of the tree, every sentence about
-a need, a rule or a path, and every line of an export. Drawn lines that only look like slips have to
-load as they were meant, and with a slip put in, their lane mustn't be judged, repaired or exported.
+disk, in every order. Their lists have files, folders, deletions, needed copies, pins, `gone` lines and
+mixed spellings. The comparison takes in each lane's verdict and marks, a new layer's place, every
+cell of the tree, every sentence about a need, a rule or a path, and every line of an export. Drawn
+lines that only look like slips have to load as they were meant, and with a slip put in, their lane
+mustn't be judged, repaired or exported.
 
 Whenever lanes are saved or loaded, it's checked that the teams' names are usable and differ, and
 that no lane has a layer twice.
 
-test/large.stet runs the built program on 42 layers with 700,000 files and 40,000 needs. There it
-takes 2 to 5 s to start and 0.3 to 0.6 s to move a layer, depending on the machine, in about 250 MB.
+test/large.stet runs the built program on 42 layers with 700,000 files and 40,000 needs, and again
+with three pins and 29,000 `gone` lines. There it takes 2 to 8 s to start and 0.3 to 1.4 s to move a
+layer, depending on the machine, in about 250 MB.
