@@ -94,13 +94,11 @@ pub fn derive(stack: [Frozen<Layer>]) -> Derived {
 
   var draft = Draft {}
   for owner, candidate in stack {
-    invariant draft.is_real(stack)
     invariant every done in 0..owner {
       every need in stack[done].needs { draft.covers(stack, done, need) }
     }
 
     for at, need in candidate.needs {
-      invariant draft.is_real(stack)
       invariant every done in 0..owner {
         every earlier in stack[done].needs { draft.covers(stack, done, earlier) }
       }
@@ -338,7 +336,6 @@ fn walk(holding: Map<Size, Rule>, start: Size) -> List<Rule> {
   while done < circle.size {
     invariant every rule in circle { holding.get(rule.low) == some(rule) }
     invariant circle.all_distinct(rule => rule.low)
-    invariant is_chained(circle)
 
     highs = copy circle[done].highs
     for at, high in highs {

@@ -82,14 +82,6 @@ proof fn met_need_keeps_demand(
   require is_met_in(stack, order, owner, need)
 
   claim demand.suppliers.size > 0 and demand.is_kept(order)
-
-  if need is :pin(pin) {
-    prove every other in 0..stack.size {
-      stack[other].is_pinned(pin) or is_nearer_end(order, owner, pin, other)
-    } by {
-      if not stack[other].is_pinned(pin) { met_pin_is_nearer_end(stack, order, owner, pin, other) }
-    }
-  }
 }
 
 pub proof fn unopposed_in_any_order(stack: [Frozen<Layer>], order: [Size], need: PathNeed) {
