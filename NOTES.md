@@ -1,7 +1,11 @@
 # Notes
 
 ## Open questions
-None.
+- **What should `E` do with a lane that doesn't work?** The ticket asks for rows for each team, but
+  rules 4 and 8 forbid exporting a broken order. For now a lane that can be repaired gets its repaired
+  order, as with `e`. One with no working order, or a list that isn't loaded, gets no rows, and the
+  other teams are still exported. The message names them all, but the deployment script just won't
+  find a team that's left out. Should such a lane stop the whole export instead?
 
 ## Rules that must always hold
 1. For each path, the highest layer that supplies or deletes it decides what my agents get.
@@ -18,6 +22,9 @@ None.
    refused, and its lane is never shown or exported as working.
 9. The circle that I'm shown or that I export has only rules that are part of it: from any of them,
    following the layers that must sit above leads round to all of the others.
+10. Read as CSV, the sheet gives back the names of my teams and layers exactly.
+11. `E` changes no lane, and adds no step to undo.
+12. I never find half a sheet: it's the whole of the old one or the whole of the new.
 
 ## Other rules
 - A copy is its content: a need names a version or a hash, and any layer that has that copy meets it.
@@ -57,6 +64,11 @@ None.
   of them. A need that clashes with a pin head-on is preferred to a longer way round.
 - Exporting a broken lane that can be repaired writes the repaired order, says so, and leaves the
   lane as it is. An export replaces that team's last one, and stays if the team is renamed or deleted.
+- `E` replaces the sheet even if it has no rows, so a team that's left out loses its earlier rows.
+  The message counts the teams that have rows. Then it names those left out, by reason, and those
+  whose rows are repaired. It's a warning if any is left out. An empty lane isn't named.
+- `E` doesn't write or remove the teams' own exports, and `e` doesn't touch the sheet.
+- The sheet is for a script, so a name such as `=1+1` isn't altered to suit a spreadsheet.
 - Everything, including an export, goes by the lists as they were last loaded.
 - A change that can't be saved doesn't happen. If someone else has changed the lanes, changes are
   refused until they're loaded again, and that clears the undo history. So does quitting. If the disk
