@@ -7,7 +7,7 @@ import ./rules { Reason, Rule }
 import ./survey { Survey }
 import ./wording
 
-const folder_name = "exports"
+pub const folder_name = "exports"
 
 // The layers whose file lists aren't loaded.
 pub data Unloaded { names: List<Text> }
