@@ -6,6 +6,7 @@ import ./browser { Browser }
 import ./export
 import ./lanes { Lane }
 import ./paths { PathId }
+import ./sheet
 import ./stack { Stack }
 import ./survey { Survey }
 import ./tree
@@ -293,7 +294,7 @@ pub fn App.export(edit self) {
     return match e {
       export.Unloaded(layers) =>
         @warn("Can't export without the file list of {layers.names.join(", ")}.")
-      io.Error(problem) => @warn("The export failed: {problem.unquoted()}.")
+      io.Error(problem) => @warn_of_failed_export(problem)
     }
   }
 
@@ -302,6 +303,15 @@ pub fn App.export(edit self) {
     :repairable(_) => @say("Exported a repaired order to {file}. Press r to make it the lane's.")
     :impossible | :unknown(_) => @warn("No order works. Exported why to {file}.")
   }
+}
+
+pub fn App.export_sheet(edit self) {
+  count = sheet.save(@workspace) catch problem { return @warn_of_failed_export(problem) }
+  @say("Exported {count.with_noun("team", "teams")} to {sheet.file}.")
+}
+
+fn App.warn_of_failed_export(edit self, problem: io.Error) {
+  @warn("The export failed: {problem.unquoted()}.")
 }
 
 // Undoes the last change, and selects the lane that it was in.

@@ -104,7 +104,7 @@ const help_text = """
   n c    new team, or a copy      r    repair the order
   m D    rename or delete a team  u    undo
   l      load the folder again    e    export an order, or a circle
-  q      quit (all is saved)
+  q      quit (all is saved)      E    export all teams to one sheet
 
   Tab    go to the tree and back  f    all, contested or final files
   ← →    close or open a folder   /    find (Esc shows all again)

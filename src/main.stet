@@ -10,11 +10,13 @@ import extra/term_ui as ui
 import ./app { App }
 import ./export
 import ./lanes
+import ./sheet
 import ./view
 import ./workspace { Workspace }
 
-// **Nothing is written but the lanes and the exports,** and the lanes only by a change or an undo.
-claim never uses files except [files.read, lanes.save, export.save]
+// **Nothing is written but the lanes, the exports and the sheet,** and the lanes only by a change
+// or an undo.
+claim never uses files except [files.read, lanes.save, export.save, sheet.save]
 claim never uses lanes.save except [Workspace.change, Workspace.undo]
 
 // Stacks desktop layers. FOLDER holds a NAME.layer file for each, and the teams' lanes.

@@ -1,4 +1,4 @@
-import ./desk
+import ./desk { Desk, down, escape, right }
 
 with Fs, Disk, FileInfo, FileControl = desk.demo_disk()
 
@@ -42,4 +42,105 @@ test "any names read back exactly" (orders: List<Lane>) {
   lines = csv.rows(encode(rows(orders)), ',')[1..]
   expect lines.map(cells => (cells[0], cells[2]))
     == orders.flat_map(order => order.layers.map(name => (order.team, name)))
+}
+
+const office = `Büro, "neu"`
+
+// In a list, `;` separates lines.
+const lists: List<(Text, Text)> = [
+  ("win", `pin bottom; file 1 Windows\net.dll`),
+  ("crm", `file 2 Windows\net.dll; need 2 Windows\net.dll`),
+  ("phone", `file 1 Phone\p.exe`),
+  (office, `file 1 Office\o.exe`),
+]
+
+const sales = Lane { team: "Sales", layers: ["phone", "crm", "win"] }
+const billing = Lane { team: "Billing", layers: ["crm", "win"] }
+
+const sales_and_billing: List<Text> = [
+  "Sales,1,phone", "Sales,2,crm", "Sales,3,win", "Billing,1,crm", "Billing,2,win",
+]
+
+// Replaces the demo with those lists and these lanes.
+fn open_site(teams: [Lane], size: (Int, Int) = (100, 40)) -> Desk {
+  io.remove_tree("site")
+  io.make_folders("site")
+  for (name, list) in lists { io.save("site/{name}.layer", list.replace(";", "\n")) }
+  lanes.save("site", [], teams)
+  Desk(size)
+}
+
+fn Desk.said(self) -> Text { @app.notice?.text else "" }
+
+test "E exports every team, whichever is selected and wherever the focus is" {
+  var seat = open_site([sales, billing])
+  seat.press("{each("", "{right}\t", "2\t", "3\t")}E")
+  expect seat.said() == "Exported 2 teams to exports/teams.csv." and seat.shows(seat.said())
+  expect seat.app.notice?.is_bad == false
+  expect io.list_names("site/exports") == ["teams.csv"]
+  expect saved_sheet() == sheet_of(sales_and_billing)
+}
+
+test "a new sheet replaces the last, and adds no step to undo" {
+  var seat = open_site([sales, billing])
+  seat.press("E-{right}D\rE")
+  expected = sheet_of(["Sales,1,crm", "Sales,2,phone", "Sales,3,win"])
+  expect seat.said() == "Exported 1 team to exports/teams.csv." and saved_sheet() == expected
+  seat.press("u")
+  expect lanes.load("site") == [Lane { ..sales, layers: ["crm", "phone", "win"] }, billing]
+  expect saved_sheet() == expected
+}
+
+test "names with commas and quotes are quoted" {
+  var seat = open_site([Lane { team: "Sales, East", layers: [office, "win"] }])
+  seat.press("E")
+  expect saved_sheet() == sheet_of([`"Sales, East",1,"Büro, ""neu"""`, `"Sales, East",2,win`])
+}
+
+test "a team with no layers has no rows, and with no teams there's just the first line" {
+  var seat = open_site([Lane { team: "Spare" }, billing])
+  seat.press("E")
+  expect seat.said() == "Exported 1 team to exports/teams.csv."
+  expect saved_sheet() == sheet_of(["Billing,1,crm", "Billing,2,win"])
+  seat.press("D\rD\rE")
+  expect seat.shows("Exported 0 teams to exports/teams.csv.") and saved_sheet() == header
+}
+
+test "the sheet and a team's own export leave each other alone" {
+  var seat = open_site([Lane { ..billing, team: "teams" }])
+  seat.press("e")
+  own = io.read("site/exports/teams.txt")
+  seat.press("E")
+  expected = sheet_of(["teams,1,crm", "teams,2,win"])
+  expect io.read("site/exports/teams.txt") == own and saved_sheet() == expected
+  seat.press("xe")
+  expect io.read("site/exports/teams.txt") != own and saved_sheet() == expected
+}
+
+test "a file in place of the exports folder is left alone, and the program goes on" {
+  var seat = open_site([sales, billing])
+  io.save("site/exports", "mine")
+  seat.press("E")
+  expect seat.said().starts_with("The export failed:") and seat.app.notice?.is_bad == true
+  expect io.read_text("site/exports") == "mine"
+  seat.press("-")
+  expect seat.shows("Moved phone down.")
+}
+
+test "an E that's typed as a team's name writes no sheet" {
+  var seat = open_site([sales, billing])
+  seat.press("nE\r")
+  expect lanes.load("site")[2] == Lane { team: "E" } and not io.exists("site/exports")
+}
+
+test "neither e nor E exports while a box is open" {
+  var seat = open_site([sales, billing])
+  seat.press("{each("a", "c", "m", "D", "/", "?", "\t\r")}eE")
+  expect seat.app.dialog is not none and not io.exists("site/exports")
+}
+
+test "the help has E" {
+  var seat = Desk((80, 24))
+  seat.press("?")
+  expect seat.shows("E export all teams to one sheet")
 }

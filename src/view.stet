@@ -87,6 +87,7 @@ fn shortcuts(edit app: App) {
   if ui.is_pressed(:char('D')) { app.open(:delete_team) }
   if ui.is_pressed(:char('r'), help: "repair") { app.repair() }
   if ui.is_pressed(:char('e'), help: "export") { app.export() }
+  if ui.is_pressed(:char('E')) { app.export_sheet() }
   if ui.is_pressed(:char('u'), help: "undo") { app.undo() }
   if ui.is_pressed(:char('l')) { app.reload() }
   for tab in Tab.all {
