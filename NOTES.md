@@ -65,8 +65,9 @@
 - Exporting a broken lane that can be repaired writes the repaired order, says so, and leaves the
   lane as it is. An export replaces that team's last one, and stays if the team is renamed or deleted.
 - `E` replaces the sheet even if it has no rows, so a team that's left out loses its earlier rows.
-  The message counts the teams that have rows. Then it names those left out, by reason, and those
-  whose rows are repaired. It's a warning if any is left out. An empty lane isn't named.
+  The message counts the teams that have rows. Then it names those left out, each with its
+  reason, and those whose rows are repaired. It's a warning if any is left out. An empty lane isn't
+  named.
 - `E` doesn't write or remove the teams' own exports, and `e` doesn't touch the sheet.
 - The sheet is for a script, so a name such as `=1+1` isn't altered to suit a spreadsheet.
 - Everything, including an export, goes by the lists as they were last loaded.

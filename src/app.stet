@@ -305,9 +305,24 @@ pub fn App.export(edit self) {
   }
 }
 
+// The sheet has no room for remarks, so the notice names each team whose rows aren't its lane.
 pub fn App.export_sheet(edit self) {
   count = sheet.save(@workspace) catch problem { return @warn_of_failed_export(problem) }
-  @say("Exported {count.with_noun("team", "teams")} to {sheet.file}.")
+  var left_out = List<Text>(), repaired = List<Text>()
+  for team, lane in @workspace.lanes {
+    shown = @workspace.surveys[team]
+    match shown.verdict {
+      :works => {}
+      :repairable(_) => repaired.push(lane.team)
+      :impossible => left_out.push("{lane.team} ({shown.obstacle().heading})")
+      :unknown(_) => left_out.push("{lane.team} (a list isn't loaded)")
+    }
+  }
+
+  text = "Exported {count.with_noun("team", "teams")} to {sheet.file}."
+    + sentence("Left out", left_out)
+    + sentence("Used a repaired order for", repaired)
+  @notice = Notice { text, is_bad: not left_out.is_empty() }
 }
 
 fn App.warn_of_failed_export(edit self, problem: io.Error) {

@@ -144,3 +144,56 @@ test "the help has E" {
   seat.press("?")
   expect seat.shows("E export all teams to one sheet")
 }
+
+test "a broken lane's rows are repaired, and the lane stays as it is" {
+  teams: List<Lane> = [Lane { ..sales, layers: ["phone", "win", "crm"] }, billing]
+  var seat = open_site(teams)
+  seat.press("E")
+  expect seat.said() == "Exported 2 teams to exports/teams.csv. Used a repaired order for Sales."
+  expect seat.app.notice?.is_bad == false and saved_sheet() == sheet_of(sales_and_billing)
+  expect seat.app.workspace.lanes == teams and lanes.load("site") == teams
+  seat.press("u")
+  expect seat.said() == "There's nothing to undo."
+}
+
+test "a team with no working order is left out, with the reason, and loses its earlier rows" {
+  (list, reason): (Text, Text) = each(
+    ("need 9 x", "copy missing"),
+    ("gone Windows", "no deletion"),
+    ("file 3 Windows/net.dll\nneed 3 Windows/net.dll", "in a circle"),
+    ("file 1 x # new", "a list isn't loaded"),
+  )
+
+  var seat = open_site([sales, billing])
+  seat.press("E")
+  io.save("site/phone.layer", list)
+  seat.press("lE")
+  expect seat.said() == "Exported 1 team to exports/teams.csv. Left out Sales ({reason})."
+  expect seat.app.notice?.is_bad == true
+  expect saved_sheet() == sheet_of(["Billing,1,crm", "Billing,2,win"])
+}
+
+test "the sheet goes by the lists as they were last loaded" {
+  var seat = open_site([sales, billing])
+  io.remove("site/win.layer")
+  seat.press("E")
+  expect saved_sheet() == sheet_of(sales_and_billing)
+  seat.press("lE")
+  expect seat.said().starts_with("Exported 0 teams") and saved_sheet() == header
+}
+
+test "the demo's message names the team that's left out before the one that's repaired" {
+  var seat = Desk()
+  seat.press("E")
+  expect seat.said()
+    == "Exported 2 teams to exports/teams.csv. Left out Quality (in a circle). Used a repaired order for Billing."
+}
+
+test "a small terminal shows all of twelve teams that are left out" {
+  layers = List.filled_by(20, at => "lost{at}")
+  var seat =
+    open_site(List.filled_by(12, at => Lane { team: "Customer care {at}", layers }), (80, 24))
+  seat.press("E")
+  expect seat.said().count("Customer care") == 12
+  expect seat.screen.words().list().join(" ").contains(seat.said())
+}
