@@ -1,4 +1,8 @@
-import ./desk { Desk, down, escape, right }
+import sim
+import tasks
+import ./desk { Desk, right }
+import ./samples { Plan }
+import ./site_model { Site }
 
 with Fs, Disk, FileInfo, FileControl = desk.demo_disk()
 
@@ -196,4 +200,58 @@ test "a small terminal shows all of twelve teams that are left out" {
   seat.press("E")
   expect seat.said().count("Customer care") == 12
   expect seat.screen.words().list().join(" ").contains(seat.said())
+}
+
+// The team's rows are the order in its own export, and that order runs on the model's desktop.
+fn expect_rows(site: Site, team: Str, lines: [Text]) {
+  order = site.lane.sorted_by(member => {
+    lines.find_where(line => line.ends_with(",{member.name}")) else panic("a layer has no row")
+  })
+
+  expect lines == List.filled_by(order.size, at => "{team},{at + 1},{order[at].name}")
+  expect samples.all_run(order.map(member => member.plan))
+  if site.broken().is_empty() { expect order == site.lane }
+  expect io.read_text("site/exports/{team}.txt")
+    .contains(List.filled_by(order.size, at => "\n{at + 1}. {order[at].name}").join(""))
+}
+
+test "every row and word of E agrees with the model" (drawn: List<Plan>) {
+  run_as_written()
+  set_time_limit(120s)
+  whole = Site(drawn)
+  whole.write()
+  teams: List<(Text, Site)> = [
+    ("Sales", whole),
+    ("Billing", Site { ..whole, lane: whole.lane.reversed() }),
+    ("Night", Site { ..whole, lane: whole.lane.last_items(2) }),
+  ]
+
+  planned = teams.map(((team, site)) => Lane { team, layers: site.names() })
+  lanes.save("site", lanes.load("site"), planned)
+  var seat = Desk((80, 24))
+  seat.press("e{right}e{right}eE")
+
+  var lines = saved_sheet().lines()[1..].map(line => Text(line))
+  expect saved_sheet() == sheet_of(lines) and lanes.load("site") == planned
+  var count = 0, left_out = List<Text>(), repaired = List<Text>()
+  for (team, site) in teams {
+    if site.obstacle() is some(reason) {
+      left_out.push("{team} ({reason})")
+      continue
+    }
+
+    expect_rows(site, team, lines.first_items(site.lane.size))
+    lines.remove_range(0, site.lane.size)
+    if not site.lane.is_empty() { count += 1 }
+    if not site.broken().is_empty() { repaired.push(team) }
+  }
+
+  var said = "Exported {count} {if count == 1 { "team" } else { "teams" }} to exports/teams.csv."
+  if not left_out.is_empty() { said.add(" Left out {left_out.join(", ")}.") }
+  if not repaired.is_empty() {
+    said.add(" Used a repaired order for {repaired.join(", ")}.")
+  }
+
+  expect lines.is_empty() and seat.said() == said
+  expect seat.app.notice?.is_bad == not left_out.is_empty()
 }

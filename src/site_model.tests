@@ -227,6 +227,13 @@ pub fn Site.can_meet(self, wishes: [Wish]) -> Bool {
   }))
 }
 
+// Why the lane has no working order, or none if it has one.
+pub fn Site.obstacle(self) -> Text? {
+  if @can_meet(@wishes()) { return none }
+  if not @missing().is_empty() { return "copy missing" }
+  if @undeleted().is_empty() { "in a circle" } else { "no deletion" }
+}
+
 // The rules that are come to from `start`, by following the layers that must sit above.
 fn reached_from(start: Ranking, rules: [Ranking]) -> List<Ranking> {
   var reached = List<Ranking>()

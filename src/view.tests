@@ -206,14 +206,8 @@ fn expected_lane(site: Site) -> List<Text> {
     "No layers yet"
   } else if broken.is_empty() {
     "Works"
-  } else if site.can_meet(site.wishes()) {
-    "{broken.size} broken, can repair"
-  } else if not site.missing().is_empty() {
-    "{broken.size} broken, copy missing"
-  } else if not site.undeleted().is_empty() {
-    "{broken.size} broken, no deletion"
   } else {
-    "{broken.size} broken, in a circle"
+    "{broken.size} broken, {site.obstacle() else "can repair"}"
   }
 
   [verdict] + site.lane.map(member => {
@@ -296,7 +290,7 @@ test "no screen judges a lane that lacks a list" (drawn: List<Plan>, lost: u8, i
 
   var seat = Desk((80, 24))
   each_row: List<Text> = Spot.all.flat_map(_ => [right, "\r", desk.escape, down])
-  for key in [Text("\t")] + each_row + ["-", "u", "2", "\r", "3", "\r", "r", "e"] {
+  for key in [Text("\t")] + each_row + ["-", "u", "2", "\r", "3", "\r", "r", "e", "E"] {
     seat.press(key)
     expect_unjudged(seat)
   }
