@@ -255,3 +255,56 @@ test "every row and word of E agrees with the model" (drawn: List<Plan>) {
   expect lines.is_empty() and seat.said() == said
   expect seat.app.notice?.is_bad == not left_out.is_empty()
 }
+
+test "a full disk leaves the last sheet" {
+  var seat = open_site([sales, billing])
+  seat.press("E-")
+  Fs.free_bytes = each(0, 30)
+  seat.press("E")
+  expect seat.shows("The export failed:") and saved_sheet() == sheet_of(sales_and_billing)
+  expect io.list_names("site/exports") == ["teams.csv"]
+}
+
+test "wherever the disk or the power fails, the sheet is the old one or the new" {
+  run_as_written()
+  set_time_limit(120s)
+  var seat = open_site([sales, billing], (80, 16))
+  seat.press("ED\r")
+
+  // The last choice is past the end of a save.
+  calls_before = each(0..=40)
+  if each(true, false) {
+    Fs.failing_calls = [calls_before]
+  } else {
+    Fs.garbles_torn_writes = true
+    Fs.power_loss_after = calls_before
+  }
+
+  seat.press("E")
+  Fs.failing_calls = []
+  Disk.restart(each(0..3))
+  is_new = saved_sheet() == sheet_of(["Billing,1,crm", "Billing,2,win"])
+  if calls_before == 40 or seat.said().starts_with("Exported") {
+    expect is_new
+  } else {
+    expect seat.said().starts_with("The export failed:")
+    expect is_new or saved_sheet() == sheet_of(sales_and_billing)
+  }
+}
+
+test "two runs that export at once on a failing disk leave one whole sheet" {
+  var seat = open_site([sales, billing])
+  seat.press("ED\r")
+  first = copy seat.app.workspace
+  seat.press("x")
+  runs = [first, seat.app.workspace]
+  wholes = [
+    sheet_of(sales_and_billing),
+    sheet_of(["Billing,1,crm", "Billing,2,win"]),
+    sheet_of(["Billing,1,win"]),
+  ]
+
+  counts = simulate(() => tasks.map(runs, run => save(run) catch _ { 0 }))
+  Disk.restart(Sim.below(9))
+  expect wholes[if counts.has(1) { 1 } else { 0 }..].has(saved_sheet())
+}

@@ -82,11 +82,15 @@ fn main() {
     session.press("-", "Moved app0 down. Breaks app0.")
     session.press("3", "[3 Rules (119)]")
     session.press("e", "Exported a repaired order")
+    session.press("E", "Exported 8 teams")
   })
 
   exported = io.read_text("site/exports/Team 0.txt")
+  sheet = io.read_text("site/exports/teams.csv")
+  if sheet.lines().size != 1 + 8 * (app_count + 2) { panic("the sheet lacks a row") }
   for app in 0..app_count {
-    if not exported.contains("\n{app_count - app}. app{app}\n") {
+    if not exported.contains("\n{app_count - app}. app{app}\n")
+        or not sheet.contains("\nTeam 7,{app_count - app},app{app}\r\n") {
       panic("app{app} is out of place")
     }
   }

@@ -16,8 +16,14 @@ fn main() {
   driver.drive((edit session) => {
     session.press("", "Works")
     session.press("e", "Exported this order")
+    session.press("E", "Exported 1 team to exports/teams.csv.")
   })
 
   exported = io.read_text("site/exports/Sales.txt")
   if not exported.contains("1. dialer\n2. player\n") { panic("the export is wrong: {exported}") }
+
+  sheet = io.read_text("site/exports/teams.csv")
+  if sheet != "team,position,layer\r\nSales,1,dialer\r\nSales,2,player\r\n" {
+    panic("the sheet is wrong: {sheet}")
+  }
 }
