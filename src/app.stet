@@ -307,10 +307,29 @@ pub fn App.export(edit self) {
 
 // The sheet has no room for remarks, so the notice names each team whose rows aren't its lane.
 pub fn App.export_sheet(edit self) {
+  // **What's written has a working order of each lane that has one, and nothing of the others.**
+  claim before io.save(_, text, _) {
+    sheet.is_sheet_of(text, (old @workspace.library).value, old @workspace.lanes)
+  }
+
+  // **No team is left out without a warning.**
+  claim @notice is some(said)
+    and said.is_bad
+      == (sheet.save failed _
+        or any lane in @workspace.lanes { not @workspace.library.value.can_run(lane.layers) })
+
+  // **No lane changes, and nor does what can be undone.**
+  claim lanes.save never called and identical(@workspace, old @workspace)
+  claim sheet.save called
+
   count = sheet.save(@workspace) catch problem { return @warn_of_failed_export(problem) }
   var left_out = List<Text>(), repaired = List<Text>()
   for team, lane in @workspace.lanes {
+    invariant left_out.is_empty()
+      == every done in @workspace.lanes[..team] { @workspace.library.value.can_run(done.layers) }
+
     shown = @workspace.surveys[team]
+    proof survey.verdict_fits_lane(shown.value, @workspace.library.value, lane.layers)
     match shown.verdict {
       :works => {}
       :repairable(_) => repaired.push(lane.team)
