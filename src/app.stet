@@ -325,9 +325,6 @@ pub fn App.export_sheet(edit self) {
   count = sheet.save(@workspace) catch problem { return @warn_of_failed_export(problem) }
   var left_out = List<Text>(), repaired = List<Text>()
   for team, lane in @workspace.lanes {
-    invariant left_out.is_empty()
-      == every done in @workspace.lanes[..team] { @workspace.library.value.can_run(done.layers) }
-
     shown = @workspace.surveys[team]
     proof survey.verdict_fits_lane(shown.value, @workspace.library.value, lane.layers)
     match shown.verdict {

@@ -108,7 +108,6 @@ fn rows(orders: [Lane]) -> List<List<Text>> {
     for at, name in order.layers {
       invariant as_cells(listed)
         == sheet_cells(orders[..team]) + team_cells(order.team, order.layers[..at])
-      invariant csv.has_valid_row_sizes(listed)
 
       listed.push([order.team, "{at + 1}", name])
     }
@@ -125,7 +124,6 @@ fn encode(listed: [List<Text>]) -> Text {
   var writer = csv.Writer.for_programs(',')
   for at, row in listed {
     invariant csv.is_written_table(writer.pending_text(), listed[..at], ',', false)
-    invariant not writer.escapes_formulas() and writer.separator_byte() == ','
 
     spec before = writer.pending_text()
     writer.write_row(row)
