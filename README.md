@@ -45,6 +45,22 @@ These rules can't catch every slip. A short name such as `PROGRA~1` is taken as 
 
 The lanes are saved in `lanes.json` at every change, and exports go to `exports/TEAM.txt`.
 
+## The sheet
+`E` exports all the teams to `exports/teams.csv`, in place of the last sheet. It's UTF-8 with no byte
+order mark, and its lines end in CR LF. Teams come from the left, and each one's layers from the top:
+
+    team,position,layer
+    "Sales, East",1,crm
+    "Sales, East",2,windows-11
+
+The sheet only has orders that work, so read the message before you deploy:
+- A broken lane that can be repaired gets its repaired order, as with `e`, and stays as it is.
+- A lane with no working order, or with a list that isn't loaded, has no rows. The other teams are
+  still exported.
+
+The message names each such team. In the demo it's "Exported 2 teams to exports/teams.csv. Left out
+Quality (in a circle). Used a repaired order for Billing." A team with no layers has no rows either.
+
 ## Keys
 The top of a lane is its highest layer.
 
@@ -55,6 +71,7 @@ The top of a lane is its highest layer.
 | `a` `x` | Add layers to the lane, or take one out. An unpinned one goes just below the top-pinned ones |
 | `n` `c` `m` `D` | Make, copy, rename or delete a team's lane. Deleting asks first |
 | `r` `e` `u` | Repair the order, export it, undo |
+| `E` | Export all the teams to one sheet |
 | `l` | Load the folder again, after adding or editing a list |
 | `1` `2` `3` | Show the tree, the broken needs, or the rules and any circle |
 | Tab, Enter | Go between the lanes and the list below; show every layer's say on a row's path |
@@ -88,6 +105,14 @@ These hold for any layers, once their lists have been read. A need is a copy, a 
   the lane's own if that works. If no order works, it begins by saying so. Nothing is exported for a
   lane with a list that isn't loaded, and exporting never changes a lane.
 
+**The sheet**
+- Read as CSV, it has its first line and then just a row for each layer of each lane that has a
+  working order, with the exact names. Teams come from the left, and positions count from 1.
+- Each team's rows are in an order that meets every need, which is the lane's own if that works. A
+  lane with no such order, or with a list that isn't loaded, has no rows.
+- The message is a warning exactly when a team is left out for that, or the save fails.
+- `E` changes no lane and no step to undo, and writes the whole sheet in a single save.
+
 **Rules and circles**
 - Each rule follows from a need in the lane. One for a copy names all the layers that have it, and
   one for a `gone` all that would hide the path. If there are any, every layer that would spoil the
@@ -103,7 +128,8 @@ These hold for any layers, once their lists have been read. A need is a copy, a 
 - A judged lane has a circle, a missing copy or a missing deletion exactly when no order works.
 
 **Saving**
-- The program only writes by saving the lanes or an export, and only a change or an undo saves lanes.
+- The program only writes by saving the lanes, an export or the sheet, and only a change or an undo
+  saves lanes.
 - A change or an undo only takes effect once its save has succeeded.
 - Each change adds one step to undo, and an undo brings back the lanes from before the last one.
 - A save refuses to replace a file that doesn't read as the lanes that this run last had.
@@ -119,6 +145,9 @@ They don't rule out a panic, and don't say that a save or an export will succeed
   takes in showing no verdict for a lane that isn't judged, and what's said when a save fails.
 - The rest of an export: its file's name, the heading's remark on a repair, and the sentences about
   rules, circles, missing copies and missing deletions.
+- The rest of the sheet: its file's name, its line endings, which names are quoted, the words of its
+  message, and that a repaired order is the one that `e` gives. So is that a full or failing disk, a
+  power cut or two runs at once leave the whole of one sheet.
 - That the screen and the export leave out none of a circle's rules, how many needs a rule counts,
   which of several circles is shown, and that repair moves a layer no further than it has to.
 - What moving, adding, removing, naming and deleting do to the lanes, including just where `a` puts
@@ -129,9 +158,9 @@ They don't rule out a panic, and don't say that a save or an export will succeed
 Drawn sites of up to five layers are compared with a slow model that installs the layers on an empty
 disk, in every order. Their lists have files, folders, deletions, needed copies, pins, `gone` lines and
 mixed spellings. The comparison takes in each lane's verdict and marks, a new layer's place, every
-cell of the tree, every sentence about a need, a rule or a path, and every line of an export. Drawn
-lines that only look like slips have to load as they were meant, and with a slip put in, their lane
-mustn't be judged, repaired or exported.
+cell of the tree, every sentence about a need, a rule or a path, and every line of an export or of
+the sheet. Drawn lines that only look like slips have to load as they were meant, and with a slip put
+in, their lane mustn't be judged, repaired or exported.
 
 Whenever lanes are saved or loaded, it's checked that the teams' names are usable and differ, and
 that no lane has a layer twice.
