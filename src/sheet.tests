@@ -66,11 +66,15 @@ const sales_and_billing: List<Text> = [
 ]
 
 // Replaces the demo with those lists and these lanes.
-fn open_site(teams: [Lane], size: (Int, Int) = (100, 40)) -> Desk {
+fn write_site(teams: [Lane]) {
   io.remove_tree("site")
   io.make_folders("site")
   for (name, list) in lists { io.save("site/{name}.layer", list.replace(";", "\n")) }
   lanes.save("site", [], teams)
+}
+
+fn open_site(teams: [Lane], size: (Int, Int) = (100, 40)) -> Desk {
+  write_site(teams)
   Desk(size)
 }
 
@@ -293,11 +297,13 @@ test "wherever the disk or the power fails, the sheet is the old one or the new"
 }
 
 test "two runs that export at once on a failing disk leave one whole sheet" {
-  var seat = open_site([sales, billing])
-  seat.press("ED\r")
-  first = copy seat.app.workspace
-  seat.press("x")
-  runs = [first, seat.app.workspace]
+  write_site([sales, billing])
+  var workspace = Workspace.load("site")
+  _ = save(workspace)
+  workspace.change([billing])
+  first = copy workspace
+  workspace.change([Lane { ..billing, layers: ["win"] }])
+  runs = [first, workspace]
   wholes = [
     sheet_of(sales_and_billing),
     sheet_of(["Billing,1,crm", "Billing,2,win"]),
