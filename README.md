@@ -79,7 +79,11 @@ The top of a lane is its highest layer.
 | `?` `q` | Help, quit |
 
 ## What's proved
-These hold for any layers, once their lists have been read. A need is a copy, a pin or a `gone`.
+A need is a copy, a pin or a `gone`, and an order works if it meets every need of the lane's layers.
+
+These rules hold for the lists as this run last loaded them, and the lanes as it shows them. If a list
+has been edited since, or another run has changed the lanes, press `l` first. Otherwise `e` and `E`
+export the old state, with no warning.
 
 **Who wins a file**
 - The highest layer that has a say on a path decides it. A layer has a say if it supplies or deletes
@@ -87,39 +91,40 @@ These hold for any layers, once their lists have been read. A need is a copy, a 
 - A deletion never hides a file of its own layer or of a higher one.
 
 **A lane's verdict**
-- What's known of each lane is about that lane as it is now, and the lists as they were last loaded,
-  after any change, undo or reload. A lane is judged just when all of its lists are loaded.
+- A lane is judged exactly when all of its lists are loaded. Its verdict keeps up with every change,
+  undo and reload.
 - In a judged lane, a layer's need is listed as broken exactly when it's unmet. A lane is only judged
   to work if it does, to be repairable if another order does, and to be hopeless if none does.
 - An order that works has every pinned layer in its place, and no file or folder at a path that's
   needed gone.
-- The reason that's chosen for a hopeless lane is the first that it really has of a missing copy, a
-  missing deletion and a circle.
-- If a lane's pins are in place, they still are with a new layer at the position that's chosen for it.
+- The reason given for a hopeless lane is true. A missing copy is given first, then a missing
+  deletion, and then a circle.
+- If a lane's pins are in place, the position that's worked out for a new layer keeps them in place.
 
 **Repair and export**
 - Repair only saves the selected lane's own layers, in an order that meets every need. The other
   teams' lanes stay as they were. If any order works, the lane ends up with one unless the save fails.
 - Repair saves nothing if the lane already works.
-- Under its heading, an export numbers the lane's layers in an order that meets every need, which is
-  the lane's own if that works. If no order works, it begins by saying so. Nothing is exported for a
-  lane with a list that isn't loaded, and exporting never changes a lane.
+- An export numbers the lane's layers in an order that works, which is the lane's own if that does.
+  If no order works, it begins by saying so.
+- Nothing is exported for a lane with a list that isn't loaded, and exporting never changes a lane.
 
 **The sheet**
 - Read as CSV, it has its first line and then just a row for each layer of each lane that has a
   working order, with the exact names. Teams come from the left, and positions count from 1.
 - Each team's rows are in an order that meets every need, which is the lane's own if that works. A
   lane with no such order, or with a list that isn't loaded, has no rows.
-- The message is a warning exactly when a team is left out for that, or the save fails.
+- The message is a warning exactly when there's such a lane, or the sheet can't be saved. That it
+  names the teams left out or repaired is only tested.
 - `E` changes no lane and no step to undo, and writes the whole sheet in a single save.
 
 **Rules and circles**
-- Each rule follows from a need in the lane. One for a copy names all the layers that have it, and
-  one for a `gone` all that would hide the path. If there are any, every layer that would spoil the
-  need has a rule.
+- A rule says that one of some layers must sit above another. Each follows from a need in the lane.
+- A copy is missing exactly when no layer in the lane has it. A deletion is missing exactly when one
+  of them supplies a `gone` path and none would hide it.
+- Any other needed copy or `gone` has a rule for each layer that would break it. The rule names all
+  the layers that have the copy, or would hide the path.
 - A pin has a rule for each layer without that pin, and the rule's reason is a pin.
-- The missing copies are just those that no layer has, and the missing deletions just the `gone` paths
-  that some layer supplies and none would hide.
 - A circle is made of those rules, and every order breaks one of the needs that it cites.
 - A circle has no bystanders: from any of its rules, following the layers that must sit above leads
   round to all of the others. It has one rule for each layer in it.
@@ -130,9 +135,11 @@ These hold for any layers, once their lists have been read. A need is a copy, a 
 **Saving**
 - The program only writes by saving the lanes, an export or the sheet, and only a change or an undo
   saves lanes.
-- A change or an undo only takes effect once its save has succeeded.
+- A change or an undo only takes effect in this run once its save has succeeded.
 - Each change adds one step to undo, and an undo brings back the lanes from before the last one.
-- A save refuses to replace a file that doesn't read as the lanes that this run last had.
+  Loading someone else's change to the lanes clears those steps.
+- A save never replaces a lanes.json that's damaged, or whose lanes someone else has changed. Exports
+  and the sheet have no such check, so they replace whatever is there.
 - Loading keeps each lane as it was read, even if one of its lists won't load.
 
 The proofs start at the layers that were read, and stop at what's handed to the screen or the disk.
