@@ -66,3 +66,57 @@ These follow README.md and NOTES.md, or neither rules them out, but each could h
   the `l` that it asks for drops the lanes and the undo history, which were the last copy.
 - **Should links out of the folder work?** A list, lanes.json or `exports` that's such a link gives
   "access is denied", and README.md doesn't mention it.
+
+## 2027-01-07, at 75f4589
+A second review of the same code, so the bugs above still stand. I ran the built program on a
+terminal, and tried:
+- Invisible characters, copies of several words, and other spellings of a path in a list.
+- A full disk, by a limit on file size, under a change, `e` and `E`, and 40 kills and hang-ups among
+  saves. Each file stayed whole, and no temporary file was left after the next save.
+- The folder replaced, removed or reached by a link that changes, all while in use. Names of files
+  that aren't UTF-8, misspelled and repeated keys in lanes.json, and running with no terminal.
+- Searching, adding, typing ahead, clicking behind a box, and boxes that overflow 80 by 24.
+- 200,000 clashing needs in one folder, 300 layers with 200 pins, a path 5,000 folders deep, and 40
+  layers that share 20,000 files. No step took over 1.5 s.
+
+I didn't try a failing sync or a power cut.
+
+### Bugs
+**1. A no-break space before a path makes it another path, and a broken lane is exported as working.**
+Below, `⍽` stands for U+00A0. Mail and web pages often turn a run of spaces into `space ⍽ space`, so
+a pasted list can have it if its columns are lined up, as README.md's and the demo's are.
+- Input: Sales has win above crm. crm's list is `file 2 Windows\net.dll` and `need 2 Windows\net.dll`,
+  and win's is `file 1 ⍽ Windows\net.dll`.
+- Right answer: "1 broken, can repair", as with three plain spaces, or else a refused list. The two
+  lines look the same in an editor. The program takes `⍽` for a blank at either end of a line, and
+  refuses the list if one comes straight after `gone`.
+- What it did: the lane said "Works", and the tree had a second Windows folder. `E` said "Exported 1
+  team to exports/teams.csv." and put win above crm, which breaks crm. It's the same if win has
+  `file ⍽ 1 Windows\net.dll` or `delete ⍽ Windows\net.dll`.
+- With `gone`, nothing on the screen gives it away. Put hardening, with `gone ⍽ Program Files\IE`,
+  above a win that has `file 1 Program Files\IE\ie.exe`. The lane should be "1 broken, no deletion",
+  but it said "Works", hardening had a `✓`, and `e` and `E` exported it.
+- `gone ⍽ %ProgramFiles%\IE` did the same, though NOTES.md's rule 8 says that a list with a variable
+  is refused. With plain spaces it is.
+
+### For the owner to decide
+These follow README.md and NOTES.md, or neither rules them out, but each could hurt. I saw them all.
+- **Should a copy of several words be caught?** Windows gives versions such as
+  `10.0.22621.1 (WinBuild.160101.0800)` and `1, 0, 0, 1`. Use either as win's copy in bug 1, with
+  plain spaces, and all but its first word becomes part of the path. The lane says "Works", and the
+  sheet has the order that breaks crm. That's so even with `C:\` in the middle of the resulting path.
+- **Should invisible characters inside a path be refused?** With win supplying IE as in bug 1,
+  `gone Program⍽Files\IE` says "Works". So does that path with a zero-width space after it, or a byte
+  order mark before it, and so do `gone \\pc\c$\Program Files\IE` and `gone Program Files\IE // old`.
+- **Should `/` take wildcards, or say that it doesn't?** In the demo, `*.dll` gives "No files.",
+  though `.dll` finds them. Someone who's checking that a kind of file is absent would be misled.
+- **Should the selection follow a layer on undo?** In the demo's Billing, select crm, and press `-`,
+  `u` and `x`. That takes out billing-portal, since the highlight stays on the row that crm has left.
+  Likewise, a click on a layer in another lane selects that lane, but not that layer.
+- **Should `a` prefer an exact name?** With layers `office` and `ms-office-addin`, typing `office` and
+  Enter adds `ms-office-addin`, which is first in the list.
+- **Should a list named `X.LAYER` be loaded, or mentioned?** It's passed over without a word.
+- **Is half a minute too long to load a site whose applications need all of their own files?** With
+  40 applications of 10,000 files and 11,000 needs each, a base of 150,000 files, and twelve lanes in
+  different orders, starting took 33 s, `l` 30 s and a move 2.7 s. That's eleven times the needs of
+  README.md's large site, and 1,000 of each application's were for a missing copy.
