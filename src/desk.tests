@@ -51,6 +51,8 @@ pub fn Desk.shows(self, text: Str) -> Bool {
   @screen.lines().any(row => row.words().list().join(" ").contains(text))
 }
 
+pub fn Desk.said(self) -> Text { @app.notice?.text else "" }
+
 pub fn Desk.layers(self) -> Text { (@app.lane() else return "").layers.join(" ") }
 
 pub fn Desk.verdict(self) -> Text { @box_lines("▸ ")[0] }

@@ -78,8 +78,6 @@ fn open_site(teams: [Lane], size: (Int, Int) = (100, 40)) -> Desk {
   Desk(size)
 }
 
-fn Desk.said(self) -> Text { @app.notice?.text else "" }
-
 test "E exports every team, whichever is selected and wherever the focus is" {
   var seat = open_site([sales, billing])
   seat.press("{each("", "{right}\t", "2\t", "3\t")}E")
