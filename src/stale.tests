@@ -82,3 +82,93 @@ test "a list that has gone or appeared stops E" {
   io.save("site/phone.layer", phone)
   expect_refused(edit seat, "E", [list_changed("phone")])
 }
+
+type Name = win | crm | phone | spare
+
+// What can be under a list's name. Those that look alike have the same size.
+type Contents =
+  | original
+  | commented
+  | emptied
+  | supplies
+  | clashes
+  | typo
+  | other_typo
+  | latin_1
+  | other_latin_1
+  | folder
+  | gone
+
+fn put(name: Name, contents: Contents) {
+  file: Path = "site/{name.name}.layer"
+  original = lists[Int(name)].1
+  io.remove_tree(file)
+  match contents {
+    :original => io.save(file, original)
+    :commented => io.save(file, "{original}# Patched\n")
+    :emptied => io.save(file, "")
+    :supplies => io.save(file, `file 3 Windows\net.dll`)
+    :clashes => io.save(file, `need 3 Windows\net.dll`)
+    :typo => io.save(file, "fiel 1 a")
+    :other_typo => io.save(file, "fiel 2 a")
+    :latin_1 => io.save(file, ['#', 0xe9])
+    :other_latin_1 => io.save(file, ['#', 0xe8])
+    :folder => io.make_folders(file)
+    :gone => {}
+  }
+}
+
+type Team = sales | billing
+
+// `export` presses e on that team, or E if there's none.
+type Step = edit_list(Name, Contents) | reload | export(Team?)
+
+// The key says and writes just what it does in a run that has only now been started.
+fn expect_as_new_run(edit seat: Desk, keys: Str) {
+  io.remove_tree("site/exports")
+  seat.press(keys)
+  written = exported()
+
+  io.remove_tree("site/exports")
+  var fresh = Desk((80, 16))
+  fresh.press(keys)
+  expect seat.said() == fresh.said() and written == exported()
+}
+
+test "an export is of the folder as it is now, or is refused for what has changed" (
+  steps: List<Step>,
+) {
+  run_as_written()
+  set_time_limit(120s)
+  var seat = open_site()
+  var on_disk = List.filled(Name.all.size, Contents.original), loaded = copy on_disk
+  for step in steps.first_items(12) + [:export(none)] {
+    match step {
+      :edit_list(name, contents) => {
+        put(name, contents)
+        on_disk[Int(name)] = contents
+      }
+      :reload => {
+        seat.press("l")
+        loaded = on_disk
+      }
+      :export(team) => {
+        (keys, used): (Text, List<Lane>) = match team {
+          some(:sales) => ("{left}e", [teams[0]])
+          some(:billing) => ("{right}e", [teams[1]])
+          none => ("E", teams)
+        }
+
+        changed = Name.all.filter(name => {
+          on_disk[Int(name)] != loaded[Int(name)] and used.any(lane => lane.layers.has(name.name))
+        })
+
+        if changed.is_empty() {
+          expect_as_new_run(edit seat, keys)
+        } else {
+          expect_refused(edit seat, keys, changed.map(name => list_changed(name.name)))
+        }
+      }
+    }
+  }
+}
