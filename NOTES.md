@@ -25,6 +25,7 @@
 10. Read as CSV, the sheet gives back the names of my teams and layers exactly.
 11. `E` changes no lane, and adds no step to undo.
 12. I never find half a sheet: it's the whole of the old one or the whole of the new.
+13. No export or sheet is written from lists that had already changed when I pressed the key.
 
 ## Other rules
 - A copy is its content: a need names a version or a hash, and any layer that has that copy meets it.
@@ -70,7 +71,10 @@
   named.
 - `E` doesn't write or remove the teams' own exports, and `e` doesn't touch the sheet.
 - The sheet is for a script, so a name such as `=1+1` isn't altered to suit a spreadsheet.
-- Everything, including an export, goes by the lists as they were last loaded.
+- The screen and repair go by the lists as they were last loaded.
+- Any change to a list's bytes stops `e` and `E`, even in a comment or in a list that was refused. One
+  that couldn't be read and still can't hasn't changed. If one that was loaded can't be read now, the
+  export fails with the disk's error.
 - A change that can't be saved doesn't happen. If someone else has changed the lanes, changes are
   refused until they're loaded again, and that clears the undo history. So does quitting. If the disk
   fails just as a save ends, the screen says that the file may have the change even so. If it has,

@@ -45,6 +45,9 @@ These rules can't catch every slip. A short name such as `PROGRA~1` is taken as 
 
 The lanes are saved in `lanes.json` at every change, and exports go to `exports/TEAM.txt`.
 
+If a list has other contents than were loaded, or has gone or appeared, `e` and `E` write nothing until
+you press `l`. `e` looks at its own lane's lists, and `E` at every lane's.
+
 ## The sheet
 `E` exports all the teams to `exports/teams.csv`, in place of the last sheet. It's UTF-8 with no byte
 order mark, and its lines end in CR LF. Teams come from the left, and each one's layers from the top:
@@ -81,9 +84,8 @@ The top of a lane is its highest layer.
 ## What's proved
 A need is a copy, a pin or a `gone`, and an order works if it meets every need of the lane's layers.
 
-These rules hold for the lists as this run last loaded them, and the lanes as it shows them. If a list
-has been edited since, or another run has changed the lanes, press `l` first. Otherwise `e` and `E`
-export the old state, with no warning.
+These rules hold for the lists as this run last loaded them, and the lanes as it shows them. If another
+run has changed the lanes, press `l` first. Otherwise `e` and `E` export the old ones, with no warning.
 
 **Who wins a file**
 - The highest layer that has a say on a path decides it. A layer has a say if it supplies or deletes
@@ -114,8 +116,8 @@ export the old state, with no warning.
   working order, with the exact names. Teams come from the left, and positions count from 1.
 - Each team's rows are in an order that meets every need, which is the lane's own if that works. A
   lane with no such order, or with a list that isn't loaded, has no rows.
-- The message is a warning exactly when there's such a lane, or the sheet can't be saved. That it
-  names the teams left out or repaired is only tested.
+- The message is a warning exactly when there's such a lane, or the sheet is refused or can't be saved.
+  That it names the teams left out or repaired is only tested.
 - `E` changes no lane and no step to undo, and writes the whole sheet in a single save.
 
 **Rules and circles**

@@ -5,6 +5,7 @@ import unicode
 import ./browser { Browser }
 import ./export
 import ./lanes { Lane }
+import ./library
 import ./paths { PathId }
 import ./sheet
 import ./stack { Stack }
@@ -278,6 +279,21 @@ pub fn App.repair(edit self) {
   }
 }
 
+// Returns whether an export can go by what was loaded of these layers. If it can't, this says why.
+fn App.confirm_up_to_date(edit self, layers: [Text]) -> Bool {
+  @workspace.check_up_to_date(layers) catch e {
+    match e {
+      library.Changed(list) =>
+        @warn("Not done: the list of {list.name} has changed, so press l to load it.")
+      io.Error(problem) => @warn_of_failed_export(problem)
+    }
+
+    return false
+  }
+
+  true
+}
+
 pub fn App.export(edit self) {
   // **What's written is a working order of the selected lane, unless it has none.**
   claim before io.save(_, text, _) {
@@ -285,8 +301,12 @@ pub fn App.export(edit self) {
       and export.is_export_of(text, (old @workspace.library).value, lane)
   }
 
-  claim if old @team < (old @workspace.lanes).size { export.save called }
+  claim old @team >= (old @workspace.lanes).size
+    or export.save called
+    or Workspace.check_up_to_date failed _
   claim lanes.save never called and @workspace.lanes == old @workspace.lanes
+
+  if not @confirm_up_to_date(copy @lane()?.layers else []) { return }
 
   current = @survey() else return
   lane = @workspace.lanes[@team]
@@ -315,12 +335,15 @@ pub fn App.export_sheet(edit self) {
   // **No team is left out without a warning.**
   claim @notice is some(said)
     and said.is_bad
-      == (sheet.save failed _
+      == (Workspace.check_up_to_date failed _
+        or sheet.save failed _
         or any lane in @workspace.lanes { not @workspace.library.value.can_run(lane.layers) })
 
   // **No lane changes, and nor does what can be undone.**
   claim lanes.save never called and identical(@workspace, old @workspace)
-  claim sheet.save called
+  claim sheet.save called or Workspace.check_up_to_date failed _
+
+  if not @confirm_up_to_date(@workspace.lanes.flat_map(lane => lane.layers)) { return }
 
   count = sheet.save(@workspace) catch problem { return @warn_of_failed_export(problem) }
   var left_out = List<Text>(), repaired = List<Text>()

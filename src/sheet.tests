@@ -179,10 +179,12 @@ test "a team with no working order is left out, with the reason, and loses its e
   expect saved_sheet() == sheet_of(["Billing,1,crm", "Billing,2,win"])
 }
 
-test "the sheet goes by the lists as they were last loaded" {
+test "the last sheet stays until a lost list is loaded, and then the sheet has no rows" {
   var seat = open_site([sales, billing])
+  seat.press("E")
   io.remove("site/win.layer")
   seat.press("E")
+  expect seat.said() == "Not done: the list of win has changed, so press l to load it."
   expect saved_sheet() == sheet_of(sales_and_billing)
   seat.press("lE")
   expect seat.said().starts_with("Exported 0 teams") and saved_sheet() == header
@@ -274,7 +276,7 @@ test "wherever the disk or the power fails, the sheet is the old one or the new"
   seat.press("ED\r")
 
   // The last choice is past the end of a save.
-  calls_before = each(0..=40)
+  calls_before = each(0..=60)
   if each(true, false) {
     Fs.failing_calls = [calls_before]
   } else {
@@ -286,8 +288,8 @@ test "wherever the disk or the power fails, the sheet is the old one or the new"
   Fs.failing_calls = []
   Disk.restart(each(0..3))
   is_new = saved_sheet() == sheet_of(["Billing,1,crm", "Billing,2,win"])
-  if calls_before == 40 or seat.said().starts_with("Exported") {
-    expect is_new
+  if calls_before == 60 or seat.said().starts_with("Exported") {
+    expect is_new and seat.said().starts_with("Exported")
   } else {
     expect seat.said().starts_with("The export failed:")
     expect is_new or saved_sheet() == sheet_of(sales_and_billing)

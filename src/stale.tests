@@ -83,6 +83,27 @@ test "a list that has gone or appeared stops E" {
   expect_refused(edit seat, "E", [list_changed("phone")])
 }
 
+test "a list that can no longer be read stops E, until it's loaded as unreadable" {
+  var seat = open_site()
+  Fs.denied = ["site/phone.layer"]
+  expect_refused(edit seat, "E", ["The export failed: site/phone.layer: access is denied."])
+  seat.press("lE")
+  expect seat.said().ends_with("Left out Billing (a list isn't loaded).")
+
+  Fs.denied = []
+  expect_refused(edit seat, "E", [list_changed("phone")])
+}
+
+test "a name in a lane that l never loads doesn't stop E for ever" {
+  var seat = open_site()
+  Fs.ignores_case = true
+  io.save("site/.old.layer", phone)
+  odd = Lane { team: "Odd", layers: [each(".old", "CRM", "../site/crm", "")] }
+  lanes.save("site", teams, [odd])
+  seat.press("lE")
+  expect seat.said().ends_with("Left out Odd (a list isn't loaded).")
+}
+
 type Name = win | crm | phone | spare
 
 // What can be under a list's name. Those that look alike have the same size.

@@ -115,10 +115,10 @@ test "wherever the disk fails, the screen doesn't deny what reached it" {
   before = lanes.load("site")
 
   // One call fails, or all of them from there on. The last choice is past the end of a save.
-  calls_before = each(0..=40)
+  calls_before = each(0..=60)
   Fs.failing_calls = [calls_before] + List.filled(each(0, 99), 0)
   seat.press(each("+", "u", "e"))
-  if calls_before == 40 {
+  if calls_before == 60 {
     expect Fs.failing_calls.size > 0 and seat.app.notice?.is_bad == false
   }
 

@@ -49,6 +49,11 @@ pub fn Workspace.reload(edit self) {
   self = fresh
 }
 
+// Fails unless the folder still has the lists of these layers as they were loaded.
+pub fn Workspace.check_up_to_date(self, layers: [Text]) {
+  @library.check_unchanged(@folder, layers)
+}
+
 pub fn Workspace.change(edit self, take changed: List<Lane>) {
   claim before lanes.save(_, expected, _) { expected == old @lanes }
   claim before Workspace.adopt(_, adopted) { lanes.save(_, _, adopted) returned _ }

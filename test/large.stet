@@ -58,6 +58,16 @@ fn run_hardened() {
   }
 }
 
+// The base image is last in each lane, so E has to read every list to find that it has changed.
+fn time_the_check(edit session: driver.Session) {
+  io.save("site/base.layer", system_list("odd"))
+  start = Clock.monotonic()
+  session.press("E", "Not done: the list of base has changed")
+  checked = Clock.monotonic()
+  session.press("l", "Loaded 42 file lists")
+  if (checked - start) * 3 > Clock.monotonic() - checked { panic("the check is too slow") }
+}
+
 fn main() {
   io.make_folders("site")
   io.save("site/base.layer", system_list("old"))
@@ -83,6 +93,7 @@ fn main() {
     session.press("3", "[3 Rules (119)]")
     session.press("e", "Exported a repaired order")
     session.press("E", "Exported 8 teams")
+    time_the_check(edit session)
   })
 
   exported = io.read_text("site/exports/Team 0.txt")
