@@ -104,6 +104,20 @@ test "a name in a lane that l never loads doesn't stop E for ever" {
   expect seat.said().ends_with("Left out Odd (a list isn't loaded).")
 }
 
+const lanes_changed = "Not done: someone else has changed the lanes, so press l to load them."
+
+test "another run's new team stops E and e, and keeps its rows" {
+  var first = open_site(), second = Desk()
+  second.press("cSupport\rE")
+  sheet = io.read_text("site/exports/teams.csv")
+  expect sheet.contains("Support,1,crm")
+  expect_refused(edit first, each("E", "e"), [lanes_changed])
+
+  first.press("lE")
+  expect first.said() == "Exported 3 teams to exports/teams.csv."
+  expect io.read_text("site/exports/teams.csv") == sheet
+}
+
 type Name = win | crm | phone | spare
 
 // What can be under a list's name. Those that look alike have the same size.
