@@ -301,6 +301,9 @@ pub fn App.export(edit self) {
       and export.is_export_of(text, (old @workspace.library).value, lane)
   }
 
+  // **Nothing is written unless lanes.json has just been found to have this run's lanes.**
+  claim before io.save(_, _, _) { last lanes.load returned saved and saved == old @workspace.lanes }
+
   claim old @team >= (old @workspace.lanes).size
     or export.save called
     or Workspace.check_up_to_date failed _
@@ -331,6 +334,9 @@ pub fn App.export_sheet(edit self) {
   claim before io.save(_, text, _) {
     sheet.is_sheet_of(text, (old @workspace.library).value, old @workspace.lanes)
   }
+
+  // **Nothing is written unless lanes.json has just been found to have this run's lanes.**
+  claim before io.save(_, _, _) { last lanes.load returned saved and saved == old @workspace.lanes }
 
   // **No team is left out without a warning.**
   claim @notice is some(said)

@@ -18,6 +18,8 @@ import ./workspace { Workspace }
 // or an undo.
 claim never uses files except [files.read, lanes.save, export.save, sheet.save]
 claim never uses lanes.save except [Workspace.change, Workspace.undo]
+claim never uses export.save except [App.export]
+claim never uses sheet.save except [App.export_sheet]
 
 // Stacks desktop layers. FOLDER holds a NAME.layer file for each, and the teams' lanes.
 data Options { folder: cli.File }

@@ -153,10 +153,29 @@ fn put(name: Name, contents: Contents) {
   }
 }
 
-type Team = sales | billing
+type Team = leftmost | rightmost
+
+// What someone else can leave in lanes.json.
+type Saved = original | reordered | renamed | shortened | extended | removed
+
+fn lanes_in(saved: Saved) -> List<Lane> {
+  match saved {
+    :original => teams
+    :reordered => [Lane { ..teams[0], layers: ["win", "crm"] }, teams[1]]
+    :renamed => [teams[0], Lane { ..teams[1], team: "Accounts" }]
+    :shortened => [teams[0]]
+    :extended => teams + [Lane { team: "Support", layers: ["spare", "win"] }]
+    :removed => []
+  }
+}
+
+fn put_lanes(saved: Saved) {
+  io.remove("site/lanes.json")
+  if saved is not :removed { lanes.save("site", [], lanes_in(saved)) }
+}
 
 // `export` presses e on that team, or E if there's none.
-type Step = edit_list(Name, Contents) | reload | export(Team?)
+type Step = edit_list(Name, Contents) | edit_lanes(Saved) | reload | export(Team?)
 
 // The key says and writes just what it does in a run that has only now been started.
 fn expect_as_new_run(edit seat: Desk, keys: Str) {
@@ -177,28 +196,35 @@ test "an export is of the folder as it is now, or is refused for what has change
   set_time_limit(120s)
   var seat = open_site()
   var on_disk = List.filled(Name.all.size, Contents.original), loaded = copy on_disk
+  var saved = Saved.original, shown = Saved.original
   for step in steps.first_items(12) + [:export(none)] {
     match step {
       :edit_list(name, contents) => {
         put(name, contents)
         on_disk[Int(name)] = contents
       }
+      :edit_lanes(edited) => {
+        put_lanes(edited)
+        saved = edited
+      }
       :reload => {
         seat.press("l")
-        loaded = on_disk
+        (loaded, shown) = (on_disk, saved)
       }
       :export(team) => {
         (keys, used): (Text, List<Lane>) = match team {
-          some(:sales) => ("{left}e", [teams[0]])
-          some(:billing) => ("{right}e", [teams[1]])
-          none => ("E", teams)
+          some(:leftmost) => ("{left}{left}e", lanes_in(shown).first_items(1))
+          some(:rightmost) => ("{right}{right}e", lanes_in(shown).last_items(1))
+          none => ("E", lanes_in(shown))
         }
 
         changed = Name.all.filter(name => {
           on_disk[Int(name)] != loaded[Int(name)] and used.any(lane => lane.layers.has(name.name))
         })
 
-        if changed.is_empty() {
+        if saved != shown {
+          expect_refused(edit seat, keys, [lanes_changed])
+        } else if changed.is_empty() {
           expect_as_new_run(edit seat, keys)
         } else {
           expect_refused(edit seat, keys, changed.map(name => list_changed(name.name)))
