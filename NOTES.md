@@ -25,7 +25,7 @@
 10. Read as CSV, the sheet gives back the names of my teams and layers exactly.
 11. `E` changes no lane, and adds no step to undo.
 12. I never find half a sheet: it's the whole of the old one or the whole of the new.
-13. No export or sheet is written from lists that had already changed when I pressed the key.
+13. No export or sheet is written from lanes or lists that had already changed when I pressed the key.
 
 ## Other rules
 - A copy is its content: a need names a version or a hash, and any layer that has that copy meets it.
@@ -75,12 +75,14 @@
 - Any change to a list's bytes stops `e` and `E`, even in a comment or in a list that was refused. One
   that couldn't be read and still can't hasn't changed. If one that was loaded can't be read now, the
   export fails with the disk's error.
+- `e` and `E` look for changes once, just after the key, so one that's made while they write is missed.
 - A change that can't be saved doesn't happen. If someone else has changed the lanes, changes are
   refused until they're loaded again, and that clears the undo history. So does quitting. If the disk
   fails just as a save ends, the screen says that the file may have the change even so. If it has,
   that counts as someone else's, so `l` clears the undo history. An export that fails so late may
   also have replaced the last one.
-- A damaged lanes.json stops the program from starting, and is never overwritten.
+- A damaged lanes.json stops the program from starting, and is never overwritten. It also stops `e` and
+  `E`, as a removed one does.
 - A team's name has to be usable as a file's, and to differ from the others by more than case. One
   over 251 bytes, or a Windows device's such as `AUX`, is refused when it's typed, but still loads.
 - The tree only has paths that some layer in the lane supplies. A path is contested if the order

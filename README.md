@@ -45,8 +45,9 @@ These rules can't catch every slip. A short name such as `PROGRA~1` is taken as 
 
 The lanes are saved in `lanes.json` at every change, and exports go to `exports/TEAM.txt`.
 
-If a list has other contents than were loaded, or has gone or appeared, `e` and `E` write nothing until
-you press `l`. `e` looks at its own lane's lists, and `E` at every lane's.
+`e` and `E` write nothing until you press `l` if someone else has changed the lanes, or if a list has
+other contents than were loaded, or has gone or appeared. `e` looks at its own lane's lists, and `E`
+at every lane's.
 
 ## The sheet
 `E` exports all the teams to `exports/teams.csv`, in place of the last sheet. It's UTF-8 with no byte
@@ -84,8 +85,7 @@ The top of a lane is its highest layer.
 ## What's proved
 A need is a copy, a pin or a `gone`, and an order works if it meets every need of the lane's layers.
 
-These rules hold for the lists as this run last loaded them, and the lanes as it shows them. If another
-run has changed the lanes, press `l` first. Otherwise `e` and `E` export the old ones, with no warning.
+These rules hold for the lists as this run last loaded them, and the lanes as it shows them.
 
 **Who wins a file**
 - The highest layer that has a say on a path decides it. A layer has a say if it supplies or deletes
@@ -140,8 +140,8 @@ run has changed the lanes, press `l` first. Otherwise `e` and `E` export the old
 - A change or an undo only takes effect in this run once its save has succeeded.
 - Each change adds one step to undo, and an undo brings back the lanes from before the last one.
   Loading someone else's change to the lanes clears those steps.
-- A save never replaces a lanes.json that's damaged, or whose lanes someone else has changed. Exports
-  and the sheet have no such check, so they replace whatever is there.
+- A save never replaces a lanes.json that's damaged, or whose lanes someone else has changed.
+- An export or the sheet is only written once lanes.json has been read again, and has this run's lanes.
 - Loading keeps each lane as it was read, even if one of its lists won't load.
 
 The proofs start at the layers that were read, and stop at what's handed to the screen or the disk.

@@ -279,10 +279,13 @@ pub fn App.repair(edit self) {
   }
 }
 
-// Returns whether an export can go by what was loaded of these layers. If it can't, this says why.
+// Returns whether the lanes and these layers' lists are still as this run has them. If they aren't,
+// this says why.
 fn App.confirm_up_to_date(edit self, layers: [Text]) -> Bool {
   @workspace.check_up_to_date(layers) catch e {
     match e {
+      lanes.Refusal(refusal) => @warn("Not done: {refusal.message}.")
+      lanes.Damaged(damaged) => @warn("Not done: {damaged.message()}.")
       library.Changed(list) =>
         @warn("Not done: the list of {list.name} has changed, so press l to load it.")
       io.Error(problem) => @warn_of_failed_export(problem)
@@ -302,7 +305,9 @@ pub fn App.export(edit self) {
   }
 
   // **Nothing is written unless lanes.json has just been found to have this run's lanes.**
-  claim before io.save(_, _, _) { last lanes.load returned saved and saved == old @workspace.lanes }
+  claim before io.save(_, _, _) {
+    last lanes.load returned saved and saved == old @workspace.lanes
+  }
 
   claim old @team >= (old @workspace.lanes).size
     or export.save called
@@ -336,7 +341,9 @@ pub fn App.export_sheet(edit self) {
   }
 
   // **Nothing is written unless lanes.json has just been found to have this run's lanes.**
-  claim before io.save(_, _, _) { last lanes.load returned saved and saved == old @workspace.lanes }
+  claim before io.save(_, _, _) {
+    last lanes.load returned saved and saved == old @workspace.lanes
+  }
 
   // **No team is left out without a warning.**
   claim @notice is some(said)

@@ -2,6 +2,7 @@
 import file_details
 import io
 import system { FakeDisk }
+import tasks
 import ./desk { Desk, left, right }
 import ./lanes { Lane }
 
@@ -116,6 +117,45 @@ test "another run's new team stops E and e, and keeps its rows" {
   first.press("lE")
   expect first.said() == "Exported 3 teams to exports/teams.csv."
   expect io.read_text("site/exports/teams.csv") == sheet
+}
+
+test "changed lanes are reported ahead of a changed list, and in a run that has no team" {
+  var seat = open_site()
+  seat.press(each("", "D\rD\r"))
+  lanes.save("site", seat.app.workspace.lanes, [teams[1]])
+  io.save("site/crm.layer", patched_crm)
+  expect_refused(edit seat, each("E", "e"), [lanes_changed])
+}
+
+test "damaged lanes stop an export, with the same message as a change" {
+  var seat = open_site()
+  io.save("site/lanes.json", "shopping list")
+  seat.press("-")
+  refusal = seat.said()
+  expect refusal.starts_with("Not done: lanes.json is damaged")
+  expect_refused(edit seat, each("E", "e"), [refusal])
+}
+
+test "this run's own changes, or the same lanes laid out in another way, don't stop E" {
+  var seat = open_site()
+  seat.press("cSupport\r-u")
+  io.save("site/lanes.json", io.read_text("site/lanes.json").replace("\n", ""))
+  seat.press("E")
+  expect seat.said() == "Exported 3 teams to exports/teams.csv."
+}
+
+test "of several runs that each add a team and press E at once, only the one that added it exports" {
+  var runs = [open_site(), Desk(), Desk()].map(seat => seat.app)
+  for at, edit run in runs { run.typed = "Team {at}" }
+  said = tasks.map(runs, opened => {
+    var run = copy opened
+    run.name_team(:duplicate)
+    run.export_sheet()
+    copy run.notice?.text else ""
+  })
+
+  expect said.sorted() == ["Exported 3 teams to exports/teams.csv.", lanes_changed, lanes_changed]
+  expect exported()["teams.csv"].contains("{lanes.load("site")[2].team},1,crm")
 }
 
 type Name = win | crm | phone | spare

@@ -49,8 +49,9 @@ pub fn Workspace.reload(edit self) {
   self = fresh
 }
 
-// Fails unless the folder still has the lists of these layers as they were loaded.
+// Fails unless the folder still has this run's lanes, and these layers' lists as they were loaded.
 pub fn Workspace.check_up_to_date(self, layers: [Text]) {
+  if lanes.load(@folder) != @lanes { fail lanes.Refusal.changed_on_disk }
   @library.check_unchanged(@folder, layers)
 }
 
