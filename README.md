@@ -142,6 +142,8 @@ These rules hold for the lists as this run last loaded them, and the lanes as it
   Loading someone else's change to the lanes clears those steps.
 - A save never replaces a lanes.json that's damaged, or whose lanes someone else has changed.
 - An export or the sheet is only written once lanes.json has been read again, and has this run's lanes.
+- Nor is it written until each list of its lanes has been read again, and has the SHA-256 hash that's
+  kept for it. One that was missing or unreadable has to be so still.
 - Loading keeps each lane as it was read, even if one of its lists won't load.
 
 The proofs start at the layers that were read, and stop at what's handed to the screen or the disk.
@@ -161,6 +163,9 @@ They don't rule out a panic, and don't say that a save or an export will succeed
   which of several circles is shown, and that repair moves a layer no further than it has to.
 - What moving, adding, removing, naming and deleting do to the lanes, including just where `a` puts
   a layer.
+- That a list's hash is of the bytes that were loaded, that `e` and `E` aren't refused when nothing has
+  changed, and what they say when something has. After drawn edits to the lists and the lanes, each
+  has to be refused or do just what it does in a new run.
 - That lanes.json reads back as it was saved, and survives a full or failing disk, power cuts and
   several runs at once.
 

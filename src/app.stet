@@ -309,6 +309,12 @@ pub fn App.export(edit self) {
     last lanes.load returned saved and saved == old @workspace.lanes
   }
 
+  // **Nor unless each of the lane's lists has just been found unchanged.**
+  claim before io.save(_, _, _) {
+    (old @workspace.lanes).get(old @team) is some(lane)
+      and every name in lane.layers { (old @workspace.library).value.has_confirmed(name) }
+  }
+
   claim old @team >= (old @workspace.lanes).size
     or export.save called
     or Workspace.check_up_to_date failed _
@@ -343,6 +349,13 @@ pub fn App.export_sheet(edit self) {
   // **Nothing is written unless lanes.json has just been found to have this run's lanes.**
   claim before io.save(_, _, _) {
     last lanes.load returned saved and saved == old @workspace.lanes
+  }
+
+  // **Nor unless each list in any lane has just been found unchanged.**
+  claim before io.save(_, _, _) {
+    every lane in old @workspace.lanes {
+      every name in lane.layers { (old @workspace.library).value.has_confirmed(name) }
+    }
   }
 
   // **No team is left out without a warning.**

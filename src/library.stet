@@ -97,10 +97,28 @@ pub fn load(folder: Path) -> Library {
 // This layer's list has other contents than were loaded, or it has gone or appeared.
 pub data Changed { name: Text }
 
+// The folder has been looked at again, and this layer's list is just as it was when it was loaded.
+pub spec fn Library.has_confirmed(self, name: Text) -> Bool {
+  match @fingerprints.get(name) {
+    some(:hash(loaded)) => any read_list(_, reread) returned contents {
+      reread == name and sha256.sha256(contents) == loaded
+    }
+    some(:unreadable) => read_list(name: name) failed _
+    none => any list_names(_) returned listed { not listed.has(name) }
+  }
+}
+
 // Reads the lists of these layers again, and fails if one isn't as it was loaded.
 pub fn Library.check_unchanged(self, folder: Path, names: [Text]) {
+  claim if succeeds {
+    every name in names { @has_confirmed(name) }
+  }
+
   listed = list_names(folder)
-  for name in Set.of(names) {
+  distinct = Set.of(names).keys()
+  for at, name in distinct {
+    invariant every done in distinct[..at] { @has_confirmed(done) }
+
     is_same = match @fingerprints.get(name) {
       some(loaded) => listed.has(name) and still_has(folder, name, loaded)
       none => not listed.has(name)
