@@ -18,6 +18,8 @@ const hardening = "# Hardening # 2027\ndelete Program Files\\Internet Explorer"
 const remark_reason = "a comment needs a line to itself"
 const copy_reason = "the copy comes before the path, so put its version or hash first"
 const variable_reason = "write the folder out, since a path can't begin with a %variable%"
+const words_reason = "a copy has to be one word, so it can't end in a comma or have ( after it"
+const colon_reason = "a copy has to be one word, and a path only has a : after its drive letter"
 
 // The lane isn't judged, repaired or exported, and the broken needs say why.
 fn expect_refused(edit seat: Desk, name: Str, line: Int, reason: Str) {
@@ -26,6 +28,11 @@ fn expect_refused(edit seat: Desk, name: Str, line: Int, reason: Str) {
   expect seat.verdict() == "A list isn't loaded"
   expect seat.panel_lines()[0].trim() == "? {name} isn't loaded: line {line}: {reason}"
   expect not io.exists("site/exports") and io.read("site/lanes.json") == saved
+
+  seat.press("E")
+  expect seat.said().ends_with("Left out Sales (a list isn't loaded).")
+  expect io.read_text("site/exports/teams.csv") == "team,position,layer\r\n"
+  io.remove_tree("site/exports")
 }
 
 test "a remark after a path is refused, and the clash shows once it's taken off" {
@@ -102,6 +109,41 @@ test "lines that only look like slips load, and their files are in the tree" {
   files = seat.panel_lines().filter(row => row.contains(" odd "))
   expect files.map(row => Text(row.cut_text(" odd ").0.trim()))
     == ["x", "d", "Form #3.docx", "Setup%4Operational.evtx", "a.cs", "c.ini", "a.dll", "b.dll"]
+}
+
+// Puts x, with this list, above crm and win.
+fn open_above_crm(list: Str) -> Desk {
+  open_lane([
+    ("x", list),
+    ("crm", "file 2 Windows\\net.dll\nneed 2 Windows\\net.dll"),
+    ("win", "file 1 Windows\\net.dll\nfile 1 Program Files\\IE\\ie.exe"),
+  ])
+}
+
+// The lane works, and the list's line names this path.
+fn expect_loads(list: Str, path: Str) {
+  seat = open_above_crm(list)
+  known = seat.app.workspace.library.known
+  expect seat.verdict() == "Works" and known.spell(known.nodes.size - 1) == path
+}
+
+test "a version of several words is refused" {
+  (line, reason): (Text, Text) = each(
+    (`file 10.0.22621.1 (WinBuild.160101.0800) Windows\net.dll`, words_reason),
+    (`file 1, 0, 0, 1 Windows\net.dll`, words_reason),
+    (`need 4.8.9032.0 built by: NET481REL1 Windows\net.dll`, colon_reason),
+    (`file 1.0 beta C:\Windows\net.dll`, colon_reason),
+  )
+
+  var seat = open_above_crm(line)
+  expect_refused(edit seat, "x", 1, reason)
+}
+
+test "commas, brackets and colons load where they're no sign of a second word" {
+  expect_loads(`file 1,0,0,1 Program Files (x86)\a.dll`, `Program Files (x86)\a.dll`)
+  expect_loads(`file sha256:ab D:\a.dll`, `D:\a.dll`)
+  expect_loads(`file 1 C:\(old)\a.dll`, `(old)\a.dll`)
+  expect_loads("delete (old)", "(old)")
 }
 
 // The parts of a drawn line. Many of them look like a slip, and none is one.
