@@ -162,10 +162,14 @@ table Version | text: Str {
   shorter     | "Progra"
   numbered    | "#1"
   percent     | "%1%"
+  commas      | "1,0,0,1"
+  bracketed   | "(1)"
 }
 
 table Start     | text: Str              | spelled: Str {
   drive         | `C:\`                  | ""
+  other_drive   | `d:\`                  | `d:\`
+  bracketed     | `C:\(old)\`            | `(old)\`
   backslash     | `\`                    | ""
   windows       | `Windows\`             | `Windows\`
   shared_folder | `#Shared\`             | `#Shared\`
@@ -183,6 +187,8 @@ table Name      | text: Str {
   only_sharp    | "#"
   event_log     | "Setup%4Operational.evtx"
   odd           | "%odd%"
+  bracketed     | "(x86)"
+  comma         | "a, b,"
 }
 
 table Gap | text: Str {
@@ -268,5 +274,29 @@ test "no lane is judged with a path that begins with a variable in its lists" (e
   variable = "%{entry.outermost.text}%"
   for path in [variable, "{variable}\\{entry.names()}", "%~dp0{entry.names()}"] {
     entry.expect_slip(entry.parts(path), variable_reason)
+  }
+}
+
+test "no lane is judged with a copy that shows a second word in its lists" (entry: Entry) {
+  run_as_written()
+  set_time_limit(120s)
+  word = each("file", "need")
+  (version, name) = (entry.version.text, entry.outermost.text)
+  entry.expect_slip([word, "{version},", version, entry.path()], words_reason)
+  entry.expect_slip([word, version, "({version}{name})", entry.path()], words_reason)
+  entry.expect_slip([word, version, "built by: {version} {entry.path()}"], colon_reason)
+  entry.expect_slip([word, version, "beta C:\\{entry.names()}"], colon_reason)
+}
+
+test "no lane is judged with a colon that isn't a drive's in a path in its lists" (
+  entry: Entry,
+  cut: u8,
+) {
+  run_as_written()
+  set_time_limit(120s)
+  path = entry.path()
+  at = 2 + cut % (path.size - 1)
+  for slip in ["{path[..at]}:{path[at..]}", ":{path}", "1:{path}", "é:{path}", "C:D:{path}"] {
+    entry.expect_slip(entry.parts(slip), colon_reason)
   }
 }
