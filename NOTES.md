@@ -18,8 +18,8 @@
 6. I'm told that no order works only when none does, and what I'm shown is the reason: a circle, a
    missing copy or a path with no deletion.
 7. My lanes are never lost: not by a failed save, a second run, or a file list that won't load.
-8. A list with a remark after a path, a forgotten copy or a variable, as README.md gives them, is
-   refused, and its lane is never shown or exported as working.
+8. A list with one of the slips that README.md gives is refused, and its lane is never shown or
+   exported as working.
 9. The circle that I'm shown or that I export has only rules that are part of it: from any of them,
    following the layers that must sit above leads round to all of the others.
 10. Read as CSV, the sheet gives back the names of my teams and layers exactly.

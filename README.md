@@ -38,6 +38,10 @@ is refused for these, with the line's number and what to change:
   a lone `#` can't be listed. `C# Samples` and `#unused` are taken as written.
 - **A forgotten copy:** a copy that has a `\` in it, or is `Program` in any case. A copy may have `/`
   or `:`. Other forgotten copies, as in `file My Tools\x.dll`, are taken as written.
+- **A copy of several words:** a copy that ends in a comma, a path in a `file` or `need` line that
+  begins with `(`, or any path with a `:` other than after its drive letter. A real folder of that
+  kind is `C:\(old)`. Other copies of several words can't be told from a path, so
+  `file 1.0 beta x.dll` is copy `1.0` of `beta x.dll`, and a clash over `x.dll` goes unseen.
 - **A variable:** a path that begins with `%`, such as `%SystemRoot%\x.dll`. Write the folder out. A
   `%` anywhere else is an ordinary character, so a real folder of that kind is `C:\%odd%`.
 
@@ -150,7 +154,7 @@ The proofs start at the layers that were read, and stop at what's handed to the 
 They don't rule out a panic, and don't say that a save or an export will succeed.
 
 ## What's only tested
-- Reading the lists, refusing the three slips and bad pins, and matching their paths. That takes in
+- Reading the lists, refusing the slips and bad pins, and matching their paths. That takes in
   that supplying anything inside a folder supplies the folder.
 - Which key does what, and all else that's drawn: the lanes, the tree, the lists and the boxes. That
   takes in showing no verdict for a lane that isn't judged, and what's said when a save fails.

@@ -17,6 +17,8 @@ pub table Problem   | message: Str {
   remark            | "a comment needs a line to itself"
   no_copy           | "expected a copy and then a path"
   path_as_copy      | "the copy comes before the path, so put its version or hash first"
+  several_words     | "a copy has to be one word, with no final comma or ( after it"
+  stray_colon       | "a copy has to be one word, and a path only has : after a drive"
   bad_path          | "expected a path, with no quotes, wildcards, . or .. in it"
   variable          | "write the folder out, since a path can't begin with a %variable%"
   two_copies        | "the layer already supplies another copy of this file"
@@ -99,6 +101,9 @@ fn parse_copy(text: Str, edit known: PathTable) -> (Text, Place) {
   if looks_like_path(version) { fail Problem.path_as_copy }
   if path.is_empty() { fail Problem.no_copy }
   refuse_control_characters(version)
+
+  // Windows shows versions such as `1, 0, 0, 1` and `10.0.22621.1 (WinBuild.160101.0800)`.
+  if version.ends_with(",") or path.starts_with("(") { fail Problem.several_words }
   (version, parse_path(path, edit known))
 }
 
@@ -110,7 +115,15 @@ fn looks_like_path(version: Str) -> Bool {
 fn parse_path(text: Str, edit known: PathTable) -> Place {
   if text.starts_with("%") { fail Problem.variable }
   refuse_control_characters(text)
-  known.add(paths.split(text) else fail Problem.bad_path)
+  names = paths.split(text) else fail Problem.bad_path
+  if has_stray_colon(text) { fail Problem.stray_colon }
+  known.add(names)
+}
+
+// No name on Windows has a colon, so one that isn't a drive's shows that more than a path is there.
+fn has_stray_colon(path: Str) -> Bool {
+  (drive, some(rest)) = path.cut(':') else return false
+  drive.size != 1 or not drive[0].is_letter() or rest.has(':')
 }
 
 fn refuse_control_characters(text: Str) {

@@ -18,8 +18,8 @@ const hardening = "# Hardening # 2027\ndelete Program Files\\Internet Explorer"
 const remark_reason = "a comment needs a line to itself"
 const copy_reason = "the copy comes before the path, so put its version or hash first"
 const variable_reason = "write the folder out, since a path can't begin with a %variable%"
-const words_reason = "a copy has to be one word, so it can't end in a comma or have ( after it"
-const colon_reason = "a copy has to be one word, and a path only has a : after its drive letter"
+const words_reason = "a copy has to be one word, with no final comma or ( after it"
+const colon_reason = "a copy has to be one word, and a path only has : after a drive"
 
 // The lane isn't judged, repaired or exported, and the broken needs say why.
 fn expect_refused(edit seat: Desk, name: Str, line: Int, reason: Str) {
