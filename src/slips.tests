@@ -20,6 +20,7 @@ const copy_reason = "the copy comes before the path, so put its version or hash 
 const variable_reason = "write the folder out, since a path can't begin with a %variable%"
 const words_reason = "a copy has to be one word, with no final comma or ( after it"
 const colon_reason = "a copy has to be one word, and a path only has : after a drive"
+const invisible_reason = "the line has an invisible character, so type it again"
 
 // The lane isn't judged, repaired or exported, and the broken needs say why.
 fn expect_refused(edit seat: Desk, name: Str, line: Int, reason: Str) {
@@ -144,6 +145,43 @@ test "commas, brackets and colons load where they're no sign of a second word" {
   expect_loads(`file sha256:ab D:\a.dll`, `D:\a.dll`)
   expect_loads(`file 1 C:\(old)\a.dll`, `(old)\a.dll`)
   expect_loads("delete (old)", "(old)")
+}
+
+test "a no-break space between the words of a line doesn't hide a clash" {
+  var seat = open_above_crm(
+    each(
+      "file 1 \u{a0} Windows\\net.dll",
+      "file \u{a0} 1 Windows\\net.dll",
+      "file\u{a0}1\u{a0}Windows\\net.dll",
+      "delete \u{a0} Windows\\net.dll",
+    )
+  )
+
+  expect seat.verdict() == "1 broken, can repair"
+  seat.press("E")
+  expect io.read_text("site/exports/teams.csv").contains("Sales,1,crm\r\nSales,2,x\r\n")
+}
+
+test "a no-break space before a gone path doesn't hide that nothing deletes it" {
+  expect open_above_crm("gone \u{a0} Program Files\\IE").verdict() == "1 broken, no deletion"
+}
+
+test "an invisible character in a path is refused, and one beside it hides no other slip" {
+  (line, reason): (Text, Text) = each(
+    ("gone Program\u{a0}Files\\IE", invisible_reason),
+    ("gone Program Files\\IE\u{200b}", invisible_reason),
+    ("gone \u{feff}Program Files\\IE", invisible_reason),
+    ("gone \u{a0} %ProgramFiles%\\IE", variable_reason),
+    ("gone Program Files\\IE\u{a0}# old", remark_reason),
+  )
+
+  var seat = open_above_crm(line)
+  expect_refused(edit seat, "x", 1, reason)
+}
+
+test "a name keeps its other blanks, and a comment or a list's start may have invisible ones" {
+  expect_loads("file 1 Docs\\a\u{3000}b.txt", "Docs\\a\u{3000}b.txt")
+  expect_loads("\u{feff}file 1 a.dll\n#\u{a0}From\u{200b} a mail", "a.dll")
 }
 
 // The parts of a drawn line. Many of them look like a slip, and none is one.
