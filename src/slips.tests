@@ -227,12 +227,19 @@ table Name      | text: Str {
   odd           | "%odd%"
   bracketed     | "(x86)"
   comma         | "a, b,"
+  spaced        | "a\u{3000}b\u{202f}c"
 }
 
-table Gap | text: Str {
-  space   | " "
-  tab     | "\t"
-  wide    | " \t  "
+// All that Unicode counts as white space, apart from the endings of lines.
+const blanks = " \t\u{a0}\u{1680}\u{2000}\u{2001}\u{2002}\u{2003}\u{2004}\u{2005}\u{2006}"
+  + "\u{2007}\u{2008}\u{2009}\u{200a}\u{202f}\u{205f}\u{3000}"
+
+// A run of blanks, of which each number chooses one.
+data Gap { first: u8, others: List<u8> }
+
+fn Gap.text(self) -> Text {
+  choices = blanks.char_list()
+  ([@first] + @others).map(choice => "{choices[choice % choices.size]}").join("")
 }
 
 // Lines that may come before the drawn one. They count towards its number.
@@ -262,13 +269,19 @@ fn Entry.parts(self, path: Str) -> List<Text> {
 }
 
 fn Entry.list(self, parts: [Text]) -> Text {
-  @above.map(line => "{line.text}\n").join("") + parts.join(@gap.text) + "\r\n"
+  @above.map(line => "{line.text}\n").join("") + parts.join(@gap.text()) + "\r\n"
 }
 
 // Puts a list whose last line has these parts above the portal's.
 fn Entry.expect_slip(self, parts: [Text], reason: Str) {
   var seat = open_lane([("patch", @list(parts)), ("portal", portal)])
   expect_refused(edit seat, "patch", @above.size + 1, reason)
+}
+
+// `at` counts characters.
+fn with_inserted(text: Str, inserted: Str, at: Int) -> Text {
+  chars = text.char_list().map(char => "{char}")
+  chars[..at].join("") + inserted + chars[at..].join("")
 }
 
 test "a line with no slip is read as it was meant" (entry: Entry) {
@@ -333,8 +346,46 @@ test "no lane is judged with a colon that isn't a drive's in a path in its lists
   run_as_written()
   set_time_limit(120s)
   path = entry.path()
-  at = 2 + cut % (path.size - 1)
-  for slip in ["{path[..at]}:{path[at..]}", ":{path}", "1:{path}", "é:{path}", "C:D:{path}"] {
+  inside = with_inserted(path, ":", 2 + cut % (path.char_count() - 1))
+  for slip in [inside, ":{path}", "1:{path}", "é:{path}", "C:D:{path}"] {
     entry.expect_slip(entry.parts(slip), colon_reason)
   }
+}
+
+// The layer and the paths that the list names, or else why it's refused.
+fn meaning(list: Str) -> (layer.Layer?, List<paths.PathNode>, file_list.BadLine?) {
+  var known = PathTable.new()
+  parsed = file_list.parse("patch", list, edit known) catch bad_line { return (none, [], bad_line) }
+  (parsed, known.nodes, none)
+}
+
+test "a line means the same whichever blanks part its words, even if it has a slip" (
+  entry: Entry,
+  gaps: [Gap; 4],
+) {
+  paths = [entry.path(), "%TEMP%", "(old)", "a # b", "#", ""]
+  for parts in paths.map(path => entry.parts(path)) + [["pin", "top"], ["pin", "#", "top"]] {
+    var line = gaps[3].text()
+    for at, part in parts { line.add("{part}{gaps[at].text()}") }
+    expect meaning(line) == meaning(parts.join(" "))
+  }
+}
+
+test "no lane is judged with an invisible character in a copy or a path in its lists" (
+  entry: Entry,
+  cut: u8,
+) {
+  run_as_written()
+  set_time_limit(120s)
+  (version, path) = (entry.version.text, entry.path())
+  inside = with_inserted(path, "\u{a0}", 1 + cut % (path.char_count() - 1))
+
+  // Beside a `#` it would make a remark.
+  if not path.contains("#") { entry.expect_slip(entry.parts(inside), invisible_reason) }
+
+  mark = each("\u{200b}", "\u{feff}")
+  marked_path = with_inserted(path, mark, cut % (path.char_count() + 1))
+  entry.expect_slip(entry.parts(marked_path), invisible_reason)
+  marked_copy = with_inserted(version, mark, cut % (version.size + 1))
+  entry.expect_slip([each("file", "need"), marked_copy, path], invisible_reason)
 }
