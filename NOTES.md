@@ -26,6 +26,7 @@
 11. `E` changes no lane, and adds no step to undo.
 12. I never find half a sheet: it's the whole of the old one or the whole of the new.
 13. No export or sheet is written from lanes or lists that had already changed when I pressed the key.
+14. Which blanks stand between a line's keyword, copy and path never changes what it means.
 
 ## Other rules
 - A copy is its content: a need names a version or a hash, and any layer that has that copy meets it.
@@ -39,8 +40,9 @@
   is shown as a folder. Dots and spaces at the end of a name don't count, as on Windows.
 - A list is refused whole if a line is malformed, a path has quotes, wildcards, `.` or `..`, or it
   supplies or needs two copies of one file, or has a file and a folder at one path. Lines end in LF
-  or CR LF, and any other ending between two lines is malformed, even after a comment. Blanks of any
-  kind at either end of a line don't count, so a no-break space after a final `#` doesn't excuse it.
+  or CR LF, and any other ending between two lines is malformed, even after a comment. So CR, a form
+  feed or U+2028 doesn't part words. Blanks of any kind at either end of a line don't count, even a
+  no-break space after a path. A tab inside a path is refused, as a control character.
 - A list is also refused if `pin` isn't followed by just `top` or `bottom`, or if it has both. A
   repeated line counts once. A list may supply or need a path that it also needs gone.
 - Only the needs of a lane's own layers count. A copy that none of them supplies is missing. A `gone`

@@ -23,8 +23,8 @@ The program works in one folder. Put each layer's file list there as `NAME.layer
     pin    top
 
 `file` supplies a copy, and `need` says that this layer's application only runs with that copy. A
-copy is any one word, such as a version or a hash. The path is the rest of the line. `folder` is only
-needed for an empty folder, and `delete` takes a file or a folder.
+copy is any one word, such as a version or a hash. The path is the rest of the line. Blanks of any kind
+part the words. `folder` is only needed for an empty folder, and `delete` takes a file or a folder.
 
 `gone` and `pin` are needs too, so a lane only works if it meets them:
 - **`gone`** says that the desktop must have no file or folder at the path. It deletes nothing itself.
@@ -42,6 +42,8 @@ is refused for these, with the line's number and what to change:
   begins with `(`, or any path with a `:` other than after its drive letter. A real folder of that
   kind is `C:\(old)`. Other copies of several words can't be told from a path, so
   `file 1.0 beta x.dll` is copy `1.0` of `beta x.dll`, and a clash over `x.dll` goes unseen.
+- **An invisible character:** a no-break space (U+00A0) inside a path, or U+200B or U+FEFF in a copy or
+  a path. Other spaces inside a path are taken as written, and a list may begin with a byte order mark.
 - **A variable:** a path that begins with `%`, such as `%SystemRoot%\x.dll`. Write the folder out. A
   `%` anywhere else is an ordinary character, so a real folder of that kind is `C:\%odd%`.
 
@@ -178,7 +180,8 @@ disk, in every order. Their lists have files, folders, deletions, needed copies,
 mixed spellings. The comparison takes in each lane's verdict and marks, a new layer's place, every
 cell of the tree, every sentence about a need, a rule or a path, and every line of an export or of
 the sheet. Drawn lines that only look like slips have to load as they were meant, and with a slip put
-in, their lane mustn't be judged, repaired or exported.
+in, their lane mustn't be judged, repaired or exported. A drawn line has to mean the same whichever
+blanks part its words.
 
 Whenever lanes are saved or loaded, it's checked that the teams' names are usable and differ, and
 that no lane has a layer twice.

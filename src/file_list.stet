@@ -14,6 +14,7 @@ import ./paths { PathId, PathTable, Place }
 pub table Problem   | message: Str {
   unknown_word      | "a line has to begin with file, folder, delete, need, gone or pin"
   control_character | "the line has a control character"
+  invisible         | "the line has an invisible character, so type it again"
   remark            | "a comment needs a line to itself"
   no_copy           | "expected a copy and then a path"
   path_as_copy      | "the copy comes before the path, so put its version or hash first"
@@ -84,20 +85,22 @@ fn Draft.add_line(edit self, line: Str, edit known: PathTable) {
 
 fn is_line_ending(char: Char) -> Bool { char is '\n'..='\r' | '\u{85}' | '\u{2028}' | '\u{2029}' }
 
-const blanks = ascii_set(" \t")
+// A line's ending doesn't part words, or two lines could be read as one.
+fn is_blank(char: Char) -> Bool { char.is_space() and not is_line_ending(char) }
 
 // A remark would be read as the end of the path. Few lines have a `#`, so that's tested first.
 fn has_remark(line: Str) -> Bool {
-  line.has('#') and line.split_in(blanks).any(word => word == "#")
+  line.has('#') and unicode.split_where(line, is_blank).any(word => word == "#")
 }
 
 fn first_word(text: Str) -> (Str, Str) {
-  end = text.find_in(blanks) else text.size
-  (text[..end], text[end..].trim_start())
+  (word, rest) = unicode.split_prefix_where(text, char => not is_blank(char))
+  (word, unicode.split_prefix_where(rest, is_blank).1)
 }
 
 fn parse_copy(text: Str, edit known: PathTable) -> (Text, Place) {
   (version, path) = first_word(text)
+  refuse_invisible_characters(version)
   if looks_like_path(version) { fail Problem.path_as_copy }
   if path.is_empty() { fail Problem.no_copy }
   refuse_control_characters(version)
@@ -115,6 +118,7 @@ fn looks_like_path(version: Str) -> Bool {
 fn parse_path(text: Str, edit known: PathTable) -> Place {
   if text.starts_with("%") { fail Problem.variable }
   refuse_control_characters(text)
+  refuse_invisible_characters(text)
   names = paths.split(text) else fail Problem.bad_path
   if has_stray_colon(text) { fail Problem.stray_colon }
   known.add(names)
@@ -128,6 +132,11 @@ fn has_stray_colon(path: Str) -> Bool {
 
 fn refuse_control_characters(text: Str) {
   if text.chars.any(char => char.is_unsafe_to_print()) { fail Problem.control_character }
+}
+
+// Mail and web pages add these, and a path that has one looks just like the path that was meant.
+fn refuse_invisible_characters(text: Str) {
+  if text.chars.any(char => char is '\u{a0}' | '\u{200b}' | '\u{feff}') { fail Problem.invisible }
 }
 
 // A layer that supplies a path also supplies the folders that it lies in.

@@ -137,6 +137,11 @@ test "every line of a list counts or the list is refused, however its lines end"
   expect parsed.marks.size == file_count
 }
 
+test "a line's ending isn't taken for a blank between two words" {
+  start = each("gone", "gone ", "file ", "file 1", "file 1 ")
+  expect problem_in("{start}{each(Ending.all).text}file 2 x") is some(BadLine { number: 1, .. })
+}
+
 test "any text is read or refused, with no panic" (start: Bool, text: Text) {
   _ = problem_in(if start { "file {text}" } else { text })
 }
