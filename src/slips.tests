@@ -21,6 +21,7 @@ const variable_reason = "write the folder out, since a path can't begin with a %
 const words_reason = "a copy has to be one word, with no final comma or ( after it"
 const colon_reason = "a copy has to be one word, and a path only has : after a drive"
 const invisible_reason = "the line has an invisible character, so type it again"
+const quote_reason = "expected a path, with no quotes, wildcards, . or .. in it"
 
 // The lane isn't judged, repaired or exported, and the broken needs say why.
 fn expect_refused(edit seat: Desk, name: Str, line: Int, reason: Str) {
@@ -182,6 +183,28 @@ test "an invisible character in a path is refused, and one beside it hides no ot
 test "a name keeps its other blanks, and a comment or a list's start may have invisible ones" {
   expect_loads("file 1 Docs\\a\u{3000}b.txt", "Docs\\a\u{3000}b.txt")
   expect_loads("\u{feff}file 1 a.dll\n#\u{a0}From\u{200b} a mail", "a.dll")
+}
+
+test "a path in quotes other than the plain double ones is refused" {
+  var seat = open_above_crm(
+    each(
+      `gone “Program Files\IE”`,
+      `gone 'Program Files\IE'`,
+      `gone „Program Files\IE“`,
+      `gone «Program Files\IE»`,
+      "gone `Program Files\\IE`",
+      `file 1 ‘Windows\net.dll’`,
+    )
+  )
+
+  expect_refused(edit seat, "x", 1, quote_reason)
+}
+
+test "further into a path, those quotes are ordinary characters" {
+  expect_loads(`file 1 Users\O'Neil\a.ini`, `Users\O'Neil\a.ini`)
+  expect_loads(`file 1 Docs\“Welcome”.docx`, `Docs\“Welcome”.docx`)
+  expect_loads(`folder C:\'s-Hertogenbosch`, "'s-Hertogenbosch")
+  expect_loads("folder Agents'", "Agents'")
 }
 
 // The parts of a drawn line. Many of them look like a slip, and none is one.
