@@ -250,6 +250,8 @@ table Name      | text: Str {
   odd           | "%odd%"
   bracketed     | "(x86)"
   comma         | "a, b,"
+  apostrophe    | "'s O'Neil'"
+  quoted        | "“a” «b» `c`"
   spaced        | "a\u{3000}b\u{202f}c"
 }
 
@@ -411,4 +413,23 @@ test "no lane is judged with an invisible character in a copy or a path in its l
   entry.expect_slip(entry.parts(marked_path), invisible_reason)
   marked_copy = with_inserted(version, mark, cut % (version.size + 1))
   entry.expect_slip([each("file", "need"), marked_copy, path], invisible_reason)
+}
+
+// Unicode's quotation marks, the angle brackets that Tibetan quotes with, the apostrophe that's a
+// letter, and the backtick.
+const quotes =
+  "\"'«»‘’‚‛“”„\u{201f}‹›⹂「」『』\u{301d}\u{301e}\u{301f}﹁﹂﹃﹄\u{ff02}＇｢｣〈〉《》ʼ`"
+
+test "no path may begin with any quote, closed or not, but a name after the drive may" (
+  entry: Entry,
+) {
+  for quote in quotes.chars {
+    for path in ["{quote}{entry.path()}{quote}", "{quote}{entry.names()}"] {
+      expect meaning(entry.list(entry.parts(path))).2
+        == file_list.BadLine { number: entry.above.size + 1, problem: :bad_path }
+    }
+
+    after_drive = meaning(entry.list(entry.parts("C:\\{quote}{entry.names()}")))
+    expect quote == '"' or after_drive.1[1].name == "{quote}{entry.outermost.text}"
+  }
 }
