@@ -38,7 +38,7 @@
 - Copies are compared exactly, including case. A path is shown as it was first spelled, in the lists
   taken by name, even if that's on a `gone` line. A path with no drive is on `C:`, and any other drive
   is shown as a folder. Dots and spaces at the end of a name don't count, as on Windows.
-- A list is refused whole if a line is malformed, a path has quotes, wildcards, `.` or `..`, or it
+- A list is refused whole if a line is malformed, a path has wildcards, `.` or `..`, or it
   supplies or needs two copies of one file, or has a file and a folder at one path. Lines end in LF
   or CR LF, and any other ending between two lines is malformed, even after a comment. So CR, a form
   feed or U+2028 doesn't part words. Blanks of any kind at either end of a line don't count, even a

@@ -44,6 +44,8 @@ is refused for these, with the line's number and what to change:
   `file 1.0 beta x.dll` is copy `1.0` of `beta x.dll`, and a clash over `x.dll` goes unseen.
 - **An invisible character:** a no-break space (U+00A0) inside a path, or U+200B or U+FEFF in a copy or
   a path. Other spaces inside a path are taken as written, and a list may begin with a byte order mark.
+- **Quotes:** a path that has a `"`, or begins with an apostrophe, a backtick or any language's
+  quotation mark. Further in, those are ordinary characters, as in `C:\'s-Hertogenbosch`.
 - **A variable:** a path that begins with `%`, such as `%SystemRoot%\x.dll`. Write the folder out. A
   `%` anywhere else is an ordinary character, so a real folder of that kind is `C:\%odd%`.
 

@@ -119,9 +119,19 @@ fn parse_path(text: Str, edit known: PathTable) -> Place {
   if text.starts_with("%") { fail Problem.variable }
   refuse_control_characters(text)
   refuse_invisible_characters(text)
+  if text.chars.first() is some(first) and is_quote(first) { fail Problem.bad_path }
   names = paths.split(text) else fail Problem.bad_path
   if has_stray_colon(text) { fail Problem.stray_colon }
   known.add(names)
+}
+
+// The first and last code point of each range.
+const quotation_marks = unicode.property_ranges("Quotation_Mark") else panic("Unicode has it")
+
+// Unicode's list lacks the backtick, the apostrophe that's a letter, and Tibetan's angle brackets.
+fn is_quote(char: Char) -> Bool {
+  char is '`' | 'ʼ' | '〈'..='》'
+    or quotation_marks.chunks(2).any(range => range[0] <= Int(char) <= range[1])
 }
 
 // No name on Windows has a colon, so one that isn't a drive's shows that more than a path is there.
