@@ -1,11 +1,8 @@
 # Notes
 
 ## Open questions
-- **What should `E` do with a lane that doesn't work?** The ticket asks for rows for each team, but
-  rules 4 and 8 forbid exporting a broken order. For now a lane that can be repaired gets its repaired
-  order, as with `e`. One with no working order, or a list that isn't loaded, gets no rows, and the
-  other teams are still exported. The message names them all, but the deployment script just won't
-  find a team that's left out. Should such a lane stop the whole export instead?
+- **Should U+202F and U+2007 count as no-break spaces inside a path?** The ticket only names U+00A0,
+  and real names can have U+202F, as a Mac's screenshots do. For now both stay as written there.
 
 ## Rules that must always hold
 1. For each path, the highest layer that supplies or deletes it decides what my agents get.
@@ -43,6 +40,7 @@
   or CR LF, and any other ending between two lines is malformed, even after a comment. So CR, a form
   feed or U+2028 doesn't part words. Blanks of any kind at either end of a line don't count, even a
   no-break space after a path. A tab inside a path is refused, as a control character.
+- The quotes that can't begin a path include `〈〉` and `《》`, though Chinese uses them for titles.
 - A list is also refused if `pin` isn't followed by just `top` or `bottom`, or if it has both. A
   repeated line counts once. A list may supply or need a path that it also needs gone.
 - Only the needs of a lane's own layers count. A copy that none of them supplies is missing. A `gone`
@@ -67,6 +65,8 @@
   of them. A need that clashes with a pin head-on is preferred to a longer way round.
 - Exporting a broken lane that can be repaired writes the repaired order, says so, and leaves the
   lane as it is. An export replaces that team's last one, and stays if the team is renamed or deleted.
+- A team with no working order doesn't stop the sheet, so that one team's circle doesn't hold up the
+  others' patches.
 - `E` replaces the sheet even if it has no rows, so a team that's left out loses its earlier rows.
   The message counts the teams that have rows. Then it names those left out, each with its
   reason, and those whose rows are repaired. It's a warning if any is left out. An empty lane isn't

@@ -190,4 +190,4 @@ that no lane has a layer twice.
 
 test/large.stet runs the built program on 42 layers with 700,000 files and 40,000 needs, and again
 with three pins and 29,000 `gone` lines. There it takes 2 to 8 s to start and 0.3 to 1.4 s to move a
-layer, depending on the machine, in about 250 MB.
+layer, depending on the machine, in about 250 MB. An export's check of the lists takes under 0.1 s.
