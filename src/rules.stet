@@ -94,10 +94,6 @@ pub fn derive(stack: [Frozen<Layer>]) -> Derived {
 
   var draft = Draft {}
   for owner, candidate in stack {
-    invariant every done in 0..owner {
-      every need in stack[done].needs { draft.covers(stack, done, need) }
-    }
-
     for at, need in candidate.needs {
       invariant every done in 0..owner {
         every earlier in stack[done].needs { draft.covers(stack, done, earlier) }
