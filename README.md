@@ -171,9 +171,9 @@ They don't rule out a panic, and don't say that a save or an export will succeed
   which of several circles is shown, and that repair moves a layer no further than it has to.
 - What moving, adding, removing, naming and deleting do to the lanes, including just where `a` puts
   a layer.
-- That a list's hash is of the bytes that were loaded, that `e` and `E` aren't refused when nothing has
-  changed, and what they say when something has. After drawn edits to the lists and the lanes, each
-  has to be refused or do just what it does in a new run.
+- The rest of the check before an export: that it reads the right files, that a list's hash is of the
+  bytes that were loaded, that it passes if nothing has changed, and what it says. After drawn edits
+  to the lists and the lanes, `e` and `E` have to be refused or do just what they do in a new run.
 - That lanes.json reads back as it was saved, and survives a full or failing disk, power cuts and
   several runs at once.
 
@@ -190,4 +190,5 @@ that no lane has a layer twice.
 
 test/large.stet runs the built program on 42 layers with 700,000 files and 40,000 needs, and again
 with three pins and 29,000 `gone` lines. There it takes 2 to 8 s to start and 0.3 to 1.4 s to move a
-layer, depending on the machine, in about 250 MB. An export's check of the lists takes under 0.1 s.
+layer, depending on the machine, in about 250 MB. An export's check of the lists has to take under a
+third of the time of `l`, and takes about 50 ms.
