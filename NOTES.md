@@ -1,9 +1,5 @@
 # Notes
 
-## Open questions
-- **Should U+202F and U+2007 count as no-break spaces inside a path?** The ticket only names U+00A0,
-  and real names can have U+202F, as a Mac's screenshots do. For now both stay as written there.
-
 ## Rules that must always hold
 1. For each path, the highest layer that supplies or deletes it decides what my agents get.
 2. Deleting a folder hides only what lies in lower layers.
@@ -40,6 +36,8 @@
   or CR LF, and any other ending between two lines is malformed, even after a comment. So CR, a form
   feed or U+2028 doesn't part words. Blanks of any kind at either end of a line don't count, even a
   no-break space after a path. A tab inside a path is refused, as a control character.
+- U+202F and U+2007 stay as written inside a path, since real names have them. They aren't refused,
+  and don't match a plain space.
 - The quotes that can't begin a path include `〈〉` and `《》`, though Chinese uses them for titles.
 - A list is also refused if `pin` isn't followed by just `top` or `bottom`, or if it has both. A
   repeated line counts once. A list may supply or need a path that it also needs gone.
