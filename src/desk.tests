@@ -1,9 +1,11 @@
-// Drives the whole view with no terminal, on a fake disk that holds the demo.
+// Drives the whole view with no terminal, on a fake disk that holds the demo or a test's own site.
 import io
 import json
 import system { FakeDisk }
 import extra/term_ui as ui
 import ./app { App }
+import ./lanes { Lane }
+import ./site_model { Site }
 import ./view
 import ./workspace { Workspace }
 
@@ -23,20 +25,48 @@ pub fn demo_disk() -> FakeDisk {
 
 pub data Desk { app: App, session: ui.Session, screen: Text = "", highlighted: Text = "" }
 
-pub fn Desk.new(size: (Int, Int) = (100, 40)) -> Desk {
+// The columns and rows of the screen.
+const usual_size = (100, 40)
+
+pub fn Desk.new(size: (Int, Int) = usual_size) -> Desk {
   var desk = Desk { app: App(Workspace.load("site")), session: ui.Session.new(size) }
   desk.press("")
   desk
 }
 
-// Opens a site whose one team, Sales, has these layers from the top. Each is a name and a list.
-pub fn open_lane(layers: [(Text, Text)]) -> Desk {
+// A layer's name and its list, in which `;` ends a line too.
+pub type NamedList = (Text, Text)
+
+// Replaces the folder `site`. It spells out lanes.json, so that no test relies on `lanes.save` to
+// set it up.
+pub fn write_site(lists: [NamedList], teams: [Lane]) {
+  io.remove_tree("site")
   io.make_folders("site")
-  for (name, list) in layers { io.save("site/{name}.layer", list) }
-  names = json.encode(layers.map(((name, _)) => name))
-  io.save("site/lanes.json", `{"lanes":[{"team":"Sales","layers":` + names + "}]}")
-  Desk()
+  for (name, list) in lists { io.save("site/{name}.layer", list.replace(";", "\n")) }
+  saved = teams.map(lane => {
+    `{"team":` + json.encode(lane.team) + `,"layers":` + json.encode(lane.layers) + "}"
+  })
+
+  io.save("site/lanes.json", `{"lanes":[` + saved.join(",") + "]}")
 }
+
+pub fn open_site(lists: [NamedList], teams: [Lane], size: (Int, Int) = usual_size) -> Desk {
+  write_site(lists, teams)
+  Desk(size)
+}
+
+// Opens a site whose one team, Sales, has these layers from the top. The spare lists are in the
+// folder too.
+pub fn open_lane(layers: [NamedList], spare: [NamedList] = []) -> Desk {
+  open_site(spare + layers, [sales(layers.map(((name, _)) => name))])
+}
+
+// The same, for a drawn site.
+pub fn open_drawn(site: Site, size: (Int, Int) = usual_size) -> Desk {
+  open_site(site.lists(), [sales(site.names())], size)
+}
+
+pub fn sales(layers: [Text]) -> Lane { Lane { team: "Sales", layers } }
 
 pub fn Desk.press(edit self, keys: Str) {
   @session.send_keys(keys, uses_alt: false)

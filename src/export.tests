@@ -1,4 +1,4 @@
-import ./desk { Desk, right }
+import ./desk { Desk, open_drawn, right }
 import ./samples { Plan, Sample }
 import ./site_model { Ranking, Site, Wish }
 
@@ -140,8 +140,7 @@ test "every line that e writes agrees with the model" (drawn: List<Plan>, has_sp
   run_as_written()
   set_time_limit(120s)
   site = Site(drawn, has_spare)
-  site.write()
-  var seat = Desk()
+  var seat = open_drawn(site)
   seat.press("e")
   lines = io.read_text("site/exports/Sales.txt").lines().map(line => Text(line))
   if site.can_meet(site.wishes()) {

@@ -1,6 +1,6 @@
 import io
 import unicode
-import ./desk { Desk, down, escape, left, right, up }
+import ./desk { Desk, down, escape, left, open_drawn, right, up }
 import ./samples { Plan, Spot }
 import ./site_model { Site }
 import ./tree
@@ -190,8 +190,7 @@ test "every cell of the tree agrees with the model, open or closed, and after a 
   run_as_written()
   set_time_limit(120s)
   site = Site(drawn)
-  site.write()
-  var seat = Desk((180, 18))  // This is wide enough for all five names under Breaks.
+  var seat = open_drawn(site, (180, 18))  // This is wide enough for all five names under Breaks.
   seat.press("{"f".repeat(Int(filter))}\t{"{right}{down}".repeat(Spot.all.size)}")
   expect_tree(seat, site, site)
   if filter is :everything {
@@ -224,8 +223,7 @@ test "each layer's say on a path, and who needs it, agree with the model" (drawn
   run_as_written()
   set_time_limit(120s)
   site = Site(drawn)
-  site.write()
-  var seat = Desk((80, 24))
+  var seat = open_drawn(site, (80, 24))
   seat.press("\t")
   for at in 0..Spot.all.size {
     seat.press(right)

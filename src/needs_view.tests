@@ -1,5 +1,5 @@
 import io
-import ./desk { Desk, down, right }
+import ./desk { Desk, down, open_drawn, right }
 import ./samples { Plan }
 import ./site_model { Ranking, Site }
 
@@ -69,8 +69,7 @@ test "with a list missing, nothing is called broken or working" {
 
 // Shows a tab of the site's lane, and returns its lines.
 fn tab_lines(site: Site, key: Str) -> List<Text> {
-  site.write()
-  var seat = Desk((130, 100))
+  var seat = open_drawn(site, (130, 100))
   seat.press(key)
   seat.panel_lines().map(line => Text(line.trim()))
 }

@@ -1,6 +1,6 @@
 import sim
 import tasks
-import ./desk { Desk, right }
+import ./desk { Desk, NamedList, open_site, right }
 import ./samples { Plan }
 import ./site_model { Site }
 
@@ -50,8 +50,7 @@ test "any names read back exactly" (orders: List<Lane>) {
 
 const office = `Büro, "neu"`
 
-// In a list, `;` separates lines.
-const lists: List<(Text, Text)> = [
+const lists: List<NamedList> = [
   ("win", `pin bottom; file 1 Windows\net.dll`),
   ("crm", `file 2 Windows\net.dll; need 2 Windows\net.dll`),
   ("phone", `file 1 Phone\p.exe`),
@@ -65,21 +64,8 @@ const sales_and_billing: List<Text> = [
   "Sales,1,phone", "Sales,2,crm", "Sales,3,win", "Billing,1,crm", "Billing,2,win",
 ]
 
-// Replaces the demo with those lists and these lanes.
-fn write_site(teams: [Lane]) {
-  io.remove_tree("site")
-  io.make_folders("site")
-  for (name, list) in lists { io.save("site/{name}.layer", list.replace(";", "\n")) }
-  lanes.save("site", [], teams)
-}
-
-fn open_site(teams: [Lane], size: (Int, Int) = (100, 40)) -> Desk {
-  write_site(teams)
-  Desk(size)
-}
-
 test "E exports every team, whichever is selected and wherever the focus is" {
-  var seat = open_site([sales, billing])
+  var seat = open_site(lists, [sales, billing])
   seat.press("{each("", "{right}\t", "2\t", "3\t")}E")
   expect seat.said() == "Exported 2 teams to exports/teams.csv." and seat.shows(seat.said())
   expect seat.app.notice?.is_bad == false
@@ -88,7 +74,7 @@ test "E exports every team, whichever is selected and wherever the focus is" {
 }
 
 test "a new sheet replaces the last, and adds no step to undo" {
-  var seat = open_site([sales, billing])
+  var seat = open_site(lists, [sales, billing])
   seat.press("E-{right}D\rE")
   expected = sheet_of(["Sales,1,crm", "Sales,2,phone", "Sales,3,win"])
   expect seat.said() == "Exported 1 team to exports/teams.csv." and saved_sheet() == expected
@@ -98,13 +84,13 @@ test "a new sheet replaces the last, and adds no step to undo" {
 }
 
 test "names with commas and quotes are quoted" {
-  var seat = open_site([Lane { team: "Sales, East", layers: [office, "win"] }])
+  var seat = open_site(lists, [Lane { team: "Sales, East", layers: [office, "win"] }])
   seat.press("E")
   expect saved_sheet() == sheet_of([`"Sales, East",1,"Büro, ""neu"""`, `"Sales, East",2,win`])
 }
 
 test "a team with no layers has no rows, and with no teams there's just the first line" {
-  var seat = open_site([Lane { team: "Spare" }, billing])
+  var seat = open_site(lists, [Lane { team: "Spare" }, billing])
   seat.press("E")
   expect seat.said() == "Exported 1 team to exports/teams.csv."
   expect saved_sheet() == sheet_of(["Billing,1,crm", "Billing,2,win"])
@@ -113,7 +99,7 @@ test "a team with no layers has no rows, and with no teams there's just the firs
 }
 
 test "the sheet and a team's own export leave each other alone" {
-  var seat = open_site([Lane { ..billing, team: "teams" }])
+  var seat = open_site(lists, [Lane { ..billing, team: "teams" }])
   seat.press("e")
   own = io.read("site/exports/teams.txt")
   seat.press("E")
@@ -124,7 +110,7 @@ test "the sheet and a team's own export leave each other alone" {
 }
 
 test "a file in place of the exports folder is left alone, and the program goes on" {
-  var seat = open_site([sales, billing])
+  var seat = open_site(lists, [sales, billing])
   io.save("site/exports", "mine")
   seat.press("E")
   expect seat.said().starts_with("The export failed:") and seat.app.notice?.is_bad == true
@@ -134,13 +120,13 @@ test "a file in place of the exports folder is left alone, and the program goes 
 }
 
 test "an E that's typed as a team's name writes no sheet" {
-  var seat = open_site([sales, billing])
+  var seat = open_site(lists, [sales, billing])
   seat.press("nE\r")
   expect lanes.load("site")[2] == Lane { team: "E" } and not io.exists("site/exports")
 }
 
 test "neither e nor E exports while a box is open" {
-  var seat = open_site([sales, billing])
+  var seat = open_site(lists, [sales, billing])
   seat.press("{each("a", "c", "m", "D", "/", "?", "\t\r")}eE")
   expect seat.app.dialog is not none and not io.exists("site/exports")
 }
@@ -153,7 +139,7 @@ test "the help has E" {
 
 test "a broken lane's rows are repaired, and the lane stays as it is" {
   teams: List<Lane> = [Lane { ..sales, layers: ["phone", "win", "crm"] }, billing]
-  var seat = open_site(teams)
+  var seat = open_site(lists, teams)
   seat.press("E")
   expect seat.said() == "Exported 2 teams to exports/teams.csv. Used a repaired order for Sales."
   expect seat.app.notice?.is_bad == false and saved_sheet() == sheet_of(sales_and_billing)
@@ -170,7 +156,7 @@ test "a team with no working order is left out, with the reason, and loses its e
     ("file 1 x # new", "a list isn't loaded"),
   )
 
-  var seat = open_site([sales, billing])
+  var seat = open_site(lists, [sales, billing])
   seat.press("E")
   io.save("site/phone.layer", list)
   seat.press("lE")
@@ -180,7 +166,7 @@ test "a team with no working order is left out, with the reason, and loses its e
 }
 
 test "the last sheet stays until a lost list is loaded, and then the sheet has no rows" {
-  var seat = open_site([sales, billing])
+  var seat = open_site(lists, [sales, billing])
   seat.press("E")
   io.remove("site/win.layer")
   seat.press("E")
@@ -199,8 +185,11 @@ test "the demo's message names the team that's left out before the one that's re
 
 test "a small terminal shows all of twelve teams that are left out" {
   layers = List.filled_by(20, at => "lost{at}")
-  var seat =
-    open_site(List.filled_by(12, at => Lane { team: "Customer care {at}", layers }), (80, 24))
+  var seat = open_site(
+    lists,
+    List.filled_by(12, at => Lane { team: "Customer care {at}", layers }),
+    (80, 24),
+  )
   seat.press("E")
   expect seat.said().count("Customer care") == 12
   expect seat.screen.words().list().join(" ").contains(seat.said())
@@ -223,7 +212,6 @@ test "every row and word of E agrees with the model" (drawn: List<Plan>) {
   run_as_written()
   set_time_limit(120s)
   whole = Site(drawn)
-  whole.write()
   teams: List<(Text, Site)> = [
     ("Sales", whole),
     ("Billing", Site { ..whole, lane: whole.lane.reversed() }),
@@ -231,8 +219,7 @@ test "every row and word of E agrees with the model" (drawn: List<Plan>) {
   ]
 
   planned = teams.map(((team, site)) => Lane { team, layers: site.names() })
-  lanes.save("site", lanes.load("site"), planned)
-  var seat = Desk((80, 24))
+  var seat = open_site(whole.lists(), planned, (80, 24))
   seat.press("e{right}e{right}eE")
 
   var lines = saved_sheet().lines()[1..].map(line => Text(line))
@@ -261,7 +248,7 @@ test "every row and word of E agrees with the model" (drawn: List<Plan>) {
 }
 
 test "a full disk leaves the last sheet" {
-  var seat = open_site([sales, billing])
+  var seat = open_site(lists, [sales, billing])
   seat.press("E-")
   Fs.free_bytes = each(0, 30)
   seat.press("E")
@@ -272,7 +259,7 @@ test "a full disk leaves the last sheet" {
 test "wherever the disk or the power fails, the sheet is the old one or the new" {
   run_as_written()
   set_time_limit(120s)
-  var seat = open_site([sales, billing], (80, 16))
+  var seat = open_site(lists, [sales, billing], (80, 16))
   seat.press("ED\r")
 
   // The last choice is past the end of a save.
@@ -297,7 +284,7 @@ test "wherever the disk or the power fails, the sheet is the old one or the new"
 }
 
 test "two runs that export at once on a failing disk leave one whole sheet" {
-  write_site([sales, billing])
+  desk.write_site(lists, [sales, billing])
   var workspace = Workspace.load("site")
   _ = save(workspace)
   workspace.change([billing])

@@ -1,7 +1,5 @@
 // What the technician should be told about a drawn site. It's worked out from the slow model in
 // samples.tests, and uses none of the program's code.
-import io
-import json
 import ./samples { Plan, Spot, Want, install }
 
 // They're out of order, so that a layer's position can't pass for its place among the names.
@@ -29,12 +27,9 @@ pub fn Site.new(drawn: [Plan], has_spare: Bool = false) -> Site {
   Site { lane, spare }
 }
 
-// Replaces the folder `site` on the fake disk.
-pub fn Site.write(self) {
-  io.remove_tree("site")
-  io.make_folders("site")
-  for member in @by_name() { io.save("site/{member.name}.layer", member.plan.list()) }
-  io.save("site/lanes.json", `{"lanes":[{"team":"Sales","layers":` + json.encode(@names()) + "}]}")
+// The name and the list of each layer in the folder.
+pub fn Site.lists(self) -> List<(Text, Text)> {
+  @by_name().map(member => (member.name, member.plan.list()))
 }
 
 fn Site.by_name(self) -> List<Member> { (@lane + @spare).sorted_by(member => member.name) }

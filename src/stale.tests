@@ -3,14 +3,14 @@ import file_details
 import io
 import system { FakeDisk }
 import tasks
-import ./desk { Desk, left, right }
+import ./desk { Desk, NamedList, left, open_site, right }
 import ./lanes { Lane }
 
 const crm = "file 2 Windows\\net.dll\nneed 2 Windows\\net.dll\n"
 const patched_crm = "file 2 Windows\\net.dll\nneed 3 Windows\\net.dll\n"
 const phone = "file 1 Phone\\p.exe\n"
 
-const lists: List<(Text, Text)> = [
+const lists: List<NamedList> = [
   ("win", "file 1 Windows\\net.dll\nfile 1 Program Files\\IE\\ie.exe\n"),
   ("crm", crm),
   ("phone", phone),
@@ -22,14 +22,10 @@ const teams: List<Lane> = [
   Lane { team: "Billing", layers: ["phone", "win"] },
 ]
 
-with Fs, Disk, FileInfo, FileControl = FakeDisk.new()
+// A small screen is quick to draw.
+const small = (80, 16)
 
-fn open_site() -> Desk {
-  io.make_folders("site")
-  for (name, list) in lists { io.save("site/{name}.layer", list) }
-  lanes.save("site", [], teams)
-  Desk((80, 16))
-}
+with Fs, Disk, FileInfo, FileControl = FakeDisk.new()
 
 // The contents of each file in `exports`.
 fn exported() -> Map<Text, Text> {
@@ -50,7 +46,7 @@ fn list_changed(name: Str) -> Text {
 }
 
 test "an edited list stops E and its own lane's e, even with the same size and date" {
-  var seat = open_site()
+  var seat = open_site(lists, teams, small)
   seat.press("E")
   before = io.stat("site/crm.layer") else panic("it was just saved")
   io.save("site/crm.layer", patched_crm)
@@ -64,7 +60,7 @@ test "an edited list stops E and its own lane's e, even with the same size and d
 }
 
 test "a list that's saved unchanged, or is in no lane, doesn't stop E" {
-  var seat = open_site()
+  var seat = open_site(lists, teams, small)
   io.save("site/crm.layer", crm)
   io.save("site/spare.layer", "oops")
   io.save("site/new.layer", "file 1 n")
@@ -73,7 +69,7 @@ test "a list that's saved unchanged, or is in no lane, doesn't stop E" {
 }
 
 test "a list that has gone or appeared stops E" {
-  var seat = open_site()
+  var seat = open_site(lists, teams, small)
   io.remove("site/phone.layer")
   expect_refused(edit seat, "E", [list_changed("phone")])
   seat.press("lE")
@@ -85,7 +81,7 @@ test "a list that has gone or appeared stops E" {
 }
 
 test "a list that can no longer be read stops E, until it's loaded as unreadable" {
-  var seat = open_site()
+  var seat = open_site(lists, teams, small)
   Fs.denied = ["site/phone.layer"]
   expect_refused(edit seat, "E", ["The export failed: site/phone.layer: access is denied."])
   seat.press("lE")
@@ -96,7 +92,7 @@ test "a list that can no longer be read stops E, until it's loaded as unreadable
 }
 
 test "a name in a lane that l never loads doesn't stop E for ever" {
-  var seat = open_site()
+  var seat = open_site(lists, teams, small)
   Fs.ignores_case = true
   io.save("site/.old.layer", phone)
   odd = Lane { team: "Odd", layers: [each(".old", "CRM", "../site/crm", "")] }
@@ -108,7 +104,7 @@ test "a name in a lane that l never loads doesn't stop E for ever" {
 const lanes_changed = "Not done: someone else has changed the lanes, so press l to load them."
 
 test "another run's new team stops E and e, and keeps its rows" {
-  var first = open_site(), second = Desk()
+  var first = open_site(lists, teams, small), second = Desk()
   second.press("cSupport\rE")
   sheet = io.read_text("site/exports/teams.csv")
   expect sheet.contains("Support,1,crm")
@@ -120,7 +116,7 @@ test "another run's new team stops E and e, and keeps its rows" {
 }
 
 test "changed lanes are reported ahead of a changed list, and in a run that has no team" {
-  var seat = open_site()
+  var seat = open_site(lists, teams, small)
   seat.press(each("", "D\rD\r"))
   lanes.save("site", seat.app.workspace.lanes, [teams[1]])
   io.save("site/crm.layer", patched_crm)
@@ -128,7 +124,7 @@ test "changed lanes are reported ahead of a changed list, and in a run that has 
 }
 
 test "damaged lanes stop an export, with the same message as a change" {
-  var seat = open_site()
+  var seat = open_site(lists, teams, small)
   io.save("site/lanes.json", "shopping list")
   seat.press("-")
   refusal = seat.said()
@@ -137,7 +133,7 @@ test "damaged lanes stop an export, with the same message as a change" {
 }
 
 test "this run's own changes, or the same lanes laid out in another way, don't stop E" {
-  var seat = open_site()
+  var seat = open_site(lists, teams, small)
   seat.press("cSupport\r-u")
   io.save("site/lanes.json", io.read_text("site/lanes.json").replace("\n", ""))
   seat.press("E")
@@ -145,7 +141,7 @@ test "this run's own changes, or the same lanes laid out in another way, don't s
 }
 
 test "of several runs that each add a team and press E at once, only the one that added it exports" {
-  var runs = [open_site(), Desk(), Desk()].map(seat => seat.app)
+  var runs = [open_site(lists, teams, small), Desk(), Desk()].map(seat => seat.app)
   for at, edit run in runs { run.typed = "Team {at}" }
   said = tasks.map(runs, opened => {
     var run = copy opened
@@ -176,7 +172,7 @@ type Contents =
 
 fn put(name: Name, contents: Contents) {
   file: Path = "site/{name.name}.layer"
-  original = lists[Int(name)].1
+  (_, original) = lists[Int(name)]
   io.remove_tree(file)
   match contents {
     :original => io.save(file, original)
@@ -224,7 +220,7 @@ fn expect_as_new_run(edit seat: Desk, keys: Str) {
   written = exported()
 
   io.remove_tree("site/exports")
-  var fresh = Desk((80, 16))
+  var fresh = Desk(small)
   fresh.press(keys)
   expect seat.said() == fresh.said() and written == exported()
 }
@@ -234,7 +230,7 @@ test "an export is of the folder as it is now, or is refused for what has change
 ) {
   run_as_written()
   set_time_limit(120s)
-  var seat = open_site()
+  var seat = open_site(lists, teams, small)
   var on_disk = List.filled(Name.all.size, Contents.original), loaded = copy on_disk
   var saved = Saved.original, shown = Saved.original
   for step in steps.first_items(12) + [:export(none)] {

@@ -1,6 +1,6 @@
 import io
 import random
-import ./desk { Desk, down, left, right }
+import ./desk { Desk, down, left, open_drawn, right }
 import ./lanes
 import ./samples { Plan, Spot }
 import ./site_model { Site }
@@ -231,8 +231,7 @@ test "a lane's verdict and marks agree with the model, before r and after" (draw
   run_as_written()
   set_time_limit(120s)
   site = Site(drawn)
-  site.write()
-  var seat = Desk((80, 24))
+  var seat = open_drawn(site, (80, 24))
   expect seat.box_lines("▸ Sales") == expected_lane(site)
 
   seat.press("r")
@@ -248,8 +247,7 @@ test "a new layer's place, and what's said of it, agree with the model" (drawn: 
   set_time_limit(120s)
   site = Site(drawn, has_spare: true)
   [added] = site.spare else return
-  site.write()
-  var seat = Desk((120, 40))
+  var seat = open_drawn(site, (120, 40))
   seat.press("a")
   is_promised_top = seat.shows("on top")
   seat.press("\r")
@@ -284,7 +282,7 @@ test "no screen judges a lane that lacks a list" (drawn: List<Plan>, lost: u8, i
   site = Site(drawn)
   if site.lane.is_empty() { return }
 
-  site.write()
+  desk.write_site(site.lists(), [desk.sales(site.names())])
   file: Path = "site/{site.names()[lost % site.lane.size]}.layer"
   if is_damaged { io.save(file, "fiel 1 a") } else { io.remove(file) }
 
