@@ -96,6 +96,12 @@ pub fn Desk.panel_lines(self) -> List<Text> {
   inside.filter(line => not line.is_blank())
 }
 
+// Shows the tab that has this key, and returns its rows, trimmed.
+pub fn Desk.tab(edit self, key: Str) -> List<Text> {
+  @press(key)
+  @panel_lines().map(line => Text(line.trim()))
+}
+
 // The rows inside the box with this title that aren't blank, trimmed.
 pub fn Desk.box_lines(self, title: Str) -> List<Text> {
   rows = @screen.lines()

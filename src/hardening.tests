@@ -33,11 +33,6 @@ const all_lists: List<NamedList> = [
 
 fn Desk.lane(self) -> List<Text> { @box_lines("▸ Sales") }
 
-fn Desk.tab(edit self, key: Str) -> List<Text> {
-  @press(key)
-  @panel_lines().map(line => Text(line.trim()))
-}
-
 fn Desk.exported(edit self) -> Text {
   @press("e")
   io.read_text("site/exports/Sales.txt")

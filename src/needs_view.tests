@@ -67,12 +67,8 @@ test "with a list missing, nothing is called broken or working" {
   expect seat.shows("? crm isn't loaded: there's no such file") and not seat.shows("✗")
 }
 
-// Shows a tab of the site's lane, and returns its lines.
-fn tab_lines(site: Site, key: Str) -> List<Text> {
-  var seat = open_drawn(site, (130, 100))
-  seat.press(key)
-  seat.panel_lines().map(line => Text(line.trim()))
-}
+// Every row of a drawn site's tab fits on this screen.
+const tall = (130, 100)
 
 test "the broken needs, and why each is broken, agree with the model" (
   drawn: List<Plan>,
@@ -83,7 +79,8 @@ test "the broken needs, and why each is broken, agree with the model" (
   site = Site(drawn, has_spare)
   expected: List<Text> =
     site.broken().flat_map(wish => ["✗ {site.need_sentence(wish)}", site.why_broken(wish)])
-  expect tab_lines(site, "2")
+  var seat = open_drawn(site, tall)
+  expect seat.tab("2")
     == if expected.is_empty() {
       ["Every application gets the copies that it needs."]
     } else {
@@ -100,7 +97,8 @@ test "the rules, their marks and their reasons agree with the model" (drawn: Lis
   run_as_written()
   set_time_limit(120s)
   site = Site(drawn)
-  lines = tab_lines(site, "3")
+  var seat = open_drawn(site, tall)
+  lines = seat.tab("3")
   circle = site.expect_circle(lines.filter_map(line => Text(try line.strip_prefix("↻ "))))
 
   var expected = List<Text>()

@@ -158,11 +158,9 @@ test "any keys, at any size, keep the screen true" (choices: List<u8>, columns: 
   }
 }
 
-test "a long session of keys keeps the screen true" {
-  run_as_written()
-  set_time_limit(120s)
-  var seat = Desk(), rng = random.new(each(0..4))
-  for _ in 0..500 {
+// Presses this many of the keys that are active, at random, but passes over q.
+fn play_at_random(edit seat: Desk, edit rng: random.Rng, key_count: Int) {
+  for _ in 0..key_count {
     event = rng.choice(seat.session.active_events()) else panic("Tab is always active")
     if event is :key(:char('q'), _) { continue }
 
@@ -172,6 +170,13 @@ test "a long session of keys keeps the screen true" {
   }
 }
 
+test "a long session of keys keeps the screen true" {
+  run_as_written()
+  set_time_limit(120s)
+  var seat = Desk(), rng = random.new(each(0..4))
+  play_at_random(edit seat, edit rng, 500)
+}
+
 test "a long session keeps the screen true while the lists change, break and vanish" {
   run_as_written()
   set_time_limit(120s)
@@ -179,24 +184,16 @@ test "a long session keeps the screen true while the lists change, break and van
   lists =
     names.map(name => io.read_text("site/{name}")) + ["fiel 1 x", "delete Windows", "file 1 Users"]
   var seat = Desk((80, 24)), rng = random.new(each(0..4))
-  for step in 0..400 {
-    if step % 20 == 0 {
-      file: Path = "site/{names[rng.below(names.size)]}"
-      if lists.get(rng.below(lists.size + 1)) is some(list) {
-        io.save(file, list)
-      } else {
-        io.remove(file)
-      }
-
-      seat.press("l")
+  for _ in 0..20 {
+    file: Path = "site/{names[rng.below(names.size)]}"
+    if lists.get(rng.below(lists.size + 1)) is some(list) {
+      io.save(file, list)
+    } else {
+      io.remove(file)
     }
 
-    event = rng.choice(seat.session.active_events()) else panic("Tab is always active")
-    if event is :key(:char('q'), _) { continue }
-
-    seat.session.send_event(event)
-    seat.press("")
-    expect_consistent(seat)
+    seat.press("l")
+    play_at_random(edit seat, edit rng, 20)
   }
 }
 
