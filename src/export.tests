@@ -44,7 +44,7 @@ test "a circle and a missing copy are both exported" {
 }
 
 test "the exported order runs every application, or else no order does" (drawn: List<Plan>) {
-  plans = samples.tidy(drawn)
+  plans = samples.small_valid_plans(drawn)
   text = report_on(plans.map(plan => plan.list()))
   numbered = text.lines().filter(line => line.size == 4 and line[0].is_digit())
   if samples.any_order_runs(plans) {

@@ -24,7 +24,7 @@ test "there's no order if a copy is missing, or two needs clash" {
 test "an empty stack works" { expect repaired([]) == [] }
 
 test "repair agrees with installing the layers in every order" (drawn: List<Plan>) {
-  plans = samples.tidy(drawn)
+  plans = samples.small_valid_plans(drawn)
   found = repaired(plans.map(plan => plan.list()))
   expect (found is not none) == samples.any_order_runs(plans)
   if found is some(order) {

@@ -33,7 +33,7 @@ test "a circle takes in every layer that could have supplied a copy" {
 }
 
 test "the rules hold just when the applications run, and a circle is real" (drawn: List<Plan>) {
-  plans = samples.tidy(drawn)
+  plans = samples.small_valid_plans(drawn)
   sample = Sample(plans.map(plan => plan.list()))
   derived = derive(sample.stack)
   is_supplied = derived.missing.is_empty()

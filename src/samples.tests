@@ -95,7 +95,7 @@ pub fn Spot.is_within(self, outer: Spot) -> Bool {
 }
 
 // Cuts generated layers down to a few short lists, each of which is consistent in itself.
-pub fn tidy(drawn: [Plan]) -> List<Plan> {
+pub fn small_valid_plans(drawn: [Plan]) -> List<Plan> {
   var plans = drawn.first_items(5).map(plan => without_clashes(plan))
   all_files = plans.flat_map(plan => plan.files)
   all_deletes = plans.flat_map(plan => plan.deletes)

@@ -21,7 +21,7 @@ pub fn Wish.spot(self) -> Spot? {
 }
 
 pub fn Site.new(drawn: [Plan], has_spare: Bool = false) -> Site {
-  plans = samples.tidy(drawn)
+  plans = samples.small_valid_plans(drawn)
   var lane = List.filled_by(plans.size, at => Member { name: layer_names[at], plan: plans[at] })
   spare = lane.split_off(if has_spare { max(lane.size - 1, 0) } else { lane.size })
   Site { lane, spare }

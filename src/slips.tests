@@ -2,10 +2,10 @@
 import io
 import system { FakeDisk }
 import ./desk { Desk, down, open_lane, right }
-import ./file_list
+import ./file_list { BadLine }
 import ./lanes { Lane }
-import ./layer { PathNeed }
-import ./paths { PathTable }
+import ./layer { Layer, PathNeed }
+import ./paths { PathNode, PathTable }
 
 with Fs, Disk, FileInfo, FileControl = FakeDisk.new()
 
@@ -24,7 +24,7 @@ const invisible_reason = "the line has an invisible character, so type it again"
 const quote_reason = "expected a path, with no quotes, wildcards, . or .. in it"
 
 // The lane isn't judged, repaired or exported, and the broken needs say why.
-fn expect_refused(edit seat: Desk, name: Str, line: Int, reason: Str) {
+fn expect_list_refused(edit seat: Desk, name: Str, line: Int, reason: Str) {
   saved = io.read("site/lanes.json")
   seat.press("er2")
   expect seat.verdict() == "A list isn't loaded"
@@ -39,7 +39,7 @@ fn expect_refused(edit seat: Desk, name: Str, line: Int, reason: Str) {
 
 test "a remark after a path is refused, and the clash shows once it's taken off" {
   var seat = open_lane([("hard", "{hardening} # unused"), ("portal", portal)])
-  expect_refused(edit seat, "hard", 2, remark_reason)
+  expect_list_refused(edit seat, "hard", 2, remark_reason)
 
   io.save("site/hard.layer", hardening)
   seat.press("l")
@@ -51,7 +51,7 @@ test "a remark after a path is refused, and the clash shows once it's taken off"
 test "a lone # is refused wherever it stands in a line" {
   line = each("delete Old #", "file 1 a.dll # new", "need # a.dll", "folder\t# old")
   var seat = open_lane([("hard", line)])
-  expect_refused(edit seat, "hard", 1, remark_reason)
+  expect_list_refused(edit seat, "hard", 1, remark_reason)
 }
 
 test "a refused list stays in its lane, and doesn't hold up a team that does without it" {
@@ -73,7 +73,7 @@ test "a line whose copy is forgotten, or comes last, is refused" {
   )
 
   var seat = open_lane([("patch", line), ("portal", portal), ("phone", phone)])
-  expect_refused(edit seat, "patch", 1, copy_reason)
+  expect_list_refused(edit seat, "patch", 1, copy_reason)
 }
 
 test "a path that begins with a variable is refused, and the clash shows once it's written out" {
@@ -85,7 +85,7 @@ test "a path that begins with a variable is refused, and the clash shows once it
   )
 
   var seat = open_lane([("crm", line), ("phone", phone)])
-  expect_refused(edit seat, "crm", 1, variable_reason)
+  expect_list_refused(edit seat, "crm", 1, variable_reason)
 
   io.save("site/crm.layer", `file 14.29 Windows\System32\msvcp140.dll`)
   seat.press("l")
@@ -138,7 +138,7 @@ test "a version of several words is refused" {
   )
 
   var seat = open_above_crm(line)
-  expect_refused(edit seat, "x", 1, reason)
+  expect_list_refused(edit seat, "x", 1, reason)
 }
 
 test "commas, brackets and colons load where they're no sign of a second word" {
@@ -177,7 +177,7 @@ test "an invisible character in a path is refused, and one beside it hides no ot
   )
 
   var seat = open_above_crm(line)
-  expect_refused(edit seat, "x", 1, reason)
+  expect_list_refused(edit seat, "x", 1, reason)
 }
 
 test "a name keeps its other blanks, and a comment or a list's start may have invisible ones" {
@@ -197,7 +197,7 @@ test "a path in quotes other than the plain double ones is refused" {
     )
   )
 
-  expect_refused(edit seat, "x", 1, quote_reason)
+  expect_list_refused(edit seat, "x", 1, quote_reason)
 }
 
 test "further into a path, those quotes are ordinary characters" {
@@ -300,7 +300,7 @@ fn Entry.list(self, parts: [Text]) -> Text {
 // Puts a list whose last line has these parts above the portal's.
 fn Entry.expect_slip(self, parts: [Text], reason: Str) {
   var seat = open_lane([("patch", @list(parts)), ("portal", portal)])
-  expect_refused(edit seat, "patch", @above.size + 1, reason)
+  expect_list_refused(edit seat, "patch", @above.size + 1, reason)
 }
 
 // `at` counts characters.
@@ -377,11 +377,13 @@ test "no lane is judged with a colon that isn't a drive's in a path in its lists
   }
 }
 
-// The layer and the paths that the list names, or else why it's refused.
-fn meaning(list: Str) -> (layer.Layer?, List<paths.PathNode>, file_list.BadLine?) {
+// The layer and the paths that a list names, or else why it's refused.
+type Meaning = loaded(Layer, List<PathNode>) | refused(BadLine)
+
+fn meaning(list: Str) -> Meaning {
   var known = PathTable.new()
-  parsed = file_list.parse("patch", list, edit known) catch bad_line { return (none, [], bad_line) }
-  (parsed, known.nodes, none)
+  parsed = file_list.parse("patch", list, edit known) catch bad_line { return :refused(bad_line) }
+  :loaded(parsed, known.nodes)
 }
 
 test "a line means the same whichever blanks part its words, even if it has a slip" (
@@ -425,11 +427,13 @@ test "no path may begin with any quote, closed or not, but a name after the driv
 ) {
   for quote in quotes.chars {
     for path in ["{quote}{entry.path()}{quote}", "{quote}{entry.names()}"] {
-      expect meaning(entry.list(entry.parts(path))).2
-        == file_list.BadLine { number: entry.above.size + 1, problem: :bad_path }
+      expect meaning(entry.list(entry.parts(path)))
+        == :refused(BadLine { number: entry.above.size + 1, problem: :bad_path })
     }
 
     after_drive = meaning(entry.list(entry.parts("C:\\{quote}{entry.names()}")))
-    expect quote == '"' or after_drive.1[1].name == "{quote}{entry.outermost.text}"
+    expect quote == '"'
+      or (after_drive is :loaded(_, [_, outermost, ..])
+        and outermost.name == "{quote}{entry.outermost.text}")
   }
 }

@@ -31,7 +31,7 @@ test "a folder that's supplied again above a file doesn't bring back what the fi
 }
 
 test "every path ends up as if the layers were installed from the bottom up" (drawn: List<Plan>) {
-  plans = samples.tidy(drawn)
+  plans = samples.small_valid_plans(drawn)
   disk = samples.install(plans)
   var sample = Sample(plans.map(plan => plan.list()))
   for spot in Spot.all { expect sample.gets(spot.path) == disk.get(spot) }

@@ -34,7 +34,7 @@ fn exported() -> Map<Text, Text> {
 }
 
 // The key writes nothing, and the screen warns with one of these messages.
-fn expect_refused(edit seat: Desk, key: Str, messages: [Text]) {
+fn expect_export_refused(edit seat: Desk, key: Str, messages: [Text]) {
   before = exported()
   seat.press(key)
   expect messages.has(seat.said()) and seat.app.notice?.is_bad == true
@@ -51,7 +51,7 @@ test "an edited list stops E and its own lane's e, even with the same size and d
   before = io.stat("site/crm.layer") else panic("it was just saved")
   io.save("site/crm.layer", patched_crm)
   file_details.set_times("site/crm.layer", before.modified, before.modified)
-  expect_refused(edit seat, each("E", "e"), [list_changed("crm")])
+  expect_export_refused(edit seat, each("E", "e"), [list_changed("crm")])
 
   seat.press("{right}e")
   expect seat.said() == "Exported this order to exports/Billing.txt."
@@ -71,24 +71,24 @@ test "a list that's saved unchanged, or is in no lane, doesn't stop E" {
 test "a list that has gone or appeared stops E" {
   var seat = open_site(lists, teams, small)
   io.remove("site/phone.layer")
-  expect_refused(edit seat, "E", [list_changed("phone")])
+  expect_export_refused(edit seat, "E", [list_changed("phone")])
   seat.press("lE")
   expect seat.said()
     == "Exported 1 team to exports/teams.csv. Left out Billing (a list isn't loaded)."
 
   io.save("site/phone.layer", phone)
-  expect_refused(edit seat, "E", [list_changed("phone")])
+  expect_export_refused(edit seat, "E", [list_changed("phone")])
 }
 
 test "a list that can no longer be read stops E, until it's loaded as unreadable" {
   var seat = open_site(lists, teams, small)
   Fs.denied = ["site/phone.layer"]
-  expect_refused(edit seat, "E", ["The export failed: site/phone.layer: access is denied."])
+  expect_export_refused(edit seat, "E", ["The export failed: site/phone.layer: access is denied."])
   seat.press("lE")
   expect seat.said().ends_with("Left out Billing (a list isn't loaded).")
 
   Fs.denied = []
-  expect_refused(edit seat, "E", [list_changed("phone")])
+  expect_export_refused(edit seat, "E", [list_changed("phone")])
 }
 
 test "a name in a lane that l never loads doesn't stop E for ever" {
@@ -108,7 +108,7 @@ test "another run's new team stops E and e, and keeps its rows" {
   second.press("cSupport\rE")
   sheet = io.read_text("site/exports/teams.csv")
   expect sheet.contains("Support,1,crm")
-  expect_refused(edit first, each("E", "e"), [lanes_changed])
+  expect_export_refused(edit first, each("E", "e"), [lanes_changed])
 
   first.press("lE")
   expect first.said() == "Exported 3 teams to exports/teams.csv."
@@ -120,7 +120,7 @@ test "changed lanes are reported ahead of a changed list, and in a run that has 
   seat.press(each("", "D\rD\r"))
   lanes.save("site", seat.app.workspace.lanes, [teams[1]])
   io.save("site/crm.layer", patched_crm)
-  expect_refused(edit seat, each("E", "e"), [lanes_changed])
+  expect_export_refused(edit seat, each("E", "e"), [lanes_changed])
 }
 
 test "damaged lanes stop an export, with the same message as a change" {
@@ -129,7 +129,7 @@ test "damaged lanes stop an export, with the same message as a change" {
   seat.press("-")
   refusal = seat.said()
   expect refusal.starts_with("Not done: lanes.json is damaged")
-  expect_refused(edit seat, each("E", "e"), [refusal])
+  expect_export_refused(edit seat, each("E", "e"), [refusal])
 }
 
 test "this run's own changes, or the same lanes laid out in another way, don't stop E" {
@@ -259,11 +259,11 @@ test "an export is of the folder as it is now, or is refused for what has change
         })
 
         if saved != shown {
-          expect_refused(edit seat, keys, [lanes_changed])
+          expect_export_refused(edit seat, keys, [lanes_changed])
         } else if changed.is_empty() {
           expect_as_new_run(edit seat, keys)
         } else {
-          expect_refused(edit seat, keys, changed.map(name => list_changed(name.name)))
+          expect_export_refused(edit seat, keys, changed.map(name => list_changed(name.name)))
         }
       }
     }

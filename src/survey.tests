@@ -19,7 +19,7 @@ test "nothing is promised of a lane whose lists aren't all loaded" {
 test "the broken layers are those with a need that installing them wouldn't meet" (
   drawn: List<Plan>,
 ) {
-  plans = samples.tidy(drawn)
+  plans = samples.small_valid_plans(drawn)
   library = Sample(plans.map(plan => plan.list())).library()
   names = library.layers.keys()
   broken = Survey(library, names).broken_apps()

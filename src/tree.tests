@@ -47,7 +47,7 @@ fn listed(sample: Sample, filter: Filter) -> Set<Spot> {
 }
 
 test "the desktop has just what installing the layers leaves" (drawn: List<Plan>) {
-  plans = samples.tidy(drawn)
+  plans = samples.small_valid_plans(drawn)
   expect listed(Sample(plans.map(plan => plan.list())), :desktop)
     == Set.of(samples.install(plans).keys())
 }
@@ -55,7 +55,7 @@ test "the desktop has just what installing the layers leaves" (drawn: List<Plan>
 test "a path is contested if putting some layer on top changes it, or what's in it" (
   drawn: List<Plan>,
 ) {
-  plans = samples.tidy(drawn)
+  plans = samples.small_valid_plans(drawn)
   disk = samples.install(plans)
   others = plans.map(plan => samples.install([plan] + plans))
   changing = Spot.all.filter(spot => others.any(other => other.get(spot) != disk.get(spot)))
