@@ -437,3 +437,18 @@ test "no path may begin with any quote, closed or not, but a name after the driv
         and outermost.name == "{quote}{entry.outermost.text}")
   }
 }
+
+test "a line with two slips gets one reason" {
+  (line, reason): (Text, Text) = each(
+    ("oops # old", remark_reason),
+    ("file 1\u{200b}, a", invisible_reason),
+    ("file Program (x86)\\a\u{200b}", copy_reason),
+    (`file 1, %TEMP%\a`, words_reason),
+    (`gone %TEMP%\a*`, variable_reason),
+    ("gone 'a\u{200b}", invisible_reason),
+    ("gone a:b:*", quote_reason),
+  )
+
+  var seat = open_lane([("x", line)])
+  expect_list_refused(edit seat, "x", 1, reason)
+}
