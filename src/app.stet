@@ -57,6 +57,8 @@ fn App.say(edit self, text: Str) { @notice = Notice { text } }
 
 fn App.warn(edit self, text: Str) { @notice = Notice { text, is_bad: true } }
 
+fn App.refuse(edit self, reason: Str) { @warn("Not done: {reason}.") }
+
 // Returns a sentence to add to a notice, or nothing if there are no names.
 fn sentence(verb: Str, names: [Text]) -> Text {
   if names.is_empty() { "" } else { " {verb} {names.join(", ")}." }
@@ -80,19 +82,35 @@ fn App.refresh(edit self) {
   if @survey() is some(current) { @browser.refresh(@workspace.library.known, current.value) }
 }
 
-// Runs a step that reads or saves the lanes. If that fails, this says why and returns false.
-// Otherwise the caller has to refresh.
+// What a disk's error has stopped, which decides how the notice of it begins.
+table Job | failure: Str {
+  lanes   | "Not done"
+  export  | "The export failed"
+}
+
+fn App.warn_of_disk_error(edit self, job: Job, problem: io.Error) {
+  @warn("{job.failure}: {problem.unquoted()}.")
+}
+
+// Runs a step that reads the folder or saves the lanes. If that fails, this says why and returns
+// false. If it changes the workspace, the caller has to refresh.
 fn App.attempt(
   edit self,
-  step: fn(edit Workspace) fails lanes.Refusal | lanes.Damaged | lanes.Unconfirmed | io.Error,
+  step: fn(
+    edit Workspace,
+  ) fails lanes.Refusal | lanes.Damaged | library.Changed | lanes.Unconfirmed | io.Error,
+  job: Job = :lanes,
 ) -> Bool {
   step(edit @workspace) catch e {
-    @warn(match e {
-      lanes.Refusal(refusal) => "Not done: {refusal.message}."
-      lanes.Damaged(damaged) => "Not done: {damaged.message()}."
-      io.Error(problem) => "Not done: {problem.unquoted()}."
-      lanes.Unconfirmed(save) => "The save failed, but the file may have the change even so. Press l to see. {save.problem.unquoted()}."
-    })
+    match e {
+      lanes.Refusal(refusal) => @refuse(refusal.message)
+      lanes.Damaged(damaged) => @refuse(damaged.message())
+      library.Changed(list) => @refuse(list.message())
+      io.Error(problem) => @warn_of_disk_error(job, problem)
+      lanes.Unconfirmed(save) => @warn(
+        "The save failed, but the file may have the change even so. Press l to see. {save.problem.unquoted()}."
+      )
+    }
 
     return false
   }

@@ -97,6 +97,8 @@ pub fn load(folder: Path) -> Library {
 // This layer's list has other contents than were loaded, or it has gone or appeared.
 pub data Changed { name: Text }
 
+pub fn Changed.message(self) -> Text { "the list of {@name} has changed, so press l to load it" }
+
 // The folder has been looked at again, and this layer's list is just as it was when it was loaded.
 pub spec fn Library.has_confirmed(self, name: Text) -> Bool {
   match @fingerprints.get(name) {

@@ -4,19 +4,7 @@ part of app
 // Returns whether the lanes and these layers' lists are still as this run has them. If they aren't,
 // this says why.
 fn App.confirm_up_to_date(edit self, layers: [Text]) -> Bool {
-  @workspace.check_up_to_date(layers) catch e {
-    match e {
-      lanes.Refusal(refusal) => @warn("Not done: {refusal.message}.")
-      lanes.Damaged(damaged) => @warn("Not done: {damaged.message()}.")
-      library.Changed(list) =>
-        @warn("Not done: the list of {list.name} has changed, so press l to load it.")
-      io.Error(problem) => @warn_of_failed_export(problem)
-    }
-
-    return false
-  }
-
-  true
+  @attempt((edit current) => current.check_up_to_date(layers), job: :export)
 }
 
 pub fn App.export(edit self) {
@@ -42,6 +30,8 @@ pub fn App.export(edit self) {
     or Workspace.check_up_to_date failed _
   claim lanes.save never called and @workspace.lanes == old @workspace.lanes
 
+  // This comes before looking for a lane, since a run that has no team still has to be told that
+  // someone else has made one.
   if not @confirm_up_to_date(copy @lane()?.layers else []) { return }
 
   current = @survey() else return
@@ -50,7 +40,7 @@ pub fn App.export(edit self) {
     return match e {
       export.Unloaded(layers) =>
         @warn("Can't export without the file list of {layers.names.join(", ")}.")
-      io.Error(problem) => @warn_of_failed_export(problem)
+      io.Error(problem) => @warn_of_disk_error(:export, problem)
     }
   }
 
@@ -93,7 +83,7 @@ pub fn App.export_sheet(edit self) {
 
   if not @confirm_up_to_date(@workspace.lanes.flat_map(lane => lane.layers)) { return }
 
-  count = sheet.save(@workspace) catch problem { return @warn_of_failed_export(problem) }
+  count = sheet.save(@workspace) catch problem { return @warn_of_disk_error(:export, problem) }
   var left_out = List<Text>(), repaired = List<Text>()
   for team, lane in @workspace.lanes {
     shown = @workspace.surveys[team]
@@ -110,8 +100,4 @@ pub fn App.export_sheet(edit self) {
     + sentence("Left out", left_out)
     + sentence("Used a repaired order for", repaired)
   @notice = Notice { text, is_bad: not left_out.is_empty() }
-}
-
-fn App.warn_of_failed_export(edit self, problem: io.Error) {
-  @warn("The export failed: {problem.unquoted()}.")
 }
