@@ -68,12 +68,9 @@ fn report(library: Library, lane: Lane, shown: Survey) -> Text {
     fails
   }
 
-  proof survey.verdict_fits_lane(shown, library, lane.layers)
   match shown.verdict {
     :works => working(library, lane.team, "", shown, lane.layers)
-    :repairable(order) => {
-      names = shown.names(order)
-      proof survey.repaired_names_work(shown, library, lane.layers, order, names)
+    :repairable(names) => {
       remark = " It's repaired from the lane's, which breaks {shown.broken_apps().join(", ")}."
       working(library, lane.team, remark, shown, names)
     }

@@ -84,14 +84,9 @@ fn working_order(library: Library, lane: Lane, shown: Survey) -> Lane {
 
   claim is_order_for(result, library, lane)
 
-  proof survey.verdict_fits_lane(shown, library, lane.layers)
   match shown.verdict {
     :works => lane
-    :repairable(order) => {
-      names = shown.names(order)
-      proof survey.repaired_names_work(shown, library, lane.layers, order, names)
-      Lane { team: lane.team, layers: names }
-    }
+    :repairable(names) => Lane { team: lane.team, layers: names }
     :impossible | :unknown(_) => Lane { team: lane.team }
   }
 }

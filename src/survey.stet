@@ -10,9 +10,9 @@ import ./rules {
 }
 import ./stack { Stack, is_met, works }
 
-// `repairable` holds the positions of the layers in an order that works. `unknown` holds the layers
-// whose lists aren't loaded, since nothing can be promised without them.
-pub type Verdict = works | repairable(List<Size>) | impossible | unknown(List<Text>)
+// `repairable` holds the lane's layers in an order that works. `unknown` holds the layers whose
+// lists aren't loaded, since nothing can be promised without them.
+pub type Verdict = works | repairable(List<Text>) | impossible | unknown(List<Text>)
 
 // Why no order works.
 pub table Obstacle | heading: Str   | explanation: Str {
@@ -51,9 +51,17 @@ pub type Survey {
   claim @verdict is :unknown(_)
     or (@verdict is :impossible) == (@circle is not none or @missing.size > 0)
 
-// This is the survey of the lane with these layers. It's only judged if all their lists are loaded.
+// This is the survey of the lane with these layers.
 pub spec fn Survey.is_of(self, library: Library, names: [Text]) -> Bool {
-  is_stack_of(@stack, library, names) and (@verdict is :unknown(_)) == not library.has_all(names)
+  is_stack_of(@stack, library, names) and fits_lane(@verdict, library, names)
+}
+
+// What a verdict says of the lane's names. It's only judged if all of their lists are loaded.
+pub spec fn fits_lane(verdict: Verdict, library: Library, lane: [Text]) -> Bool {
+  (verdict is :unknown(_)) == not library.has_all(lane)
+    and (verdict is :works) == library.runs(lane)
+    and (verdict is :works | :repairable(_)) == library.can_run(lane)
+    and if verdict is :repairable(names) { library.is_working_order(names, lane) }
 }
 
 pub spec fn Survey.is_in_circle(self, rule: Rule) -> Bool {
@@ -79,6 +87,8 @@ pub fn Survey.new(library: Library, names: [Text]) -> Survey {
   broken = List.filled_by(stack.size, owner => unmet_needs(stack, owner))
   unloaded = names.filter(name => not library.layers.has(name))
   verdict = if unloaded.is_empty() { judge(stack, broken) } else { :unknown(unloaded) }
+  proof verdict_fits_lane(verdict, stack, library, names)
+
   derived = rules.derive(stack)
   listed = by_name(derived.rules, names)
   prove are_rules_of(listed, stack)
@@ -115,11 +125,19 @@ fn unmet_needs(layers: [Frozen<Layer>], owner: Size) -> List<Need> {
   layers[owner].needs.filter(need => not stack.meets(layers, owner, need))
 }
 
+// The layers work in this order of their positions, and these are their names in it.
+spec fn is_repair(names: [Text], order: [Size], stack: [Frozen<Layer>]) -> Bool {
+  has_each_layer(order, stack.size)
+    and works(arranged(stack, order))
+    and names.size == order.size
+    and every at in 0..names.size { names[at] == stack[order[at]].name }
+}
+
 spec fn is_right(verdict: Verdict, stack: [Frozen<Layer>]) -> Bool {
   match verdict {
     :works => works(stack)
-    :repairable(order) =>
-      not works(stack) and has_each_layer(order, stack.size) and works(arranged(stack, order))
+    :repairable(names) => not works(stack)
+      and any order: List<Size> { is_repair(names, order, stack) }
     :impossible => not has_working_order(stack)
     :unknown(_) => true
   }
@@ -132,7 +150,10 @@ fn judge(stack: [Frozen<Layer>], broken: [List<Need>]) -> Verdict {
   claim is_right(result, stack) and result is not :unknown(_)
 
   if broken.all(needs => needs.is_empty()) { return :works }
-  :repairable(repair.working_order(stack) else return :impossible)
+  order = repair.working_order(stack) else return :impossible
+  names: List<Text> = order.map(at => stack[at].name)
+  prove is_repair(names, order, stack)
+  :repairable(names)
 }
 
 // Some layer needs a deletion, or else a copy, that no layer has.

@@ -6,7 +6,7 @@ fn survey_of(names: [Text]) -> Survey { Survey(Sample(lists).library(), names) }
 
 test "a lane works, can be repaired, or can't" {
   expect survey_of(["b", "c"]).verdict is :works and survey_of([]).verdict is :works
-  expect survey_of(["b", "a"]).verdict == :repairable([1, 0])
+  expect survey_of(["b", "a"]).verdict == :repairable(["a", "b"])
   expect survey_of(["a", "b", "c"]).verdict is :impossible
   expect survey_of(["a", "b", "c"]).circle is some([_, _])
   expect survey_of(["c"]).verdict is :impossible and survey_of(["c"]).missing.size == 1

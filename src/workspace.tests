@@ -87,7 +87,7 @@ fn expected_verdicts(seen: Seen) -> List<survey.Verdict> {
   match (seen.order, seen.list) {
     (:empty, _) => []
     (_, :damaged | :gone) => [:unknown(["old"])]
-    (:old_on_top, :as_it_was) => [:repairable([1, 0])]
+    (:old_on_top, :as_it_was) => [:repairable(["new", "old"])]
     else => [:works]
   }
 }

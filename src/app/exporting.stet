@@ -87,7 +87,6 @@ pub fn App.export_sheet(edit self) {
   var left_out = List<Text>(), repaired = List<Text>()
   for team, lane in @workspace.lanes {
     shown = @workspace.surveys[team]
-    proof survey.verdict_fits_lane(shown.value, @workspace.library.value, lane.layers)
     match shown.verdict {
       :works => {}
       :repairable(_) => repaired.push(lane.team)

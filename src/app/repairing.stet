@@ -30,14 +30,10 @@ pub fn App.repair(edit self) {
   }
 
   current = @survey() else return
-  spec lane = @workspace.lanes[@team].layers
-  proof survey.verdict_fits_lane(current.value, @workspace.library.value, lane)
   match current.verdict {
     :works => @say("This order already works, so it's left as it is.")
-    :repairable(order) => {
-      followed = order.find(@layer) else panic("a repair keeps every layer")
-      names = current.names(order)
-      proof survey.repaired_names_work(current.value, @workspace.library.value, lane, order, names)
+    :repairable(names) => {
+      followed = names.find(current.name(@layer)) else panic("a repair keeps every layer")
       if @set_layers(names, "Repaired.") { @layer = followed }
     }
     :impossible => {

@@ -1,33 +1,39 @@
-// What a survey's verdict, which is about positions, says of the lane's names.
+// What a verdict that's right of the stack says of the lane's names.
 part of survey
 
-pub proof fn verdict_fits_lane(shown: Survey, library: Library, lane: [Text]) {
-  require shown.is_of(library, lane)
+proof fn verdict_fits_lane(verdict: Verdict, stack: Stack, library: Library, lane: [Text]) {
+  require is_stack_of(stack, library, lane) and is_right(verdict, stack)
+  require (verdict is :unknown(_)) == not library.has_all(lane)
 
-  claim library.runs(lane) == (shown.verdict is :works)
-  claim library.can_run(lane) == (shown.verdict is :works | :repairable(_))
+  claim fits_lane(verdict, library, lane)
 
   if library.has_all(lane) {
-    prove identical(library.stack(lane), shown.stack[..])
-    repair.own_order_counts(shown.stack)
+    prove identical(library.stack(lane), stack[..])
+    repair.own_order_counts(stack)
+  }
+
+  if verdict is :repairable(names) {
+    prove every order: List<Size> {
+      if is_repair(names, order, stack) { library.is_working_order(names, lane) }
+    } by {
+      repaired_names_work(names, order, stack, library, lane)
+    }
   }
 }
 
-pub proof fn repaired_names_work(
-  shown: Survey,
+proof fn repaired_names_work(
+  names: [Text],
+  order: [Size],
+  stack: Stack,
   library: Library,
   lane: [Text],
-  order: [Size],
-  names: [Text],
 ) {
-  require shown.is_of(library, lane) and shown.verdict is :repairable(found) and found == order
-  require names.size == order.size
-    and every at in 0..names.size { names[at] == shown.stack[order[at]].name }
+  require is_stack_of(stack, library, lane) and library.has_all(lane) and not library.runs(lane)
+  require is_repair(names, order, stack)
 
   claim library.is_working_order(names, lane)
 
-  verdict_fits_lane(shown, library, lane)
   prove every at in 0..names.size { names[at] == lane[order[at]] }
   prove every at in 0..lane.size { order.has(at) and names.has(lane[at]) }
-  prove identical(library.stack(names), arranged(shown.stack, order))
+  prove identical(library.stack(names), arranged(stack, order))
 }
