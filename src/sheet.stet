@@ -17,14 +17,30 @@ const file_name = "teams.csv"
 // The rows of a sheet, each with the bytes of its cells.
 pub type Cells = List<List<List<u8>>>
 
-// The lane's team, with a working order of its layers if there is one, and otherwise no layers.
-pub spec fn is_order_for(order: Lane, library: Library, lane: Lane) -> Bool {
-  order.team == lane.team
-    and if library.can_run(lane.layers) {
-      library.is_working_order(order.layers, lane.layers)
-    } else {
-      order.layers.size == 0
-    }
+// What goes into a sheet, and what the technician has to be told of it.
+pub data Sheet {
+  // The lanes that have a working order, in that order.
+  orders: List<Lane> = [],
+  // The teams among those whose order isn't their lane's own.
+  repaired: List<Text> = [],
+  left_out: List<LeftOut> = [],
+}
+
+pub data LeftOut { team: Text, reason: Text }
+
+// A lane with no layers works, but has no rows.
+pub fn Sheet.teams_with_rows(self) -> Size { @orders.count(order => not order.layers.is_empty()) }
+
+// There's an order for each lane that has a working one, and for no other.
+pub spec fn are_orders_for(orders: [Lane], library: Library, teams: [Lane]) -> Bool {
+  lane = teams.last() else return orders.size == 0
+  earlier = teams[..teams.size - 1]
+  if not library.can_run(lane.layers) { return are_orders_for(orders, library, earlier) }
+
+  orders.last() is some(order)
+    and order.team == lane.team
+    and library.is_working_order(order.layers, lane.layers)
+    and are_orders_for(orders[..orders.size - 1], library, earlier)
 }
 
 pub spec fn team_cells(team: Str, names: [Text]) -> Cells {
@@ -37,12 +53,10 @@ pub spec fn sheet_cells(orders: [Lane]) -> Cells {
   sheet_cells(orders[..orders.size - 1]) + team_cells(last.team, last.layers)
 }
 
-// Read as CSV, the text has just the first line and the rows of an order for each lane.
+// Read as CSV, the text has just the first line and the rows of those orders.
 pub spec fn is_sheet_of(text: [u8], library: Library, teams: [Lane]) -> Bool {
   any orders: List<Lane> {
-    orders.size == teams.size
-      and (every at in 0..teams.size { is_order_for(orders[at], library, teams[at]) })
-      and reads_as(text, sheet_cells(orders))
+    are_orders_for(orders, library, teams) and reads_as(text, sheet_cells(orders))
   }
 }
 
@@ -52,12 +66,11 @@ pub spec fn reads_as(text: [u8], cells: Cells) -> Bool {
     and csv.table_of(text, ',') == cells
 }
 
-// Returns how many teams have rows.
-pub fn save(workspace: Workspace) -> Size {
+pub fn save(workspace: Workspace) -> Sheet {
   claim before io.save(_, text, _) { is_sheet_of(text, workspace.library.value, workspace.lanes) }
 
   claim if succeeds {
-    result == workspace.lanes.count(
+    result.teams_with_rows() == workspace.lanes.count(
       lane => lane.layers.size > 0 and workspace.library.value.can_run(lane.layers)
     )
   }
@@ -66,29 +79,35 @@ pub fn save(workspace: Workspace) -> Size {
   claim never uses files except [io.make_folders, io.save]
   claim io.save.calls.size <= 1 and if succeeds { io.save returned _ }
 
-  orders = working_orders(workspace)
+  sheet = Sheet.of(workspace)
   io.make_folders("{workspace.folder}/{export.folder_name}")
-  io.save("{workspace.folder}/{export.folder_name}/{file_name}", encode(rows(orders)))
-  orders.count(order => not order.layers.is_empty())
+  io.save("{workspace.folder}/{export.folder_name}/{file_name}", encode(rows(sheet.orders)))
+  sheet
 }
 
-fn working_orders(workspace: Workspace) -> List<Lane> {
-  List.filled_by(workspace.lanes.size, team => {
-    working_order(workspace.library.value, workspace.lanes[team], workspace.surveys[team].value)
-  })
-}
+fn Sheet.of(workspace: Workspace) -> Sheet {
+  claim are_orders_for(result.orders, workspace.library.value, workspace.lanes)
+  claim result.left_out.is_empty()
+    == every lane in workspace.lanes { workspace.library.value.can_run(lane.layers) }
 
-// Returns the lane in the order that its own export would give, or with no layers if it has none.
-fn working_order(library: Library, lane: Lane, shown: Survey) -> Lane {
-  proved require shown.is_of(library, lane.layers)
+  var sheet = Sheet {}
+  for at, lane in workspace.lanes {
+    invariant are_orders_for(sheet.orders, workspace.library.value, workspace.lanes[..at])
 
-  claim is_order_for(result, library, lane)
-
-  match shown.verdict {
-    :works => lane
-    :repairable(names) => Lane { team: lane.team, layers: names }
-    :impossible | :unknown(_) => Lane { team: lane.team }
+    team = lane.team
+    shown = workspace.surveys[at]
+    match shown.verdict {
+      :works => sheet.orders.push(lane)
+      :repairable(layers) => {
+        sheet.orders.push(Lane { team, layers })
+        sheet.repaired.push(team)
+      }
+      :impossible => sheet.left_out.push(LeftOut { team, reason: shown.obstacle().heading })
+      :unknown(_) => sheet.left_out.push(LeftOut { team, reason: "a list isn't loaded" })
+    }
   }
+
+  sheet
 }
 
 spec fn as_cells(listed: [List<Text>]) -> Cells { listed.map(row => row.map(cell => cell.bytes)) }

@@ -14,7 +14,7 @@ fn sheet_of(lines: [Text]) -> Text { header + lines.map(line => "{line}\r\n").jo
 fn saved_sheet() -> Text { io.read_text("site/exports/teams.csv") }
 
 test "the demo's sheet has Billing repaired, Sales as it is, and nothing of Quality's circle" {
-  expect save(Workspace.load("site")) == 2
+  expect save(Workspace.load("site")).teams_with_rows() == 2
   expect saved_sheet() == sheet_of([
     "Billing,1,billing-portal",
     "Billing,2,hardening",
@@ -297,7 +297,7 @@ test "two runs that export at once on a failing disk leave one whole sheet" {
     sheet_of(["Billing,1,win"]),
   ]
 
-  counts = simulate(() => tasks.map(runs, run => save(run) catch _ { 0 }))
+  counts = simulate(() => tasks.map(runs, run => save(run).teams_with_rows() catch _ { 0 }))
   Disk.restart(Sim.below(9))
   expect wholes[if counts.has(1) { 1 } else { 0 }..].has(saved_sheet())
 }

@@ -83,20 +83,9 @@ pub fn App.export_sheet(edit self) {
 
   if not @confirm_up_to_date(@workspace.lanes.flat_map(lane => lane.layers)) { return }
 
-  count = sheet.save(@workspace) catch problem { return @warn_of_disk_error(:export, problem) }
-  var left_out = List<Text>(), repaired = List<Text>()
-  for team, lane in @workspace.lanes {
-    shown = @workspace.surveys[team]
-    match shown.verdict {
-      :works => {}
-      :repairable(_) => repaired.push(lane.team)
-      :impossible => left_out.push("{lane.team} ({shown.obstacle().heading})")
-      :unknown(_) => left_out.push("{lane.team} (a list isn't loaded)")
-    }
-  }
-
-  text = "Exported {count.with_noun("team", "teams")} to {sheet.file}."
-    + sentence("Left out", left_out)
-    + sentence("Used a repaired order for", repaired)
-  @notice = Notice { text, is_bad: not left_out.is_empty() }
+  saved = sheet.save(@workspace) catch problem { return @warn_of_disk_error(:export, problem) }
+  text = "Exported {saved.teams_with_rows().with_noun("team", "teams")} to {sheet.file}."
+    + sentence("Left out", saved.left_out.map(left => "{left.team} ({left.reason})"))
+    + sentence("Used a repaired order for", saved.repaired)
+  @notice = Notice { text, is_bad: not saved.left_out.is_empty() }
 }
