@@ -5,7 +5,7 @@ import ./app { App }
 import ./layer { Need }
 import ./rules { Reason, Rule }
 import ./styles
-import ./survey { Survey }
+import ./survey { Obstacle, Survey }
 import ./wording
 
 pub fn show_broken(edit app: App, shown: Survey) {
@@ -39,15 +39,9 @@ pub fn show_rules(edit app: App, shown: Survey) {
 
   circle = copy shown.circle else []
   if not circle.is_empty() {
-    ui.text("No order can keep all of the rules marked ↻.", style: styles.bad)
+    ui.text(Obstacle.circle.above_rules, style: styles.bad)
   } else if not shown.missing.is_empty() {
-    lack = if shown.obstacle() is :missing_copy {
-      "a needed copy is in none of the layers"
-    } else {
-      "none of the layers hides a path that's needed gone"
-    }
-
-    ui.text("Keeping these isn't enough: {lack}.", style: styles.bad)
+    ui.text(shown.obstacle().above_rules, style: styles.bad)
   } else if shown.rules.is_empty() {
     ui.label("No layer is in another's way, so any order works.", style: styles.good)
   }

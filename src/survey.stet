@@ -14,11 +14,14 @@ import ./stack { Stack, is_met, works }
 // lists aren't loaded, since nothing can be promised without them.
 pub type Verdict = works | repairable(List<Text>) | impossible | unknown(List<Text>)
 
-// Why no order works.
-pub table Obstacle | heading: Str   | explanation: Str {
+// Why no order works, as the lane's heading says it, as repair does, and above the list of rules.
+pub table Obstacle | heading: Str   | explanation: Str | above_rules: Str {
   missing_copy     | "copy missing" | "a needed copy is in none of these layers"
+    | "Keeping these isn't enough: a needed copy is in none of the layers."
   no_deletion      | "no deletion"  | "none of these layers hides a path that's needed gone"
+    | "Keeping these isn't enough: none of the layers hides a path that's needed gone."
   circle           | "in a circle"  | "the needs go in a circle"
+    | "No order can keep all of the rules marked ↻."
 }
 
 pub type Survey {
