@@ -4,17 +4,17 @@
 // placing a layer never makes another harder to place, so the order can be built from the top
 // without ever going back.
 
-// Some supplier has to be in the stack, above every spoiler.
-pub data Demand { suppliers: List<Size>, spoilers: List<Size> }
+// One of `highs` has to be in the stack, above every one of `lows`.
+pub data Demand { highs: List<Size>, lows: List<Size> }
 
 // `stuck` holds the layers that couldn't be placed.
 pub type Solution = ordered(List<Size>) | stuck(List<Size>)
 
-// Each spoiler in this order has a supplier above it.
+// Each of the lows in this order has one of the highs above it.
 pub spec fn Demand.is_kept(self, order: [Size]) -> Bool {
-  every low in 0..order.size {
-    if @spoilers.has(order[low]) {
-      any high in 0..low { @suppliers.has(order[high]) }
+  every at in 0..order.size {
+    if @lows.has(order[at]) {
+      any above in 0..at { @highs.has(order[above]) }
     }
   }
 }
@@ -23,11 +23,11 @@ pub spec fn keeps_all(demands: [Demand], order: [Size]) -> Bool {
   every demand in demands { demand.is_kept(order) }
 }
 
-// Each of these layers spoils a demand that only others of them could supply.
+// Each of these layers is held down by a demand whose highs are all among them.
 pub spec fn is_deadlock(demands: [Demand], layers: [Size]) -> Bool {
   layers.size > 0 and every layer in layers {
     any demand in demands {
-      demand.spoilers.has(layer) and every supplier in demand.suppliers { layers.has(supplier) }
+      demand.lows.has(layer) and every high in demand.highs { layers.has(high) }
     }
   }
 }
@@ -42,9 +42,9 @@ pub spec fn has_each_layer(order: [Size], count: Int) -> Bool {
 // The layers already keep every demand in the order of their numbers.
 pub spec fn is_in_order(demands: [Demand], count: Int) -> Bool {
   every demand in demands {
-    every spoiler in demand.spoilers {
-      if spoiler < count {
-        any supplier in demand.suppliers { supplier < spoiler }
+    every low in demand.lows {
+      if low < count {
+        any high in demand.highs { high < low }
       }
     }
   }
@@ -54,7 +54,7 @@ pub spec fn is_in_order(demands: [Demand], count: Int) -> Bool {
 // a layer only sinks as far as it has to.
 pub fn solve(demands: [Demand], count: Size) -> Solution {
   proved require every demand in demands {
-    every supplier in demand.suppliers { supplier < count }
+    every high in demand.highs { high < count }
   }
 
   claim if result is :ordered(order) { has_each_layer(order, count) and keeps_all(demands, order) }
@@ -73,14 +73,14 @@ pub fn solve(demands: [Demand], count: Size) -> Solution {
     invariant (every layer in placed { layer < count }) and every layer in left { layer < count }
     invariant every layer in 0..count { placed.has(layer) or left.has(layer) }
     invariant every demand in waiting {
-      demands.has(demand) and every supplier in demand.suppliers { not placed.has(supplier) }
+      demands.has(demand) and every high in demand.highs { not placed.has(high) }
     }
 
     invariant every demand in demands {
-      waiting.has(demand) or any at in 0..placed.size { demand.suppliers.has(placed[at]) }
+      waiting.has(demand) or any at in 0..placed.size { demand.highs.has(placed[at]) }
     }
 
-    // A layer is only placed once every demand that it spoils has a supplier above it.
+    // A layer is only placed once every demand that holds it down has a high above it.
     invariant keeps_all(demands, placed)
 
     // If the layers are in order already, the first that's left is always free.
@@ -92,39 +92,39 @@ pub fn solve(demands: [Demand], count: Size) -> Solution {
     at = first_free(left, waiting) else return :stuck(left)
     next = left.remove(at)
     placed.push(next)
-    waiting.retain(demand => not demand.suppliers.has(next))
+    waiting.retain(demand => not demand.highs.has(next))
   }
 
   :ordered(placed)
 }
 
-// Returns the position of the first of these layers that spoils none of the demands.
+// Returns the position of the first of these layers that none of the demands holds down.
 fn first_free(layers: [Size], demands: [Demand]) -> Size? {
   claim if result is some(at) {
-    at < layers.size and every demand in demands { not demand.spoilers.has(layers[at]) }
+    at < layers.size and every demand in demands { not demand.lows.has(layers[at]) }
   }
 
   claim every at in 0..(result else layers.size) {
-    any demand in demands { demand.spoilers.has(layers[at]) }
+    any demand in demands { demand.lows.has(layers[at]) }
   }
 
   var blocked = Set<Size>()
   for at, demand in demands {
     invariant every layer in blocked {
-      any done in 0..at { demands[done].spoilers.has(layer) }
+      any done in 0..at { demands[done].lows.has(layer) }
     }
 
     invariant every done in 0..at {
-      every layer in demands[done].spoilers { blocked.has(layer) }
+      every layer in demands[done].lows { blocked.has(layer) }
     }
 
-    blocked.extend(demand.spoilers)
+    blocked.extend(demand.lows)
   }
 
   layers.find_where(layer => not blocked.has(layer))
 }
 
-// Whichever layer of a deadlock is highest spoils a demand, so no order can keep them all.
+// Whichever layer of a deadlock is highest breaks a demand, so no order can keep them all.
 pub proof fn deadlock_has_no_order(demands: [Demand], layers: [Size], order: [Size]) {
   require is_deadlock(demands, layers) and every layer in layers { order.has(layer) }
 
@@ -133,9 +133,7 @@ pub proof fn deadlock_has_no_order(demands: [Demand], layers: [Size], order: [Si
   prove order.has(layers[0])
 
   if order.find_where(layer => layers.has(layer)) is some(top) {
-    prove any demand in demands {
-      not demand.is_kept(order) and demand.spoilers.has(order[top])
-    }
+    prove any demand in demands { not demand.is_kept(order) and demand.lows.has(order[top]) }
   }
 }
 

@@ -30,29 +30,27 @@ pub spec fn has_working_order(stack: [Frozen<Layer>]) -> Bool {
   }
 }
 
-// The suppliers grant the need, and the spoilers would make anything else of its path.
-pub spec fn stands_for(demand: Demand, stack: [Frozen<Layer>], need: PathNeed) -> Bool {
-  (every at in demand.suppliers { at < stack.size and stack[at].grants(need) })
-    and (every at in demand.spoilers {
+// The highs grant the need, and the lows would make anything else of its path.
+pub spec fn is_path_demand(demand: Demand, stack: [Frozen<Layer>], need: PathNeed) -> Bool {
+  (every at in demand.highs { at < stack.size and stack[at].grants(need) })
+    and (every at in demand.lows {
       at < stack.size and stack[at].effect(need.place) is not none and not stack[at].grants(need)
     })
     and every at in 0..stack.size {
-      if stack[at].effect(need.place) is not none {
-        demand.suppliers.has(at) or demand.spoilers.has(at)
-      }
+      if stack[at].effect(need.place) is not none { demand.highs.has(at) or demand.lows.has(at) }
     }
 }
 
-pub fn demand_for(stack: [Frozen<Layer>], need: PathNeed) -> Demand {
-  claim stands_for(result, stack, need)
+pub fn path_demand(stack: [Frozen<Layer>], need: PathNeed) -> Demand {
+  claim is_path_demand(result, stack, need)
 
-  var suppliers = List<Size>(), spoilers = List<Size>()
+  var highs = List<Size>(), lows = List<Size>()
   for at, candidate in stack {
     effect = candidate.effect(need.place) else continue
-    if need.wanted.accepts(effect) { suppliers.push(at) } else { spoilers.push(at) }
+    if need.wanted.accepts(effect) { highs.push(at) } else { lows.push(at) }
   }
 
-  Demand { suppliers, spoilers }
+  Demand { highs, lows }
 }
 
 // The owner's pin is to be kept with respect to `other`, so one of them has to be above the other.
@@ -65,52 +63,56 @@ pub spec fn ranks(highs: [Size], low: Int, owner: Int, pin: Pin, other: Int) -> 
     }
 }
 
-spec fn stands_for_pin(demand: Demand, owner: Int, pin: Pin, other: Int) -> Bool {
-  demand.spoilers.size == 1 and ranks(demand.suppliers, demand.spoilers[0], owner, pin, other)
+spec fn is_pin_demand(demand: Demand, owner: Int, pin: Pin, other: Int) -> Bool {
+  demand.lows.size == 1 and ranks(demand.highs, demand.lows[0], owner, pin, other)
 }
 
 // The demand is one that this need makes.
 pub spec fn comes_from(demand: Demand, stack: [Frozen<Layer>], owner: Int, need: Need) -> Bool {
   match need {
-    :path(asked) => not is_unopposed(stack, asked) and stands_for(demand, stack, asked)
+    :path(asked) => not is_unopposed(stack, asked) and is_path_demand(demand, stack, asked)
     :pin(pin) => any other in 0..stack.size {
-      not stack[other].is_pinned(pin) and stands_for_pin(demand, owner, pin, other)
+      not stack[other].is_pinned(pin) and is_pin_demand(demand, owner, pin, other)
     }
   }
 }
 
 // All that this need makes are among the demands.
-pub spec fn speak_for(demands: [Demand], stack: [Frozen<Layer>], owner: Int, need: Need) -> Bool {
+pub spec fn has_all_demands(
+  demands: [Demand],
+  stack: [Frozen<Layer>],
+  owner: Int,
+  need: Need,
+) -> Bool {
   match need {
     :path(asked) => is_unopposed(stack, asked)
-      or any demand in demands { stands_for(demand, stack, asked) }
+      or any demand in demands { is_path_demand(demand, stack, asked) }
     :pin(pin) => every other in 0..stack.size {
       stack[other].is_pinned(pin)
-        or any demand in demands { stands_for_pin(demand, owner, pin, other) }
+        or any demand in demands { is_pin_demand(demand, owner, pin, other) }
     }
   }
 }
 
-pub fn demands_for(stack: [Frozen<Layer>], owner: Size, need: Need) -> List<Demand> {
-  claim speak_for(result, stack, owner, need)
+pub fn need_demands(stack: [Frozen<Layer>], owner: Size, need: Need) -> List<Demand> {
+  claim has_all_demands(result, stack, owner, need)
   claim every demand in result { comes_from(demand, stack, owner, need) }
 
   match need {
     :path(asked) => {
       // A path that's needed gone demands nothing unless some layer supplies it.
-      demand = demand_for(stack, asked)
-      if asked.wanted is :gone and demand.spoilers.is_empty() { [] } else { [demand] }
+      demand = path_demand(stack, asked)
+      if asked.wanted is :gone and demand.lows.is_empty() { [] } else { [demand] }
     }
-    :pin(:top) => unpinned(stack, :top).map(low => Demand { suppliers: [owner], spoilers: [low] })
-    :pin(:bottom) =>
-      unpinned(stack, :bottom).map(high => Demand { suppliers: [high], spoilers: [owner] })
+    :pin(:top) => unpinned(stack, :top).map(low => Demand { highs: [owner], lows: [low] })
+    :pin(:bottom) => unpinned(stack, :bottom).map(high => Demand { highs: [high], lows: [owner] })
   }
 }
 
 // Each need in the stack has its demands, and each demand comes from a need.
-spec fn stand_for(demands: [Demand], stack: [Frozen<Layer>]) -> Bool {
+spec fn are_demands_of(demands: [Demand], stack: [Frozen<Layer>]) -> Bool {
   (every owner in 0..stack.size {
-    every need in stack[owner].needs { speak_for(demands, stack, owner, need) }
+    every need in stack[owner].needs { has_all_demands(demands, stack, owner, need) }
   })
     and every demand in demands {
       any owner in 0..stack.size {
@@ -121,28 +123,28 @@ spec fn stand_for(demands: [Demand], stack: [Frozen<Layer>]) -> Bool {
 
 // Thousands of needs usually come down to a few demands.
 fn distinct_demands(stack: [Frozen<Layer>]) -> List<Demand> {
-  claim stand_for(result, stack)
+  claim are_demands_of(result, stack)
 
-  by_owner = List.filled_by(stack.size, owner => demands_of(stack, owner))
+  by_owner = List.filled_by(stack.size, owner => layer_demands(stack, owner))
   demands = Set.of(by_owner.flat_map(own => own)).keys()
   prove every owner in 0..stack.size {
     every demand in by_owner[owner] { demands.has(demand) }
   }
 
   prove every owner in 0..stack.size {
-    every need in stack[owner].needs { speak_for(by_owner[owner], stack, owner, need) }
+    every need in stack[owner].needs { has_all_demands(by_owner[owner], stack, owner, need) }
   }
 
   demands
 }
 
-fn demands_of(stack: [Frozen<Layer>], owner: Size) -> List<Demand> {
-  claim every need in stack[owner].needs { speak_for(result, stack, owner, need) }
+fn layer_demands(stack: [Frozen<Layer>], owner: Size) -> List<Demand> {
+  claim every need in stack[owner].needs { has_all_demands(result, stack, owner, need) }
   claim every demand in result {
     any need in stack[owner].needs { comes_from(demand, stack, owner, need) }
   }
 
-  stack[owner].needs.flat_map(need => demands_for(stack, owner, need))
+  stack[owner].needs.flat_map(need => need_demands(stack, owner, need))
 }
 
 // Returns the positions of the layers in an order that works, or none if there isn't one.
@@ -168,13 +170,13 @@ pub fn working_order(stack: [Frozen<Layer>]) -> List<Size>? {
   proof working_stack_is_in_order(demands, stack)
   prove every order: List<Size> {
     if has_each_layer(order, stack.size) {
-      works(arranged(stack, order)) == (are_supplied(demands) and keeps_all(demands, order))
+      works(arranged(stack, order)) == (all_have_highs(demands) and keeps_all(demands, order))
     }
   } by {
     works_if_demands_are_kept(demands, stack, order)
   }
 
-  if demands.any(demand => demand.suppliers.is_empty()) { return none }
+  if demands.any(demand => demand.highs.is_empty()) { return none }
   match ordering.solve(demands, stack.size) {
     :ordered(order) => order
     :stuck(left) => {

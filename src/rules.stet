@@ -34,7 +34,7 @@ pub spec fn is_missing(stack: [Frozen<Layer>], need: Need) -> Bool {
 }
 
 // These are all of the layers that grant the need, and no others.
-pub spec fn are_suppliers(highs: [Size], stack: [Frozen<Layer>], need: PathNeed) -> Bool {
+pub spec fn are_granters(highs: [Size], stack: [Frozen<Layer>], need: PathNeed) -> Bool {
   (every high in highs { high < stack.size and stack[high].grants(need) })
     and every at in 0..stack.size {
       if stack[at].grants(need) { highs.has(at) }
@@ -44,7 +44,7 @@ pub spec fn are_suppliers(highs: [Size], stack: [Frozen<Layer>], need: PathNeed)
 // The rule follows from the need that it cites, which is one that the stack has.
 pub spec fn Rule.is_real(self, stack: [Frozen<Layer>]) -> Bool {
   @reason.is_in(stack) and @low < stack.size and match @reason.need {
-    :path(asked) => are_suppliers(@highs, stack, asked) and stack[@low].spoils(asked)
+    :path(asked) => are_granters(@highs, stack, asked) and stack[@low].spoils(asked)
     :pin(pin) => any other in 0..stack.size {
       not stack[other].is_pinned(pin) and ranks(@highs, @low, @reason.owner, pin, other)
     }
@@ -57,9 +57,7 @@ pub spec fn is_protected(rules: [Rule], stack: [Frozen<Layer>], owner: Int, need
   every other in 0..stack.size {
     match need {
       :path(asked) => if stack[other].spoils(asked) {
-        any rule in rules {
-          rule.low == other and are_suppliers(rule.highs, stack, asked)
-        }
+        any rule in rules { rule.low == other and are_granters(rule.highs, stack, asked) }
       }
       :pin(pin) => stack[other].is_pinned(pin) or any rule in rules {
         ranks(rule.highs, rule.low, owner, pin, other) and rule.reason.need is :pin(_)
@@ -122,7 +120,7 @@ spec fn Draft.covers(self, stack: [Frozen<Layer>], owner: Size, need: Need) -> B
   every other in 0..stack.size {
     match need {
       :path(asked) => if stack[other].spoils(asked) {
-        any key, _ in @rules { key.1 == other and are_suppliers(key.0, stack, asked) }
+        any key, _ in @rules { key.1 == other and are_granters(key.0, stack, asked) }
       }
       :pin(pin) => stack[other].is_pinned(pin) or any key, rule in @rules {
         ranks(key.0, key.1, owner, pin, other) and rule.reason.need is :pin(_)
@@ -131,20 +129,21 @@ spec fn Draft.covers(self, stack: [Frozen<Layer>], owner: Size, need: Need) -> B
   }
 }
 
-// There's a rule for each spoiler of the demand, which cites a pin if this need is one.
-spec fn Draft.holds(self, highs: List<Size>, low: Size, need: Need) -> Bool {
+// There's a rule that one of `highs` must sit above `low`, which cites a pin if this need is one.
+spec fn Draft.has_rule(self, highs: List<Size>, low: Size, need: Need) -> Bool {
   @rules.get((highs, low)) is some(rule) and (need is not :pin(_) or rule.reason.need is :pin(_))
 }
 
 // No rule or missing need is dropped, and a rule that cited a pin still does.
 spec fn Draft.extends(self, earlier: Draft) -> Bool {
-  (every key, rule in earlier.rules { @holds(key.0, key.1, rule.reason.need) })
+  (every key, rule in earlier.rules { @has_rule(key.0, key.1, rule.reason.need) })
     and every reason in earlier.missing { @missing.has(reason) }
 }
 
+// There's a rule for each of the demand's lows. If it has no highs, the need is listed as missing.
 spec fn Draft.has_demand(self, demand: Demand, reason: Reason) -> Bool {
-  if demand.suppliers.size == 0 { return @missing.has(reason) }
-  every low in demand.spoilers { @holds(demand.suppliers, low, reason.need) }
+  if demand.highs.size == 0 { return @missing.has(reason) }
+  every low in demand.lows { @has_rule(demand.highs, low, reason.need) }
 }
 
 fn Draft.add(edit self, stack: [Frozen<Layer>], owner: Size, need: Need) {
@@ -158,7 +157,7 @@ fn Draft.add(edit self, stack: [Frozen<Layer>], owner: Size, need: Need) {
   }
 
   reason = Reason { owner, need }
-  demands = repair.demands_for(stack, owner, need)
+  demands = repair.need_demands(stack, owner, need)
   for at, demand in demands {
     invariant @is_real(stack) and @extends(old self)
     invariant every done in demands[..at] { @has_demand(done, reason) }
@@ -176,14 +175,14 @@ fn Draft.add_demand(edit self, stack: [Frozen<Layer>], demand: Demand, reason: R
   claim @is_real(stack) and @has_demand(demand, reason)
   claim @extends(old self)
 
-  if demand.suppliers.is_empty() { return @missing.push(reason) }
+  if demand.highs.is_empty() { return @missing.push(reason) }
 
-  for at, low in demand.spoilers {
+  for at, low in demand.lows {
     invariant @is_real(stack) and @extends(old self)
-    invariant every done in demand.spoilers[..at] { @holds(demand.suppliers, done, reason.need) }
+    invariant every done in demand.lows[..at] { @has_rule(demand.highs, done, reason.need) }
 
-    edit rule = @rules.get_or_insert_by((demand.suppliers, low), () => {
-      Rule { highs: demand.suppliers, low, reason, need_count: 0 }
+    edit rule = @rules.get_or_insert_by((demand.highs, low), () => {
+      Rule { highs: demand.highs, low, reason, need_count: 0 }
     })
 
     rule.need_count += 1
@@ -267,7 +266,7 @@ pub fn find_circle(rules: [Rule], layer_count: Size) -> List<Rule>? {
   // **If there's no circle, some order keeps every rule.**
   claim if result is none { can_all_be_kept(rules, layer_count) }
 
-  demands = rules.map(rule => Demand { suppliers: rule.highs, spoilers: [rule.low] })
+  demands = rules.map(rule => Demand { highs: rule.highs, lows: [rule.low] })
   stuck = match ordering.solve(demands, layer_count) {
     :ordered(order) => {
       prove every at in 0..rules.size { demands[at].is_kept(order) and rules[at].is_kept_in(order) }

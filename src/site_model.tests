@@ -109,12 +109,12 @@ fn Wish.is_granted_by(self, member: Member) -> Bool {
 }
 
 // The names of the layers that have the copy, or would hide the path, sorted.
-fn Wish.suppliers(self, members: [Member]) -> List<Text> {
+fn Wish.granters(self, members: [Member]) -> List<Text> {
   members.filter(member => @is_granted_by(member)).map(member => member.name).sorted()
 }
 
 pub fn Site.missing(self) -> List<Wish> {
-  @wishes().filter(wish => wish.want is :file(_, _) and wish.suppliers(@lane).is_empty())
+  @wishes().filter(wish => wish.want is :file(_, _) and wish.granters(@lane).is_empty())
 }
 
 // The names of the layers that supply the path, from the top.
@@ -124,7 +124,7 @@ fn Site.holders(self, spot: Spot) -> List<Text> {
 
 pub fn Site.undeleted(self) -> List<Wish> {
   @wishes().filter(wish => {
-    wish.want is :gone(spot) and not @holders(spot).is_empty() and wish.suppliers(@lane).is_empty()
+    wish.want is :gone(spot) and not @holders(spot).is_empty() and wish.granters(@lane).is_empty()
   })
 }
 
@@ -144,17 +144,17 @@ pub fn Site.why_broken(self, wish: Wish) -> Text {
   }
 
   spot = wish.spot() else panic("only a pin has none")
-  suppliers = wish.suppliers(@lane).join(" or ")
+  granters = wish.granters(@lane).join(" or ")
   if not @missing().has(wish) and @decider(spot) is some(winner) {
     says = "{winner.name} {@action(winner, spot)}"
-    if not suppliers.is_empty() { return "{says}, and sits above {suppliers}." }
+    if not granters.is_empty() { return "{says}, and sits above {granters}." }
 
     others = @holders(spot).filter(name => name != winner.name).join(", ")
     if others.is_empty() { return "{says}, and no layer in this lane would hide it." }
     return "{says}, and no layer in this lane would hide it. It's also supplied by {others}."
   }
 
-  elsewhere = wish.suppliers(@spare).join(" or ")
+  elsewhere = wish.granters(@spare).join(" or ")
   if elsewhere.is_empty() { return "No layer has that copy." }
   "No layer in this lane has that copy, but {elsewhere} has it."
 }
@@ -169,7 +169,7 @@ fn Site.above(self, low: Member, wish: Wish) -> List<List<Text>> {
     :pin(:bottom) if low.name != wish.owner => []
     :pin(:bottom) => @lane.filter(high => high.plan.pin != :bottom).map(high => [high.name])
     :file(spot, _) | :gone(spot) => {
-      highs = wish.suppliers(@lane)
+      highs = wish.granters(@lane)
       if low.has_say(spot) and not wish.is_granted_by(low) and not highs.is_empty() {
         [highs]
       } else {

@@ -1,6 +1,7 @@
 // The sentences that explain a lane, for the screen and for exports.
 import ./layer { Layer, PathNeed }
 import ./library { Library }
+import ./ordering { Demand }
 import ./paths { PathTable, Place }
 import ./repair
 import ./rules { Reason, Rule }
@@ -71,23 +72,23 @@ pub fn why_broken(library: Library, shown: Survey, unmet: Reason) -> Text {
 }
 
 fn why_spoiled(library: Library, shown: Survey, unmet: PathNeed) -> Text {
-  demand = repair.demand_for(shown.stack, unmet)
-  if demand.suppliers.is_empty() and unmet.wanted is :file(_) { return why_missing(library, unmet) }
+  Demand { highs: granters, lows: spoilers } = repair.path_demand(shown.stack, unmet)
+  if granters.is_empty() and unmet.wanted is :file(_) { return why_missing(library, unmet) }
 
-  winner = shown.stack[demand.spoilers.first() else panic("a spoiler decides the path")]
+  winner = shown.stack[spoilers.first() else panic("a spoiler decides the path")]
   spoils = action(library.known, winner.value, unmet.place) else panic("the decider has a say")
-  if not demand.suppliers.is_empty() {
-    return "{winner.name} {spoils}, and sits above {any_of(shown, demand.suppliers)}."
+  if not granters.is_empty() {
+    return "{winner.name} {spoils}, and sits above {any_of(shown, granters)}."
   }
 
-  others = shown.names(demand.spoilers[1..])
+  others = shown.names(spoilers[1..])
   also = if others.is_empty() { "" } else { " It's also supplied by {others.join(", ")}." }
   "{winner.name} {spoils}, and no layer in this lane would hide it.{also}"
 }
 
 fn why_missing(library: Library, unmet: PathNeed) -> Text {
   layers = library.layers.values()
-  elsewhere = repair.demand_for(layers, unmet).suppliers.map(at => layers[at].name)
+  elsewhere = repair.path_demand(layers, unmet).highs.map(at => layers[at].name)
   if elsewhere.is_empty() { return "No layer has that copy." }
 
   "No layer in this lane has that copy, but {elsewhere.join(" or ")} has it."

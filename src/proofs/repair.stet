@@ -1,8 +1,8 @@
 // Why keeping the demands is the same as meeting the needs.
 part of repair
 
-spec fn are_supplied(demands: [Demand]) -> Bool {
-  every demand in demands { demand.suppliers.size > 0 }
+spec fn all_have_highs(demands: [Demand]) -> Bool {
+  every demand in demands { demand.highs.size > 0 }
 }
 
 proof fn kept_demand_meets_need(
@@ -11,16 +11,16 @@ proof fn kept_demand_meets_need(
   need: PathNeed,
   order: [Size],
 ) {
-  require stands_for(demand, stack, need) and has_each_layer(order, stack.size)
-  require demand.suppliers.size > 0 and demand.is_kept(order)
+  require is_path_demand(demand, stack, need) and has_each_layer(order, stack.size)
+  require demand.highs.size > 0 and demand.is_kept(order)
 
   claim is_granted(arranged(stack, order), need)
 
-  // The highest supplier is the one that wins.
-  prove order.has(demand.suppliers[0])
+  // The first of the highs is the one that wins.
+  prove order.has(demand.highs[0])
 
-  if order.find_where(at => demand.suppliers.has(at)) is some(top) {
-    prove every above in 0..top { not demand.spoilers.has(order[above]) }
+  if order.find_where(at => demand.highs.has(at)) is some(top) {
+    prove every above in 0..top { not demand.lows.has(order[above]) }
   }
 }
 
@@ -81,7 +81,7 @@ proof fn met_need_keeps_demand(
   require stack[owner].needs.has(need) and comes_from(demand, stack, owner, need)
   require is_met_in(stack, order, owner, need)
 
-  claim demand.suppliers.size > 0 and demand.is_kept(order)
+  claim demand.highs.size > 0 and demand.is_kept(order)
 }
 
 pub proof fn unopposed_in_any_order(stack: [Frozen<Layer>], order: [Size], need: PathNeed) {
@@ -97,15 +97,15 @@ proof fn kept_demands_meet_need(
   owner: Int,
   need: Need,
 ) {
-  require has_each_layer(order, stack.size) and speak_for(demands, stack, owner, need)
-  require are_supplied(demands) and keeps_all(demands, order)
+  require has_each_layer(order, stack.size) and has_all_demands(demands, stack, owner, need)
+  require all_have_highs(demands) and keeps_all(demands, order)
 
   claim is_met_in(stack, order, owner, need)
 
   match need {
     :path(asked) => {
       prove every demand in demands {
-        if stands_for(demand, stack, asked) { is_granted(arranged(stack, order), asked) }
+        if is_path_demand(demand, stack, asked) { is_granted(arranged(stack, order), asked) }
       } by {
         kept_demand_meets_need(demand, stack, asked, order)
       }
@@ -115,13 +115,13 @@ proof fn kept_demands_meet_need(
 }
 
 proof fn works_if_demands_are_kept(demands: [Demand], stack: [Frozen<Layer>], order: [Size]) {
-  require stand_for(demands, stack) and has_each_layer(order, stack.size)
+  require are_demands_of(demands, stack) and has_each_layer(order, stack.size)
 
-  claim works(arranged(stack, order)) == (are_supplied(demands) and keeps_all(demands, order))
+  claim works(arranged(stack, order)) == (all_have_highs(demands) and keeps_all(demands, order))
 
   // It's enough to look at one need at a time.
   works_if_needs_are_met(stack, order)
-  if are_supplied(demands) and keeps_all(demands, order) {
+  if all_have_highs(demands) and keeps_all(demands, order) {
     prove every owner in 0..stack.size {
       every need in stack[owner].needs { is_met_in(stack, order, owner, need) }
     } by {
@@ -134,7 +134,7 @@ proof fn works_if_demands_are_kept(demands: [Demand], stack: [Frozen<Layer>], or
       every owner in 0..stack.size {
         every need in stack[owner].needs {
           if comes_from(demand, stack, owner, need) {
-            demand.suppliers.size > 0 and demand.is_kept(order)
+            demand.highs.size > 0 and demand.is_kept(order)
           }
         }
       }
@@ -145,9 +145,9 @@ proof fn works_if_demands_are_kept(demands: [Demand], stack: [Frozen<Layer>], or
 }
 
 proof fn working_stack_is_in_order(demands: [Demand], stack: [Frozen<Layer>]) {
-  require stand_for(demands, stack)
+  require are_demands_of(demands, stack)
 
-  claim if works(stack) { are_supplied(demands) and is_in_order(demands, stack.size) }
+  claim if works(stack) { all_have_highs(demands) and is_in_order(demands, stack.size) }
 }
 
 pub proof fn own_order_counts(stack: Stack) {

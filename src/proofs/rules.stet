@@ -60,7 +60,7 @@ proof fn circle_rules_out_every_order(circle: [Rule], stack: [Frozen<Layer>]) {
   }
 }
 
-// Whichever layer of the circle is highest has no supplier above it.
+// Whichever layer of the circle is highest has none of its rule's highs above it.
 proof fn circle_breaks_order(circle: [Rule], stack: [Frozen<Layer>], order: [Size]) {
   require is_closed(circle) and every rule in circle { rule.is_real(stack) }
   require has_each_layer(order, stack.size)
@@ -113,7 +113,7 @@ proof fn kept_rules_make_it_work(rules: [Rule], stack: [Frozen<Layer>], order: [
   }
 }
 
-// The highest layer that has a say can't be a spoiler, since a supplier would be above it.
+// The highest layer that has a say can't spoil the need, since one that grants it would be higher.
 proof fn kept_rules_meet_need(
   rules: [Rule],
   stack: [Frozen<Layer>],
@@ -156,7 +156,7 @@ proof fn demands_cover_need(
   stack: [Frozen<Layer>],
   reason: Reason,
 ) {
-  require repair.speak_for(demands, stack, reason.owner, reason.need)
+  require repair.has_all_demands(demands, stack, reason.owner, reason.need)
   require every demand in demands { draft.has_demand(demand, reason) }
 
   claim draft.covers(stack, reason.owner, reason.need)
