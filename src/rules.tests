@@ -1,14 +1,9 @@
-import ./samples { Plan, Sample }
-
-fn pairs(rules: [Rule]) -> List<(List<Size>, Size)> { rules.map(rule => (rule.highs, rule.low)) }
-
-fn circle_in(lists: [Text]) -> List<(List<Size>, Size)>? {
-  pairs(try find_circle(derive(Sample(lists).stack).rules, lists.size))
-}
+import ./samples { Sample }
 
 test "needs that say the same thing make one rule" {
   derived = derive(Sample(["delete d", "file 1 d/x;file 1 d/y", "need 1 d/x;need 1 d/y"]).stack)
-  expect pairs(derived.rules) == [([1], 0)] and derived.missing.is_empty()
+  expect derived.rules.map(rule => (rule.highs, rule.low)) == [([1], 0)]
+    and derived.missing.is_empty()
   expect derived.rules[0].need_count == 2 and derived.rules[0].reason.owner == 2
   expect not derived.rules[0].is_kept()
 }
@@ -16,46 +11,4 @@ test "needs that say the same thing make one rule" {
 test "a clash that nobody needs makes no rule, and neither does a missing copy" {
   derived = derive(Sample(["file 1 x;file 1 y", "file 2 x;need 3 y"]).stack)
   expect derived.rules.is_empty() and derived.missing.map(reason => reason.owner) == [1]
-}
-
-test "a circle is walked in order, without the layers that hang below it" {
-  expect circle_in([
-    "file 0 w",
-    "file 1 x;need 1 x;file 0 z;file 1 w;need 1 w",
-    "file 1 y;need 1 y;file 0 x",
-    "file 1 z;need 1 z;file 0 y",
-  ]) == [([3], 1), ([2], 3), ([1], 2)]
-}
-
-test "a circle takes in every layer that could have supplied a copy" {
-  expect circle_in(["file 1 x;need 1 x", "file 2 x;need 2 x", "file 2 x"])
-    == [([1, 2], 0), ([0], 1), ([0], 2)]
-}
-
-test "the rules hold just when the applications run, and a circle is real" (drawn: List<Plan>) {
-  plans = samples.small_valid_plans(drawn)
-  sample = Sample(plans.map(plan => plan.list()))
-  derived = derive(sample.stack)
-  is_supplied = derived.missing.is_empty()
-  expect samples.all_run(plans) == (is_supplied and derived.rules.all(rule => rule.is_kept()))
-
-  circle = find_circle(derived.rules, plans.size)
-  expect samples.any_order_runs(plans) == (is_supplied and circle is none)
-
-  // The layers on the circle have no working order among themselves, with just the needs it cites.
-  links = circle else return
-  expect links.all(link => link.highs.all(high => links.count(other => other.low == high) == 1))
-  expect links.all(link => links.any(other => other.highs.has(link.low)))
-  var cited = List<Plan>()
-  for at, plan in plans {
-    wants = links.filter(link => link.reason.owner == at).map(link => sample.want(link.reason.need))
-    expect wants.all(want => plan.wants().has(want))
-    asking = plan.wanting(wants)
-    is_on_circle = links.any(link => link.low == at)
-    cited.push(
-      if is_on_circle { asking } else { Plan { ..asking, files: [], folders: [], deletes: [] } }
-    )
-  }
-
-  expect not samples.any_order_runs(cited)
 }

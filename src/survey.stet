@@ -1,13 +1,12 @@
 // Everything that follows from one lane's order: what's broken, the rules, and what can be done.
 part proofs/survey
 
+import ./circles { has_no_bystanders, is_closed, rules_out_every_order }
 import ./layer { Layer, Need }
 import ./library { Library }
 import ./ordering { has_each_layer }
 import ./repair { arranged, has_working_order }
-import ./rules {
-  Reason, Rule, are_missing_from, are_rules_of, has_no_bystanders, is_closed, rules_out_every_order,
-}
+import ./rules { Reason, Rule, are_missing_from, are_rules_of }
 import ./stack { Stack, is_met, works }
 
 // `repairable` holds the lane's layers in an order that works. `unknown` holds the layers whose
@@ -95,9 +94,9 @@ pub fn Survey.new(library: Library, names: [Text]) -> Survey {
   derived = rules.derive(stack)
   listed = by_name(derived.rules, names)
   prove are_rules_of(listed, stack)
-  circle = rules.find_circle(listed, stack.size)
+  circle = circles.find_circle(listed, stack.size)
   proof repair.own_order_counts(stack)
-  proof rules.explains_every_order(listed, derived.missing, circle, stack)
+  proof circles.explains_every_order(listed, derived.missing, circle, stack)
   Survey { stack, broken, verdict, rules: listed, missing: derived.missing, circle }
 }
 
