@@ -4,7 +4,7 @@ part proofs/circles
 import ./layer { Layer, Need }
 import ./ordering { Demand, has_each_layer }
 import ./repair { arranged, has_working_order, is_met_in }
-import ./rules { Reason, Rule, are_missing_from, are_rules_of, is_missing, is_protected }
+import ./rules { Missing, Reason, Rule, are_missing_from, are_rules_of, is_missing, is_protected }
 import ./stack { is_granted, works }
 
 // Every layer that these rules could put on top of another is itself held down by one of them.

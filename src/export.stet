@@ -96,11 +96,9 @@ fn numbered_lines(names: [Text]) -> Text {
 }
 
 fn why_hopeless(library: Library, shown: Survey) -> Text {
-  copies = shown.missing.filter(reason => not reason.is_gone())
-  deletions = shown.missing.filter(reason => reason.is_gone())
   rule_list(library, "These rules go in a circle:", shown, shown.circle else [])
-    + need_list(library, "These copies are missing:", shown, copies)
-    + need_list(library, "These paths have no deletion:", shown, deletions)
+    + need_list(library, "These copies are missing:", shown, shown.missing.copies)
+    + need_list(library, "These paths have no deletion:", shown, shown.missing.deletions)
 }
 
 // Returns a paragraph with a blank line above it, or nothing if there are no needs.

@@ -14,10 +14,18 @@ pub data Reason { owner: Size, need: Need }
 pub data Rule { highs: List<Size>, low: Size, reason: Reason, need_count: Int }
   where not highs.is_empty()
 
-// `missing` has the needs that lack a copy or a deletion, which no order can help.
-pub data Derived { rules: List<Rule>, missing: List<Reason> }
+// The needs that no order can help, since no layer has their copy or would hide their path.
+pub data Missing { copies: List<Reason> = [], deletions: List<Reason> = [] }
 
-pub fn Reason.is_gone(self) -> Bool { @need is :path(asked) and asked.wanted is :gone }
+pub data Derived { rules: List<Rule>, missing: Missing }
+
+pub fn Missing.is_empty(self) -> Bool { @copies.is_empty() and @deletions.is_empty() }
+
+fn Missing.add(edit self, reason: Reason) {
+  if reason.is_gone() { @deletions.push(reason) } else { @copies.push(reason) }
+}
+
+fn Reason.is_gone(self) -> Bool { @need is :path(asked) and asked.wanted is :gone }
 
 pub fn Rule.is_kept(self) -> Bool { @highs.any(high => high < @low) }
 
@@ -39,6 +47,18 @@ pub spec fn is_missing(stack: [Frozen<Layer>], need: Need) -> Bool {
   need is :path(asked)
     and not is_unopposed(stack, asked)
     and every at in 0..stack.size { not stack[at].grants(asked) }
+}
+
+spec fn Missing.has(self, reason: Reason) -> Bool { @copies.has(reason) or @deletions.has(reason) }
+
+// Each of these needs is one that the stack has and can't meet, and is in the list for its kind.
+spec fn Missing.is_real(self, stack: [Frozen<Layer>]) -> Bool {
+  (every reason in @copies {
+    reason.is_in(stack) and is_missing(stack, reason.need) and not reason.is_gone()
+  })
+    and every reason in @deletions {
+      reason.is_in(stack) and is_missing(stack, reason.need) and reason.is_gone()
+    }
 }
 
 // These are all of the layers that grant the need, and no others.
@@ -83,14 +103,13 @@ pub spec fn are_rules_of(rules: [Rule], stack: [Frozen<Layer>]) -> Bool {
   }
 }
 
-// The list has just the needs whose copy or deletion is in none of the layers.
-pub spec fn are_missing_from(missing: [Reason], stack: [Frozen<Layer>]) -> Bool {
-  (every reason in missing { reason.is_in(stack) and is_missing(stack, reason.need) })
-    and every owner in 0..stack.size {
-      every need in stack[owner].needs {
-        not is_missing(stack, need) or missing.has(Reason { owner, need })
-      }
+// The lists have just the needs whose copy or deletion is in none of the layers.
+pub spec fn are_missing_from(missing: Missing, stack: [Frozen<Layer>]) -> Bool {
+  missing.is_real(stack) and every owner in 0..stack.size {
+    every need in stack[owner].needs {
+      not is_missing(stack, need) or missing.has(Reason { owner, need })
     }
+  }
 }
 
 pub fn derive(stack: [Frozen<Layer>]) -> Derived {
@@ -115,12 +134,12 @@ pub fn derive(stack: [Frozen<Layer>]) -> Derived {
 }
 
 // What's been derived so far. A rule's key is its `highs` and its `low`.
-type Draft { rules: Map<(List<Size>, Size), Rule> = Map(), missing: List<Reason> = [] }
+type Draft { rules: Map<(List<Size>, Size), Rule> = Map(), missing: Missing = Missing {} }
 
 spec fn Draft.is_real(self, stack: [Frozen<Layer>]) -> Bool {
   (every key, rule in @rules {
     key.0 == rule.highs and key.1 == rule.low and rule.is_real(stack)
-  }) and every reason in @missing { reason.is_in(stack) and is_missing(stack, reason.need) }
+  }) and @missing.is_real(stack)
 }
 
 spec fn Draft.covers(self, stack: [Frozen<Layer>], owner: Size, need: Need) -> Bool {
@@ -145,7 +164,8 @@ spec fn Draft.has_rule(self, highs: List<Size>, low: Size, need: Need) -> Bool {
 // No rule or missing need is dropped, and a rule that cited a pin still does.
 spec fn Draft.extends(self, earlier: Draft) -> Bool {
   (every key, rule in earlier.rules { @has_rule(key.0, key.1, rule.reason.need) })
-    and every reason in earlier.missing { @missing.has(reason) }
+    and (every reason in earlier.missing.copies { @missing.has(reason) })
+    and every reason in earlier.missing.deletions { @missing.has(reason) }
 }
 
 // There's a rule for each of the demand's lows. If it has no highs, the need is listed as missing.
@@ -183,7 +203,7 @@ fn Draft.add_demand(edit self, stack: [Frozen<Layer>], demand: Demand, reason: R
   claim @is_real(stack) and @has_demand(demand, reason)
   claim @extends(old self)
 
-  if demand.highs.is_empty() { return @missing.push(reason) }
+  if demand.highs.is_empty() { return @missing.add(reason) }
 
   for at, low in demand.lows {
     invariant @is_real(stack) and @extends(old self)

@@ -10,5 +10,6 @@ test "needs that say the same thing make one rule" {
 
 test "a clash that nobody needs makes no rule, and neither does a missing copy" {
   derived = derive(Sample(["file 1 x;file 1 y", "file 2 x;need 3 y"]).stack)
-  expect derived.rules.is_empty() and derived.missing.map(reason => reason.owner) == [1]
+  expect derived.rules.is_empty() and derived.missing.deletions.is_empty()
+  expect derived.missing.copies.map(reason => reason.owner) == [1]
 }

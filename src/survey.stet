@@ -6,7 +6,7 @@ import ./layer { Layer, Need }
 import ./library { Library }
 import ./ordering { has_each_layer }
 import ./repair { arranged, has_working_order }
-import ./rules { Reason, Rule, are_missing_from, are_rules_of }
+import ./rules { Missing, Reason, Rule, are_missing_from, are_rules_of }
 import ./stack { Stack, is_met, works }
 
 // `repairable` holds the lane's layers in an order that works. `unknown` holds the layers whose
@@ -29,7 +29,7 @@ pub type Survey {
   pub readonly broken: List<List<Need>>,
   pub readonly verdict: Verdict,
   pub readonly rules: List<Rule>,
-  pub readonly missing: List<Reason>,
+  pub readonly missing: Missing,
   pub readonly circle: List<Rule>?,
 }
   // **A need is listed as broken exactly when it isn't met.**
@@ -51,7 +51,7 @@ pub type Survey {
 
   // **There's a circle, a missing copy or a missing deletion to show just when no order works.**
   claim @verdict is :unknown(_)
-    or (@verdict is :impossible) == (@circle is not none or @missing.size > 0)
+    or (@verdict is :impossible) == (@circle is not none or not @missing.is_empty())
 
 // This is the survey of the lane with these layers.
 pub spec fn Survey.is_of(self, library: Library, names: [Text]) -> Bool {
@@ -177,8 +177,8 @@ pub fn Survey.obstacle(self) -> Obstacle {
     == (lacks(@stack, is_deletion: true) and not lacks(@stack, is_deletion: false))
   claim if @verdict is :impossible and result is :circle { @circle is not none }
 
-  if @missing.any(reason => not reason.is_gone()) { return :missing_copy }
-  if @missing.is_empty() { :circle } else { :no_deletion }
+  if not @missing.copies.is_empty() { return :missing_copy }
+  if @missing.deletions.is_empty() { :circle } else { :no_deletion }
 }
 
 pub fn Survey.name(self, at: Size) -> Str { @stack[at].name }

@@ -9,7 +9,8 @@ test "a lane works, can be repaired, or can't" {
   expect survey_of(["b", "a"]).verdict == :repairable(["a", "b"])
   expect survey_of(["a", "b", "c"]).verdict is :impossible
   expect survey_of(["a", "b", "c"]).circle is some([_, _])
-  expect survey_of(["c"]).verdict is :impossible and survey_of(["c"]).missing.size == 1
+  expect survey_of(["c"]).verdict is :impossible
+  expect survey_of(["c"]).missing is Missing { copies: [_], deletions: [] }
 }
 
 test "nothing is promised of a lane whose lists aren't all loaded" {

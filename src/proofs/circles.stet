@@ -3,7 +3,7 @@ part of circles
 
 pub proof fn explains_every_order(
   rules: [Rule],
-  missing: [Reason],
+  missing: Missing,
   circle: List<Rule>?,
   stack: [Frozen<Layer>],
 ) {
@@ -15,16 +15,16 @@ pub proof fn explains_every_order(
   }
 
   claim if circle is some(links) { rules_out_every_order(links, stack) }
-  claim has_working_order(stack) == (circle is none and missing.size == 0)
+  claim has_working_order(stack) == (circle is none and missing.is_empty())
 
   if circle is some(links) {
     circle_rules_out_every_order(links, stack)
-  } else if missing.size > 0 {
+  } else if (missing.copies.first() else missing.deletions.first()) is some(reason) {
     // No order can supply a missing copy or deletion.
     prove every order: List<Size> {
       if has_each_layer(order, stack.size) { not works(arranged(stack, order)) }
     } by {
-      missing_need_is_unmet(missing[0], stack, order)
+      missing_need_is_unmet(reason, stack, order)
     }
   } else {
     prove every order: List<Size> {
@@ -101,7 +101,7 @@ proof fn broken_rule_leaves_need_unmet(
 }
 
 proof fn kept_rules_make_it_work(rules: [Rule], stack: [Frozen<Layer>], order: [Size]) {
-  require are_rules_of(rules, stack) and are_missing_from([], stack)
+  require are_rules_of(rules, stack) and are_missing_from(Missing {}, stack)
   require has_each_layer(order, stack.size) and every rule in rules { rule.is_kept_in(order) }
 
   claim works(arranged(stack, order))
