@@ -8,6 +8,7 @@
 //     pin top
 //     pin bottom
 import unicode
+import ./characters { is_blank, is_line_ending, is_quote }
 import ./layer { Layer, Mark, Need, PathNeed, Pin, Supply }
 import ./paths { PathId, PathTable, Place }
 
@@ -83,11 +84,6 @@ fn Draft.add_line(edit self, line: Str, edit known: PathTable) {
   }
 }
 
-fn is_line_ending(char: Char) -> Bool { char is '\n'..='\r' | '\u{85}' | '\u{2028}' | '\u{2029}' }
-
-// A line's ending doesn't part words, or two lines could be read as one.
-fn is_blank(char: Char) -> Bool { char.is_space() and not is_line_ending(char) }
-
 // A remark would be read as the end of the path. Few lines have a `#`, so that's tested first.
 fn has_remark(line: Str) -> Bool {
   line.has('#') and unicode.split_where(line, is_blank).any(word => word == "#")
@@ -125,15 +121,6 @@ fn parse_path(text: Str, edit known: PathTable) -> Place {
   known.add(names)
 }
 
-// The first and last code point of each range.
-const quotation_marks = unicode.property_ranges("Quotation_Mark") else panic("Unicode has it")
-
-// Unicode's list lacks the backtick, the apostrophe that's a letter, and Tibetan's angle brackets.
-fn is_quote(char: Char) -> Bool {
-  char is '`' | 'ʼ' | '〈'..='》'
-    or quotation_marks.chunks(2).any(range => range[0] <= Int(char) <= range[1])
-}
-
 // No name on Windows has a colon, so one that isn't a drive's shows that more than a path is there.
 fn has_stray_colon(path: Str) -> Bool {
   (drive, some(rest)) = path.cut(':') else return false
@@ -141,12 +128,11 @@ fn has_stray_colon(path: Str) -> Bool {
 }
 
 fn refuse_control_characters(text: Str) {
-  if text.chars.any(char => char.is_unsafe_to_print()) { fail Problem.control_character }
+  if characters.has_control(text) { fail Problem.control_character }
 }
 
-// Mail and web pages add these, and a path that has one looks just like the path that was meant.
 fn refuse_invisible_characters(text: Str) {
-  if text.chars.any(char => char is '\u{a0}' | '\u{200b}' | '\u{feff}') { fail Problem.invisible }
+  if characters.has_invisible(text) { fail Problem.invisible }
 }
 
 // A layer that supplies a path also supplies the folders that it lies in.

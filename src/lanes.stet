@@ -3,6 +3,7 @@
 import io
 import json { Json }
 import unicode
+import ./characters
 
 const file_name = "lanes.json"
 
@@ -34,8 +35,6 @@ pub data Unconfirmed { problem: io.Error }
 // A team's name is also the name of its export, which may be copied to Windows.
 const not_in_file_names = ascii_set(`\/:*?"<>|`)
 
-fn is_printable(name: Str) -> Bool { not name.chars.any(char => char.is_unsafe_to_print()) }
-
 // A file's name has at most 255 bytes, and an export's ends with .txt.
 const max_team_bytes = 251
 
@@ -55,13 +54,13 @@ fn check(lanes: [Lane]) {
     if lane.team.is_blank() { fail Refusal.blank_team }
     if lane.team.starts_with(".")
         or lane.team.find_in(not_in_file_names) is not none
-        or not is_printable(lane.team) {
+        or characters.has_control(lane.team) {
       fail Refusal.bad_team
     }
 
     if not teams.add(unicode.name_key(lane.team)) { fail Refusal.repeated_team }
     if Set.of(lane.layers).size != lane.layers.size { fail Refusal.repeated_layer }
-    if not lane.layers.all(name => is_printable(name)) { fail Refusal.bad_layer }
+    if lane.layers.any(name => characters.has_control(name)) { fail Refusal.bad_layer }
   }
 }
 

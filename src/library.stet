@@ -2,6 +2,7 @@
 import io
 import printf
 import sha256
+import ./characters
 import ./file_list
 import ./layer { Layer }
 import ./paths { PathTable }
@@ -150,7 +151,7 @@ fn list_names(folder: Path) -> List<Text> {
 }
 
 fn read_list(folder: Path, name: Str) -> List<u8> {
-  if name.chars.any(char => char.is_unsafe_to_print()) {
+  if characters.has_control(name) {
     fail Unloadable { reason: "its name has a control character" }
   }
 
