@@ -7,8 +7,10 @@
 //     gone PATH
 //     pin top
 //     pin bottom
+part file_list/slips
+
 import unicode
-import ./characters { is_blank, is_line_ending, is_quote }
+import ./characters
 import ./layer { Layer, Mark, Need, PathNeed, Pin, Supply }
 import ./paths { PathId, PathTable, Place }
 
@@ -51,14 +53,9 @@ pub fn parse(name: Str, text: Str, edit known: PathTable) -> Layer {
 
 fn Draft.add_line(edit self, line: Str, edit known: PathTable) {
   if line.is_empty() { return }
-  if line.starts_with("#") {
-    // Lines are only split at LF, so a comment that ends any other way would swallow the next.
-    if line.chars.any(char => is_line_ending(char)) { fail Problem.control_character }
-    return
-  }
+  if line.starts_with("#") { return check_comment(line) }
 
-  if has_remark(line) { fail Problem.remark }
-
+  check_line(line)
   (word, rest) = first_word(line)
   match word {
     "file" => {
@@ -84,56 +81,18 @@ fn Draft.add_line(edit self, line: Str, edit known: PathTable) {
   }
 }
 
-// A remark would be read as the end of the path. Few lines have a `#`, so that's tested first.
-fn has_remark(line: Str) -> Bool {
-  line.has('#') and unicode.split_where(line, is_blank).any(word => word == "#")
-}
-
 fn first_word(text: Str) -> (Str, Str) {
-  (word, rest) = unicode.split_prefix_where(text, char => not is_blank(char))
-  (word, unicode.split_prefix_where(rest, is_blank).1)
+  (word, rest) = unicode.split_prefix_where(text, char => not characters.is_blank(char))
+  (word, unicode.split_prefix_where(rest, characters.is_blank).1)
 }
 
 fn parse_copy(text: Str, edit known: PathTable) -> (Text, Place) {
   (version, path) = first_word(text)
-  refuse_invisible_characters(version)
-  if looks_like_path(version) { fail Problem.path_as_copy }
-  if path.is_empty() { fail Problem.no_copy }
-  refuse_control_characters(version)
-
-  // Windows shows versions such as `1, 0, 0, 1` and `10.0.22621.1 (WinBuild.160101.0800)`.
-  if version.ends_with(",") or path.starts_with("(") { fail Problem.several_words }
+  check_copy(version, path)
   (version, parse_path(path, edit known))
 }
 
-// `Program` is the first word of Program Files. A `/` or a `:` is no sign, since hashes have them.
-fn looks_like_path(version: Str) -> Bool {
-  version.has('\\') or version.equals_no_case_ascii("Program")
-}
-
-fn parse_path(text: Str, edit known: PathTable) -> Place {
-  if text.starts_with("%") { fail Problem.variable }
-  refuse_control_characters(text)
-  refuse_invisible_characters(text)
-  if text.chars.first() is some(first) and is_quote(first) { fail Problem.bad_path }
-  names = paths.split(text) else fail Problem.bad_path
-  if has_stray_colon(text) { fail Problem.stray_colon }
-  known.add(names)
-}
-
-// No name on Windows has a colon, so one that isn't a drive's shows that more than a path is there.
-fn has_stray_colon(path: Str) -> Bool {
-  (drive, some(rest)) = path.cut(':') else return false
-  drive.size != 1 or not drive[0].is_letter() or rest.has(':')
-}
-
-fn refuse_control_characters(text: Str) {
-  if characters.has_control(text) { fail Problem.control_character }
-}
-
-fn refuse_invisible_characters(text: Str) {
-  if characters.has_invisible(text) { fail Problem.invisible }
-}
+fn parse_path(text: Str, edit known: PathTable) -> Place { known.add(checked_names(text)) }
 
 // A layer that supplies a path also supplies the folders that it lies in.
 fn Draft.supply(edit self, place: Place, supply: Supply) {

@@ -86,6 +86,8 @@ test "a mistake is reported with its line" {
     (`delete \`, :bad_path),
     ("gone", :bad_path),
     (`gone IE\*`, :bad_path),
+    (`gone "a b"`, :bad_path),
+    (`gone a/b"c`, :bad_path),
     ("gone %TEMP%", :variable),
     ("gone IE # old", :remark),
     ("file 1 a/../b", :bad_path),

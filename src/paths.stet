@@ -17,8 +17,8 @@ pub type PathTable { pub readonly nodes: List<PathNode>, ids: Map<(PathId, Text)
 
 const separators = ascii_set("/\\")
 
-// Windows allows none of these in a name. A quoted path or a wildcard would quietly match nothing.
-const forbidden = ascii_set(`"*?<>|`)
+// Windows allows none of these in a name. A wildcard would quietly match nothing.
+const forbidden = ascii_set("*?<>|")
 
 // Windows drops these from the end of a name, so `hosts.` is `hosts`.
 const name_padding = ascii_set(". ")

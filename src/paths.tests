@@ -24,7 +24,6 @@ test "a place lists its folders from the outermost inward" {
   expect known.place(place.id) == place
 }
 
-test "a path needs a name, and can't have dots for one, quotes or wildcards" {
-  expect split(each("", "/", `\\`, "a/../b", "./a", `"a b"`, "a/*", `C:\`, "a/.../b", "a/ /b"))
-    is none
+test "a path needs a name, and can't have dots for one, or wildcards" {
+  expect split(each("", "/", `\\`, "a/../b", "./a", "a/*", `C:\`, "a/.../b", "a/ /b")) is none
 }

@@ -142,6 +142,8 @@ fn summary(layers: [Frozen<Layer>], place: Place) -> (Str, layer.Effect)? {
 // names contain the earlier parts.
 fn matching_paths(known: PathTable, layers: [Frozen<Layer>], query: Str) -> Set<PathId> {
   var matches = Set<PathId>()
+  if query.has('"') { return matches }  // No name has one, so there's no need to look.
+
   parts = (paths.split(query) else return matches).map(name => paths.fold_case(name))
   for source in layers {
     for id, mark in source.marks {

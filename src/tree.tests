@@ -37,7 +37,7 @@ test "a query opens the way to its matches, whatever their case" {
   expect outline(Options { query: "aLO" }) == "sys .Alone"
   expect outline(Options { query: each("li/X", `sys\lib\x`) }) == "sys .lib ..x"
   expect outline(Options { query: "app" }) == "app+"
-  expect outline(Options { query: each("sys/x", "had", "*") }) == ""
+  expect outline(Options { query: each("sys/x", "had", "*", `"sys"`) }) == ""
 }
 
 fn listed(sample: Sample, filter: Filter) -> Set<Spot> {
