@@ -143,12 +143,10 @@ pub fn App.search(edit self, query: Str) {
 }
 
 fn App.report_load(edit self) {
-  loaded = "Loaded {@workspace.library.layers.size.with_noun("file list", "file lists")}."
-  match @workspace.library.problems.entry_list() {
+  loaded = "Loaded {@workspace.library.layers().size.with_noun("file list", "file lists")}."
+  problems = @workspace.library.problems().entry_list()
+  match problems {
     [] => @say(loaded)
-    [first, ..] => {
-      count = @workspace.library.problems.size
-      @warn("{loaded} Couldn't load {count}. {first.key}: {first.value}.")
-    }
+    [first, ..] => @warn("{loaded} Couldn't load {problems.size}. {first.key}: {first.value}.")
   }
 }

@@ -55,6 +55,7 @@ fn add_layer(edit app: App) {
     if ui.has_changed("typed", app.typed) { app.choice = 0 }
 
     names = app.addable_layers()
+    problems = app.workspace.library.problems()
     app.choice = ui.list(
       "choices",
       names.size,
@@ -62,7 +63,7 @@ fn add_layer(edit app: App) {
       takes_focus: false,
       height: :fixed(10),
       at => {
-        if app.workspace.library.problems.get(names[at]) is some(problem) {
+        if problems.get(names[at]) is some(problem) {
           ui.label("{names[at]}: {problem}", style: styles.bad)
         } else {
           ui.label(names[at])

@@ -6,7 +6,7 @@ with Fs, Disk, FileInfo, FileControl = desk.demo_disk()
 
 fn report_on(lists: [Text]) -> Text {
   library = Sample(lists).library()
-  lane = Lane { team: "Sales", layers: library.layers.keys() }
+  lane = Lane { team: "Sales", layers: library.layer_names() }
   report(library, lane, Survey(library, lane.layers))
 }
 

@@ -41,6 +41,8 @@ type Draft { marks: Map<PathId, Mark> = Map(), needs: Map<Subject, Need> = Map()
 
 // Adds the paths that the list names to `known`.
 pub fn parse(name: Str, text: Str, edit known: PathTable) -> Layer {
+  claim if succeeds { result.name == name }
+
   var draft = Draft {}
   for index, line in text.lines() {
     draft.add_line(unicode.trim(line), edit known) catch problem {

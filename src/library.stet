@@ -11,42 +11,70 @@ import ./stack { works }
 
 const list_suffix = ".layer"
 
-// What was under a list's name. Its size and date can stay the same when its contents change.
-pub type Fingerprint = hash([u8; 32]) | unreadable
+// The SHA-256 of a list's bytes. Its size and date can stay the same when its contents change.
+pub type Hash = [u8; 32]
 
-fn fingerprint(contents: [u8]) -> Fingerprint { :hash(sha256.sha256(contents)) }
+// What came of a list that was in the folder. The text says why it couldn't be loaded.
+pub type ListState = loaded(Frozen<Layer>, Hash) | refused(Text, Hash) | unreadable(Text)
 
-// `problems` says, for each layer whose list couldn't be loaded, why not.
-pub type Library {
-  pub readonly known: PathTable,
-  pub readonly layers: Map<Text, Frozen<Layer>>,
-  pub readonly problems: Map<Text, Text>,
-  // Each list that was in the folder has one, even if it couldn't be loaded.
-  fingerprints: Map<Text, Fingerprint>,
-}
+pub type Library { pub readonly known: PathTable, lists: Map<Text, ListState> }
   // A name that's saved or exported leads back to the layer that it was taken from.
-  claim every name, loaded in @layers { loaded.name == name }
+  claim are_filed_by_name(@lists)
 
-pub fn Library.new(
-  take known: PathTable,
-  layers: [Frozen<Layer>],
-  take problems: Map<Text, Text> = Map(),
-  take fingerprints: Map<Text, Fingerprint> = Map(),
-) -> Library {
-  Library { known, layers: Map.of(layers, loaded => (loaded.name, loaded)), problems, fingerprints }
+pub spec fn are_filed_by_name(lists: Map<Text, ListState>) -> Bool {
+  every name, list in lists {
+    if list is :loaded(loaded, _) { loaded.name == name }
+  }
+}
+
+pub fn Library.new(take known: PathTable, take lists: Map<Text, ListState>) -> Library {
+  proved require are_filed_by_name(lists)
+
+  Library { known, lists }
+}
+
+// Returns none unless the layer's list is loaded.
+pub fn Library.layer(self, name: Str) -> Frozen<Layer>? {
+  if @lists.get(name) is some(:loaded(loaded, _)) { loaded } else { none }
+}
+
+// Returns the layers whose lists are loaded, by name.
+pub fn Library.layers(self) -> List<Frozen<Layer>> { @lists.filter_map((name, _) => @layer(name)) }
+
+pub fn Library.layer_names(self) -> List<Text> { @layers().map(loaded => loaded.name) }
+
+// Says, for each list that couldn't be loaded, why not. The names are safe to show.
+pub fn Library.problems(self) -> Map<Text, Text> {
+  var problems = Map<Text, Text>()
+  for name, list in @lists {
+    if list is :refused(reason, _) | :unreadable(reason) {
+      problems[printf.replace_control_chars(name)] = reason
+    }
+  }
+
+  problems
+}
+
+pub spec fn Library.is_loaded(self, name: Text) -> Bool { @lists.get(name) is some(:loaded(_, _)) }
+
+// This very layer was loaded from the list with that name.
+pub spec fn Library.has_layer(self, name: Text, layer: Frozen<Layer>) -> Bool {
+  @lists.get(name) is some(:loaded(loaded, _)) and identical(layer, loaded)
 }
 
 pub spec fn Library.has_all(self, names: [Text]) -> Bool {
-  every name in names { @layers.has(name) }
+  every name in names { @is_loaded(name) }
 }
 
 pub spec fn Library.stack(self, names: [Text]) -> [Frozen<Layer>] {
   require @has_all(names)
 
   claim result.size == names.size
-  claim every at in 0..names.size { identical(result[at], @layers[names[at]]) }
+  claim every at in 0..names.size { @has_layer(names[at], result[at]) }
 
-  names.map(name => @layers[name])
+  names.map(name => {
+    if @lists[name] is :loaded(loaded, _) { loaded } else { Frozen.of(Layer { name }) }
+  })
 }
 
 // A desktop that's built from the layers with these names meets every need.
@@ -65,34 +93,38 @@ pub spec fn Library.is_working_order(self, names: [Text], lane: [Text]) -> Bool 
     and if @runs(lane) { names == lane }
 }
 
-type Unloadable { reason: Text }
+type Unreadable { reason: Text }
 
 // A list that can't be loaded doesn't stop the others, and no part of it is used.
 pub fn load(folder: Path) -> Library {
-  var known = PathTable.new(), layers = List<Frozen<Layer>>(), problems = Map<Text, Text>()
-  var fingerprints = Map<Text, Fingerprint>()
+  var known = PathTable.new(), lists = Map<Text, ListState>()
   for name in list_names(folder) {
-    fingerprints[name] = :unreadable
-    loaded = {
-      contents = read_list(folder, name)
-      fingerprints[name] = fingerprint(contents)
-      text = contents.utf8() else fail Unloadable { reason: "it isn't saved as UTF-8" }
-      file_list.parse(name, text, edit known)
-    } catch e {
-      problems[printf.replace_control_chars(name)] = match e {
-        Unloadable(problem) => problem.reason
-        file_list.BadLine(line) => "line {line.number}: {line.problem.message}"
-        io.Error(problem) => problem.unquoted()
-      }
+    invariant are_filed_by_name(lists)
 
-      continue
-    }
-
-    layers.push(Frozen.of(loaded))
+    lists[name] = load_list(folder, name, edit known)
   }
 
   known.sort()
-  Library(known, layers, problems, fingerprints)
+  Library(known, lists)
+}
+
+fn load_list(folder: Path, name: Str, edit known: PathTable) -> ListState {
+  claim if result is :loaded(loaded, _) { loaded.name == name }
+
+  contents = read_list(folder, name) catch e {
+    return match e {
+      Unreadable(problem) => :unreadable(problem.reason)
+      io.Error(problem) => :unreadable(problem.unquoted())
+    }
+  }
+
+  hash = sha256.sha256(contents)
+  text = contents.utf8() else return :refused("it isn't saved as UTF-8", hash)
+  parsed = file_list.parse(name, text, edit known) catch line {
+    return :refused("line {line.number}: {line.problem.message}", hash)
+  }
+
+  :loaded(Frozen.of(parsed), hash)
 }
 
 // This layer's list has other contents than were loaded, or it has gone or appeared.
@@ -102,11 +134,11 @@ pub fn Changed.message(self) -> Text { "the list of {@name} has changed, so pres
 
 // The folder has been looked at again, and this layer's list is just as it was when it was loaded.
 pub spec fn Library.has_confirmed(self, name: Text) -> Bool {
-  match @fingerprints.get(name) {
-    some(:hash(loaded)) => any read_list(_, reread) returned contents {
-      reread == name and sha256.sha256(contents) == loaded
+  match @lists.get(name) {
+    some(:loaded(_, hash) | :refused(_, hash)) => any read_list(_, reread) returned contents {
+      reread == name and sha256.sha256(contents) == hash
     }
-    some(:unreadable) => read_list(name: name) failed _
+    some(:unreadable(_)) => read_list(name: name) failed _
     none => any list_names(_) returned listed { not listed.has(name) }
   }
 }
@@ -122,8 +154,8 @@ pub fn Library.check_unchanged(self, folder: Path, names: [Text]) {
   for at, name in distinct {
     invariant every done in distinct[..at] { @has_confirmed(done) }
 
-    is_same = match @fingerprints.get(name) {
-      some(loaded) => listed.has(name) and still_has(folder, name, loaded)
+    is_same = match @lists.get(name) {
+      some(list) => listed.has(name) and is_as_it_was(folder, name, list)
       none => not listed.has(name)
     }
 
@@ -133,15 +165,19 @@ pub fn Library.check_unchanged(self, folder: Path, names: [Text]) {
 
 // If a list that was read can't be read now, the disk's error is passed on, since it may or may not
 // have changed.
-fn still_has(folder: Path, name: Str, loaded: Fingerprint) -> Bool {
+fn is_as_it_was(folder: Path, name: Str, list: ListState) -> Bool {
+  was_read = list is not :unreadable(_)
   contents = read_list(folder, name) catch e {
     return match e {
-      io.Error(problem) if loaded is :hash(_) and problem.reason is not :missing => fail problem
-      else => loaded is :unreadable
+      io.Error(problem) if was_read and problem.reason is not :missing => fail problem
+      else => not was_read
     }
   }
 
-  fingerprint(contents) == loaded
+  match list {
+    :loaded(_, hash) | :refused(_, hash) => sha256.sha256(contents) == hash
+    :unreadable(_) => false
+  }
 }
 
 // Returns the names of the layers that have a list in the folder.
@@ -152,13 +188,13 @@ fn list_names(folder: Path) -> List<Text> {
 
 fn read_list(folder: Path, name: Str) -> List<u8> {
   if characters.has_control(name) {
-    fail Unloadable { reason: "its name has a control character" }
+    fail Unreadable { reason: "its name has a control character" }
   }
 
   // Reading a named pipe could wait for ever.
   file: Path = "{folder}/{name}{list_suffix}"
   if io.stat(file) is some(stat) and stat.kind is not :file {
-    fail Unloadable { reason: "it isn't a file" }
+    fail Unreadable { reason: "it isn't a file" }
   }
 
   io.read(file)

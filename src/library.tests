@@ -13,7 +13,7 @@ test "each .layer file is a layer, and other files are ignored" {
   }
 
   library = load("site")
-  expect library.layers.keys() == ["base", "crm 2.1"] and library.problems.is_empty()
+  expect library.layer_names() == ["base", "crm 2.1"] and library.problems().is_empty()
 }
 
 test "a list that can't be loaded is reported, and the others still load" {
@@ -23,8 +23,8 @@ test "a list that can't be loaded is reported, and the others still load" {
   write("two\nlines.layer", "")
   io.make_folders("site/folder.layer")
   library = load("site")
-  expect library.layers.keys() == ["good"]
-  expect library.problems == Map.of_pairs([
+  expect library.layer_names() == ["good"]
+  expect library.problems() == Map.of_pairs([
     ("folder", "it isn't a file"),
     ("two\u{fffd}lines", "its name has a control character"),
     ("typo", "line 2: a line has to begin with file, folder, delete, need, gone or pin"),
@@ -34,4 +34,10 @@ test "a list that can't be loaded is reported, and the others still load" {
 
 test "a missing folder is a failure, and not an empty library" {
   expect load("nowhere") fails io.Error { reason: :missing, .. }
+}
+
+test "lists whose names look the same once they're safe to show count as one problem" {
+  for name in ["a\nb.layer", "a\x07b.layer", "a\u{fffd}b.layer"] { write(name, "") }
+  library = load("site")
+  expect library.layer_names() == ["a\u{fffd}b"] and library.problems().keys() == ["a\u{fffd}b"]
 }

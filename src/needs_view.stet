@@ -69,8 +69,9 @@ pub fn show_rules(edit app: App, shown: Survey) {
 
 // Stands in for both lists while some of the lane's file lists aren't loaded.
 pub fn show_unloaded(app: App, names: [Text]) {
+  problems = app.workspace.library.problems()
   ui.scroll_list("rows", names.size, at => {
-    problem = copy app.workspace.library.problems.get(names[at]) else "there's no such file"
+    problem = copy problems.get(names[at]) else "there's no such file"
     ui.text("? {names[at]} isn't loaded: {problem}", style: styles.bad)
     explanation("Mend its list and press l, or take it out of the lane.")
   })

@@ -2,7 +2,7 @@
 import unicode
 import ./file_list
 import ./layer { Need }
-import ./library { Library }
+import ./library { Library, ListState }
 import ./paths { PathId, PathTable, Place }
 import ./stack { Stack }
 
@@ -23,7 +23,10 @@ pub fn Sample.new(lists: [Text]) -> Sample {
   Sample { known, stack }
 }
 
-pub fn Sample.library(self) -> Library { Library(@known, @stack) }
+// These lists were never on a disk, so any hash will do.
+pub fn Sample.library(self) -> Library {
+  Library(@known, Map.of(@stack, loaded => (loaded.name, ListState.loaded(loaded, [0; 32]))))
+}
 
 pub fn Sample.place(edit self, path: Str) -> Place {
   @known.add(paths.split(path) else panic("bad path"))

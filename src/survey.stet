@@ -74,8 +74,8 @@ pub spec fn Survey.is_in_circle(self, rule: Rule) -> Bool {
 pub spec fn is_stack_of(stack: [Frozen<Layer>], library: Library, names: [Text]) -> Bool {
   stack.size == names.size and every at in 0..names.size {
     stack[at].name == names[at]
-      and if library.layers.get(names[at]) is some(loaded) {
-        identical(stack[at], loaded)
+      and if library.is_loaded(names[at]) {
+        library.has_layer(names[at], stack[at])
       } else {
         stack[at].marks.size == 0 and stack[at].needs.size == 0
       }
@@ -87,7 +87,7 @@ pub fn Survey.new(library: Library, names: [Text]) -> Survey {
 
   stack = stack_of(library, names)
   broken = List.filled_by(stack.size, owner => unmet_needs(stack, owner))
-  unloaded = names.filter(name => not library.layers.has(name))
+  unloaded = names.filter(name => library.layer(name) is none)
   verdict = if unloaded.is_empty() { judge(stack, broken) } else { :unknown(unloaded) }
   proof verdict_fits_lane(verdict, stack, library, names)
 
@@ -103,7 +103,7 @@ pub fn Survey.new(library: Library, names: [Text]) -> Survey {
 fn stack_of(library: Library, names: [Text]) -> Stack {
   claim is_stack_of(result, library, names)
 
-  names.map(name => library.layers.get(name) else Frozen.of(Layer { name }))
+  names.map(name => library.layer(name) else Frozen.of(Layer { name }))
 }
 
 // Sorting by name keeps each rule on its row while the layers move.

@@ -22,7 +22,7 @@ test "the broken layers are those with a need that installing them wouldn't meet
 ) {
   plans = samples.small_valid_plans(drawn)
   library = Sample(plans.map(plan => plan.list())).library()
-  names = library.layers.keys()
+  names = library.layer_names()
   broken = Survey(library, names).broken_apps()
   for at, name in names {
     expect broken.has(name) == not samples.unmet(plans, at).is_empty()

@@ -87,7 +87,7 @@ fn why_spoiled(library: Library, shown: Survey, unmet: PathNeed) -> Text {
 }
 
 fn why_missing(library: Library, unmet: PathNeed) -> Text {
-  layers = library.layers.values()
+  layers = library.layers()
   elsewhere = repair.path_demand(layers, unmet).highs.map(at => layers[at].name)
   if elsewhere.is_empty() { return "No layer has that copy." }
 

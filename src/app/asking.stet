@@ -24,7 +24,7 @@ pub fn App.open(edit self, take dialog: Dialog) {
 // couldn't be loaded are last, so that the technician can see why.
 pub fn App.addable_layers(self) -> List<Text> {
   current = @lane() else return []
-  names = @workspace.library.layers.keys() + @workspace.library.problems.keys()
+  names = @workspace.library.layer_names() + @workspace.library.problems().keys()
   names.filter(name => not current.layers.has(name) and text_search.contains(name, @typed))
 }
 
@@ -32,13 +32,13 @@ pub fn App.addable_layers(self) -> List<Text> {
 pub fn App.entry_point(self) -> Size {
   current = @survey() else return 0
   name = copy @addable_layers().get(@choice) else ""
-  stack.entry_point(current.stack, @workspace.library.layers.get(name)?.pin())
+  stack.entry_point(current.stack, @workspace.library.layer(name)?.pin())
 }
 
 // The dialog stays open, since a lane usually needs several layers.
 pub fn App.add_chosen_layer(edit self) {
   name = copy @addable_layers().get(@choice) else return
-  if @workspace.library.problems.get(name) is some(problem) {
+  if @workspace.library.problems().get(name) is some(problem) {
     return @warn("Can't add {name}: {problem}.")
   }
 
