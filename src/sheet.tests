@@ -13,19 +13,35 @@ fn sheet_of(lines: [Text]) -> Text { header + lines.map(line => "{line}\r\n").jo
 
 fn saved_sheet() -> Text { io.read_text("site/exports/teams.csv") }
 
+const demo_rows: List<Text> = [
+  "Billing,1,billing-portal",
+  "Billing,2,hardening",
+  "Billing,3,softphone",
+  "Billing,4,crm",
+  "Billing,5,windows-11",
+  "Sales,1,vc-runtime",
+  "Sales,2,crm",
+  "Sales,3,softphone",
+  "Sales,4,windows-11",
+]
+
 test "the demo's sheet has Billing repaired, Sales as it is, and nothing of Quality's circle" {
   expect save(Workspace.load("site")).teams_with_rows() == 2
-  expect saved_sheet() == sheet_of([
-    "Billing,1,billing-portal",
-    "Billing,2,hardening",
-    "Billing,3,softphone",
-    "Billing,4,crm",
-    "Billing,5,windows-11",
-    "Sales,1,vc-runtime",
-    "Sales,2,crm",
-    "Sales,3,softphone",
-    "Sales,4,windows-11",
-  ])
+  expect saved_sheet() == sheet_of(demo_rows)
+}
+
+test "README.md's example goes from the demo to the sheet as it says" {
+  var seat = Desk((80, 24))
+  expect seat.shows("Internet Explorer hardening removed")
+  seat.press("r")
+  expect seat.said() == "Repaired. Mends billing-portal, softphone." and not seat.shows("removed")
+  seat.press("{right}{right}r")
+  expect seat.said() == "No order works: the needs go in a circle."
+  expect seat.shows("↻ softphone must sit above recorder")
+  expect seat.shows("↻ recorder must sit above softphone")
+  seat.press("E")
+  expect seat.said() == "Exported 2 teams to exports/teams.csv. Left out Quality (in a circle)."
+  expect saved_sheet() == sheet_of(demo_rows)
 }
 
 test "a name is only quoted if it has to be, and isn't altered to suit a spreadsheet" {
