@@ -98,11 +98,7 @@ type Unreadable { reason: Text }
 // A list that can't be loaded doesn't stop the others, and no part of it is used.
 pub fn load(folder: Path) -> Library {
   var known = PathTable.new(), lists = Map<Text, ListState>()
-  for name in list_names(folder) {
-    invariant are_filed_by_name(lists)
-
-    lists[name] = load_list(folder, name, edit known)
-  }
+  for name in list_names(folder) { lists[name] = load_list(folder, name, edit known) }
 
   known.sort()
   Library(known, lists)

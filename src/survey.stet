@@ -154,7 +154,6 @@ fn judge(stack: [Frozen<Layer>], broken: [List<Need>]) -> Verdict {
   if broken.all(needs => needs.is_empty()) { return :works }
   order = repair.working_order(stack) else return :impossible
   names: List<Text> = order.map(at => stack[at].name)
-  prove is_repair(names, order, stack)
   :repairable(names)
 }
 

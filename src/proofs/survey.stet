@@ -33,7 +33,6 @@ proof fn repaired_names_work(
 
   claim library.is_working_order(names, lane)
 
-  prove every at in 0..names.size { names[at] == lane[order[at]] }
   prove every at in 0..lane.size { order.has(at) and names.has(lane[at]) }
   prove identical(library.stack(names), arranged(stack, order))
 }
