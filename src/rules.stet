@@ -22,10 +22,9 @@ pub data Derived { rules: List<Rule>, missing: Missing }
 pub fn Missing.is_empty(self) -> Bool { @copies.is_empty() and @deletions.is_empty() }
 
 fn Missing.add(edit self, reason: Reason) {
-  if reason.is_gone() { @deletions.push(reason) } else { @copies.push(reason) }
+  is_gone = reason.need is :path(asked) and asked.wanted is :gone
+  if is_gone { @deletions.push(reason) } else { @copies.push(reason) }
 }
-
-fn Reason.is_gone(self) -> Bool { @need is :path(asked) and asked.wanted is :gone }
 
 pub fn Rule.is_kept(self) -> Bool { @highs.any(high => high < @low) }
 
@@ -49,16 +48,20 @@ pub spec fn is_missing(stack: [Frozen<Layer>], need: Need) -> Bool {
     and every at in 0..stack.size { not stack[at].grants(asked) }
 }
 
+// The stack has this need, and lacks the deletion for it, or else the copy.
+spec fn Reason.lacks(self, stack: [Frozen<Layer>], is_deletion: Bool) -> Bool {
+  @is_in(stack)
+    and is_missing(stack, @need)
+    and @need is :path(asked)
+    and (asked.wanted is :gone) == is_deletion
+}
+
 spec fn Missing.has(self, reason: Reason) -> Bool { @copies.has(reason) or @deletions.has(reason) }
 
 // Each of these needs is one that the stack has and can't meet, and is in the list for its kind.
 spec fn Missing.is_real(self, stack: [Frozen<Layer>]) -> Bool {
-  (every reason in @copies {
-    reason.is_in(stack) and is_missing(stack, reason.need) and not reason.is_gone()
-  })
-    and every reason in @deletions {
-      reason.is_in(stack) and is_missing(stack, reason.need) and reason.is_gone()
-    }
+  (every reason in @copies { reason.lacks(stack, is_deletion: false) })
+    and every reason in @deletions { reason.lacks(stack, is_deletion: true) }
 }
 
 // These are all of the layers that grant the need, and no others.
